@@ -1,0 +1,94 @@
+// What each mark on a sheet means, and how a mistake in one is reported.
+import unicode
+import ./timing { Count, Meter, Tempo }
+
+// Something on the sheet, as it was typed.
+pub data Written { text: Text, line: Int, column: Int }
+
+pub Written is Shown {
+  fn text(self) -> Text { "{@text} (line {@line}, column {@column})" }
+}
+
+// Why a sheet can't be charted.
+pub data Problem { message: Text }
+
+pub fn Written.problem(self, complaint: Str) -> Problem {
+  Problem { message: "{self} {complaint}" }
+}
+
+pub data Mark { meaning: Meaning, written: Written }
+
+pub type Meaning = title(Text) | section(Text) | meter(Meter) | tempo(Tempo) | fill(Text)
+
+// Any other name needs the word "section", so that a misspelled direction isn't taken for one.
+const section_names: List<Text> = [
+  "intro", "verse", "pre-chorus", "chorus", "post-chorus", "refrain", "hook", "bridge", "solo",
+  "instrumental", "interlude", "break", "breakdown", "turnaround", "vamp", "tag", "outro", "coda",
+]
+
+// `inside` is what stands between the mark's brackets.
+pub fn parse(inside: Str, take written: Written) -> Mark {
+  meaning = parse_meaning(unicode.words(inside).join(" ")) catch Unreadable { hint } {
+    fail written.problem(hint)
+  }
+
+  Mark { meaning, written }
+}
+
+data Unreadable { hint: Text }
+
+fn parse_meaning(text: Str) -> Meaning {
+  if after(text, "title") is some(title) { return :title(required_name(title)) }
+  if after(text, "section") is some(name) { return :section(required_name(name)) }
+  if after(text, "fill") is some(note) { return :fill(note) }
+  if after(text, "tempo") is some(tempo) { return :tempo(parse_tempo(tempo)) }
+  if is_usual_section(text) { return :section(text) }
+  if text.has('/') { return :meter(parse_meter(text)) }
+  fail Unreadable { hint: "isn't a known mark. If it names a section, write [section NAME]" }
+}
+
+// Returns what follows `keyword` and any colon, if the text begins with that word or phrase.
+fn after(text: Str, keyword: Str) -> Text? {
+  if not text.lower_ascii().starts_with(keyword) { return none }
+  rest = try text.slice(keyword.size, text.size)
+  if rest.get(0) is some(next) and next is not ' ' | ':' { return none }
+  rest.trim_prefix(":").trim()
+}
+
+fn required_name(name: Str) -> Text {
+  if name.is_empty() { fail Unreadable { hint: "needs a name" } }
+  name
+}
+
+// A usual name, and perhaps a number, as in "Verse 2".
+fn is_usual_section(text: Str) -> Bool {
+  (name, number) = text.cut(' ')
+  if number is some(digits) and parse_count(digits) is none { return false }
+  section_names.has(name.lower_ascii())
+}
+
+pub fn parse_count(text: Str) -> Count? { Count.of(try text.trim().parse_digits(10)) }
+
+fn parse_meter(text: Str) -> Meter {
+  (top, bottom) = text.cut('/')
+  if parse_count(top) is some(beats)
+      and bottom is some(digits)
+      and parse_count(digits) is some(unit) {
+    return Meter { beats, unit }
+  }
+
+  fail Unreadable { hint: "needs two whole numbers from 1 up, as in 3/8" }
+}
+
+fn parse_tempo(text: Str) -> Tempo {
+  (first, second) = text.cut('=')
+  per_minute = parse_count(second else first) else fail Unreadable {
+    hint: "needs a whole number from 1 up, as in [tempo 96] or [tempo 3/8=60]",
+  }
+
+  if second is none {
+    Tempo { per_minute }
+  } else {
+    Tempo { per_minute, click: parse_meter(first) }
+  }
+}

@@ -1,0 +1,23 @@
+test "marks are read in any case" {
+  expect parse_meaning("Title: Porch Light") == :title("Porch Light")
+  expect parse_meaning("VERSE 2") == :section("VERSE 2")
+  expect parse_meaning("section Big Finish") == :section("Big Finish")
+  expect parse_meaning("fill") == :fill("")
+  expect parse_meaning("Fill: snare/toms") == :fill("snare/toms")
+  expect parse_meaning("7/8") == :meter(Meter { beats: 7, unit: 8 })
+  expect parse_meaning("tempo 96") == :tempo(Tempo { per_minute: 96 })
+  expect parse_meaning("tempo 3/8 = 60")
+    == :tempo(Tempo { per_minute: 60, click: Meter { beats: 3, unit: 8 } })
+}
+
+test "an unknown mark isn't taken for a section" {
+  expect parse_meaning(
+    each("", "retrun to Chorus", "Chorus x2", "filler", "section", "é")
+  ) fails Unreadable { .. }
+}
+
+test "a number that's out of range is refused" {
+  expect parse_meaning(
+    each("0/4", "4/0", "-3/4", "4/", "tempo 0", "tempo 4=60", "tempo 99999999999999999999")
+  ) fails Unreadable { .. }
+}

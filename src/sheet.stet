@@ -1,0 +1,68 @@
+// Reads a sheet into its bars and the marks between them, in the order that they're written.
+import unicode
+import ./marks { Mark, Problem }
+import ./tokens { BarLine }
+
+pub type Item = bar(List<Piece>) | mark(Mark)
+
+pub type Piece = word(Text) | fill(Text)
+
+pub fn parse(text: Str) -> List<Item> {
+  var reader = Reader {}
+  for index, line in text.trim_prefix("\u{feff}").lines() {
+    if unicode.trim(line).starts_with("#") { continue }
+    for token in tokens.split(line, index + 1) {
+      match token {
+        :bar_line(bar_line) => reader.add_bar_line(bar_line)
+        :mark(Mark { meaning: :fill(note), .. }) => reader.pieces.push(:fill(note))
+        :mark(mark) => reader.add_mark(mark)
+        :word(word) => reader.pieces.push(:word(word))
+      }
+    }
+  }
+
+  reader.end_bar()
+  if reader.last_bar_line is none or not has_bar(reader.items) {
+    fail Problem {
+      message: "the sheet has no bars. Divide the words with bar lines, as in | one bar | another |",
+    }
+  }
+
+  take reader.items
+}
+
+pub fn has_bar(items: [Item]) -> Bool { items.any(item => item is :bar(_)) }
+
+type Reader {
+  items: List<Item> = [],
+  pieces: List<Piece> = [],  // the bar that's being read
+  waiting: List<Mark> = [],  // marks inside that bar, which act at its end
+  last_bar_line: BarLine? = none,
+}
+
+fn Reader.add_mark(edit self, take mark: Mark) {
+  if @pieces.is_empty() { @items.push(:mark(mark)) } else { @waiting.push(mark) }
+}
+
+fn Reader.add_bar_line(edit self, take bar_line: BarLine) {
+  // A blank might be meant as a bar or be a slip, and a guess would put every total out.
+  if @pieces.is_empty() and @last_bar_line is some(last) and could_enclose_bar(last, bar_line) {
+    fail bar_line.written.problem(
+      "ends an empty bar. Write - for a bar without words, or remove a bar line"
+    )
+  }
+
+  @end_bar()
+  @last_bar_line = bar_line
+}
+
+// The bar line that ends one line of text may be written again to begin the next.
+fn could_enclose_bar(left: BarLine, right: BarLine) -> Bool {
+  left.written.line == right.written.line
+}
+
+fn Reader.end_bar(edit self) {
+  if @pieces.is_empty() { return }
+  @items.push(:bar(replace(edit @pieces, [])))
+  for mark in replace(edit @waiting, []) { @add_mark(mark) }
+}

@@ -1,0 +1,47 @@
+// Shows each bar in parentheses, with a fill as *, and each mark as it was typed.
+fn outline(text: Str) -> Text {
+  parse(text)
+    .map(item => match item {
+      :bar(pieces) => "({pieces.map(piece_outline).join(" ")})"
+      :mark(mark) => mark.written.text
+    })
+    .join(" ")
+}
+
+fn piece_outline(piece: Piece) -> Text {
+  if piece is :word(word) { word } else { "*" }
+}
+
+test "only bar lines divide bars" {
+  expect outline("| a b | - |\n| c |") == "(a b) (-) (c)"
+  expect outline("a|b\nc | d") == "(a) (b c) (d)"
+}
+
+test "comments, a byte-order mark and other kinds of space are skipped" {
+  expect outline("\u{feff}# a | b\r\n|\ta\u{a0}b |\r\n  # [\r\n") == "(a b)"
+}
+
+test "a mark inside a bar acts at its end, but a fill stays where it is" {
+  expect outline("| [3/4] a [Chorus] b [fill] c | [fill] |") == "[3/4] (a b * c) [Chorus] (*)"
+}
+
+test "control characters never reach the terminal" {
+  expect outline("| a\u{1b}b |") == "(a\u{fffd}b)"
+}
+
+test "a mistake is reported with its place" {
+  expect parse("| a |\n| é [fill | b [fill] |") fails Problem {
+    message: "[fill  (line 2, column 5) has no closing ]",
+  }
+
+  expect parse("| a fill] |") fails Problem { message: "fill] (line 1, column 5) has no opening [" }
+  expect parse("| a | [3/4] | b |") fails Problem {
+    message: "| (line 1, column 13) ends an empty bar. Write - for a bar without words, or remove a bar line",
+  }
+}
+
+test "a sheet needs bars" {
+  expect parse(each("", "unmarked words", "[Verse] |")) fails Problem {
+    message: "the sheet has no bars. Divide the words with bar lines, as in | one bar | another |",
+  }
+}

@@ -1,0 +1,47 @@
+// Splits a line of a sheet into bar lines, marks and words.
+import printf
+import scan { Scanner }
+import ./marks { Mark, Written }
+
+pub type Token = bar_line(BarLine) | mark(Mark) | word(Text)
+
+pub data BarLine { written: Written }
+
+pub fn split(text: Str, line: Int) -> List<Token> {
+  var tokens = List<Token>(), scanner = scan.new(text), column = 1
+  loop {
+    column += scanner.eat_chars_while(c => c.is_space()).char_count()
+    if scanner.is_at_end() { return tokens }
+    start = scanner.offset()
+    skip_token(edit scanner)
+    typed = scanner.text_since(start)
+
+    // The sheet's text ends up on a terminal, so it's made safe to print here, once.
+    safe = printf.replace_control_chars(typed.replace("\t", " "))
+    tokens.push(classify(Written { text: safe, line, column }))
+    column += typed.char_count()
+  }
+}
+
+fn skip_token(edit scanner: Scanner) {
+  if scanner.eat("[") {
+    _ = scanner.eat_chars_while(c => c is not '[' | ']' | '|')
+    _ = scanner.eat("]")
+  } else if scanner.eat("|") {
+    _ = scanner.eat("|")
+  } else {
+    _ = scanner.eat_chars_while(c => not c.is_space() and c is not '[' | '|')
+  }
+}
+
+fn classify(written: Written) -> Token {
+  text = written.text
+  if text.strip_prefix("[") is some(rest) {
+    inside = rest.strip_suffix("]") else fail written.problem("has no closing ]")
+    return :mark(marks.parse(inside, written))
+  }
+
+  if text.has(']') { fail written.problem("has no opening [") }
+  if text.has('|') { return :bar_line(BarLine { written }) }
+  :word(text)
+}
