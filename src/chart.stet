@@ -1,0 +1,72 @@
+// Lays out the practice chart.
+import ./sheet { Piece }
+import ./song { Song }
+import ./timeline { Entry, Visit }
+import ./timing { Totals }
+
+const headings: List<Text> = ["Bar", "Time", "Meter", "Tempo"]
+
+// The song is played twice, first to size the columns, so that the chart needn't fit in memory.
+pub fn write<E>(song: Song, print_line: fn(Str) fails E) {
+  widths = column_widths(song)
+  if song.title() is some(title) { print_line("{title}\n") }
+  print_line(row(widths, headings, "Words"))
+
+  var totals = Totals(), visit: Visit? = none
+  timeline.each_bar(song, entry => {
+    if entry.visit != visit {
+      print_line("")
+      if entry.visit is some(entered) { print_line(section_heading(entered)) }
+      visit = entry.visit
+    }
+
+    print_line(row(widths, cells(entry), entry.played.pieces.map(piece_text).join(" ")))
+    totals.add_bar(entry.played.setting.meter, entry.played.setting.tempo)
+  })
+
+  print_line("\nTotal: {totals}")
+}
+
+// What goes under each heading. These are all ASCII, so their sizes are their widths.
+fn cells(entry: Entry) -> List<Text> {
+  setting = entry.played.setting
+  ["{entry.number}", "{entry.start}", "{setting.meter}", "{setting.tempo}"]
+}
+
+fn column_widths(song: Song) -> List<Size> {
+  var widths: List<Size> = headings.map(heading => heading.size)
+  timeline.each_bar(song, entry => {
+    for column, cell in cells(entry) { widths[column] = max(widths[column], cell.size) }
+  })
+
+  widths
+}
+
+fn row(widths: [Size], texts: [Text], words: Str) -> Text {
+  var line = ""
+  for column, text in texts { line.add("{text.pad_start(widths[column])}  ") }
+  line + words
+}
+
+fn piece_text(piece: Piece) -> Text {
+  match piece {
+    :word(word) => word
+    :fill(_) => "[FILL]"
+  }
+}
+
+fn section_heading(visit: Visit) -> Text {
+  if visit.number == 1 { visit.name } else { "{visit.name} ({ordinal(visit.number)} time)" }
+}
+
+fn ordinal(number: Int) -> Text { "{number}{ordinal_suffix(number % 100, number % 10)}" }
+
+table ordinal_suffix(last_two_digits: Int, last_digit: Int) -> Str {
+  11..=13 | _ => "th"
+  _       | 1 => "st"
+  _       | 2 => "nd"
+  _       | 3 => "rd"
+  _       | _ => "th"
+}
+
+expect [2, 3, 4, 11, 21, 112].map(ordinal).join(" ") == "2nd 3rd 4th 11th 21st 112th"

@@ -1,0 +1,51 @@
+import server/scenarios { CommandResult, run_command }
+
+fn with_tool(scene: fn()) {
+  scenarios.run(main, autostart: false, files: [("plain.txt", plain)], scene)
+}
+
+fn printed(chart: Str) -> CommandResult { CommandResult { stdout: "{chart}\n" } }
+
+fn refused(exit_code: u8, message: Str) -> CommandResult {
+  CommandResult { exit_code, stderr: "roadmap: {message}\n" }
+}
+
+const plain = """
+  [title Plain Song]
+  | - |
+  [Verse] | one two | [3/4] three |
+  [verse] [tempo 3/8=50] [6/8] | four |
+  """
+
+test "a sheet with no directions is charted as it's written" with scenarios {
+  chart = """
+    Plain Song
+
+    Bar    Time  Meter   Tempo  Words
+      1  0:00.0    4/4     120  -
+
+    Verse
+      2  0:02.0    4/4     120  one two
+      3  0:04.0    3/4     120  three
+
+    verse (2nd time)
+      4  0:05.5    6/8  3/8=50  four
+
+    Total: 4 bars, 17 beats, 0:07.9
+    """
+  with_tool(() => {
+    expect run_command("plain.txt") == printed(chart)
+    expect run_command("-", input: plain) == printed(chart)
+  })
+}
+
+test "a sheet that can't be read prints no chart" with scenarios {
+  with_tool(() => {
+    expect run_command("x") == refused(2, "\"x\": no such file or folder")
+    expect run_command("-", input: [0xff]) == refused(1, "the sheet isn't UTF-8 text")
+    expect run_command("-", input: "| a | [Chorus] [Bridge] b |") == refused(
+      1,
+      "[Chorus] (line 1, column 7) has no bars. Write them out, or return to where they're written",
+    )
+  })
+}

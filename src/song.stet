@@ -1,0 +1,41 @@
+// A sheet whose marks have all been worked out, so that it's ready to play.
+import ./marks { Mark }
+import ./settings { Setting }
+import ./sheet { Item }
+
+pub type Song {
+  pub readonly items: List<Item>,
+  pub readonly settings: List<Setting>,  // one for each item
+}
+  claim @settings.size == @items.size
+  claim every at in 0..@items.size { settings.is_as_written(@settings[at], @items[..at]) }
+
+pub fn parse(text: Str) -> Song {
+  items = sheet.parse(text)
+  check_sections(items)
+  Song { settings: settings.find(items), items }
+}
+
+// On many lyric sheets a lone [Chorus] means "sing it again", so skipping one would lose bars.
+fn check_sections(items: [Item]) {
+  var empty: Mark? = none
+  for item in items {
+    if item is :bar(_) { empty = none }
+    if item is :mark(mark) and mark.meaning is :section(_) {
+      if empty is not none { break }
+      empty = mark
+    }
+  }
+
+  if empty is some(mark) {
+    fail mark.written.problem("has no bars. Write them out, or return to where they're written")
+  }
+}
+
+pub fn Song.title(self) -> Text? {
+  for item in @items {
+    if item is :mark(Mark { meaning: :title(title), .. }) { return title }
+  }
+
+  none
+}

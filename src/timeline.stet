@@ -1,0 +1,41 @@
+// Adds to each played bar what depends on the bars before it, such as its number and its time.
+import unicode
+import ./player { Played, Player }
+import ./settings { Section }
+import ./song { Song }
+import ./timing { Seconds, Totals }
+
+pub data Entry {
+  number: Int,
+  start: Seconds,
+  played: Played,
+  visit: Visit?,  // none before the first section
+}
+
+// One stay in a section. `number` counts the stays in sections of that name.
+pub data Visit { name: Text, number: Int }
+
+pub fn each_bar<E>(song: Song, handle: fn(Entry) fails E) {
+  var player = Player(), totals = Totals(), visits = Visits {}
+  while player.next_bar(song) is some(played) {
+    handle(Entry {
+      number: totals.bars + 1,
+      start: copy totals.time,
+      played,
+      visit: visits.enter(played),
+    })
+
+    totals.add_bar(played.setting.meter, played.setting.tempo)
+  }
+}
+
+type Visits { current: Section? = none, counts: Map<Text, Int> = Map() }
+
+fn Visits.enter(edit self, played: Played) -> Visit? {
+  is_new = played.setting.section != @current
+  @current = played.setting.section
+  section = try played.setting.section
+  edit count = @counts.get_or_insert(unicode.name_key(section.name), 0)
+  if is_new { count += 1 }
+  Visit { name: section.name, number: count }
+}
