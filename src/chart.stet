@@ -1,4 +1,5 @@
 // Lays out the practice chart.
+import ./cues { Cue }
 import ./sheet { Piece }
 import ./song { Song }
 import ./timeline { Entry, Visit }
@@ -21,6 +22,7 @@ pub fn write<E>(song: Song, print_line: fn(Str) fails E) {
     }
 
     print_line(row(widths, cells(entry), entry.played.pieces.map(piece_text).join(" ")))
+    for cue in entry.cues { print_line(remark(widths, cue_text(cue))) }
     totals.add_bar(entry.played.setting.meter, entry.played.setting.tempo)
   })
 
@@ -46,6 +48,18 @@ fn row(widths: [Size], texts: [Text], words: Str) -> Text {
   var line = ""
   for column, text in texts { line.add("{text.pad_start(widths[column])}  ") }
   line + words
+}
+
+// A line that's set in under the words.
+fn remark(widths: [Size], text: Str) -> Text {
+  " ".repeat(widths.sum(width => width + 2)) + "  {text}"
+}
+
+fn cue_text(cue: Cue) -> Text {
+  fill = if cue.fill.is_empty() { "* fill" } else { "* fill ({cue.fill})" }
+  if cue.words.is_empty() { return "{fill} before any words" }
+  text = "{fill} after \"{cue.words.join(" ")}\""
+  if cue.bars_ago > 1 { "{text}, sung {cue.bars_ago} bars earlier" } else { text }
 }
 
 fn piece_text(piece: Piece) -> Text {

@@ -49,3 +49,20 @@ test "a sheet that can't be read prints no chart" with scenarios {
     )
   })
 }
+
+test "each fill is printed with its cue" with scenarios {
+  input = "| [fill] | here we [fill: toms] go | - | [fill] |"
+  chart = """
+    Bar    Time  Meter  Tempo  Words
+      1  0:00.0    4/4    120  [FILL]
+                                 * fill before any words
+      2  0:02.0    4/4    120  here we [FILL] go
+                                 * fill (toms) after "here we"
+      3  0:04.0    4/4    120  -
+      4  0:06.0    4/4    120  [FILL]
+                                 * fill after "here we go", sung 2 bars earlier
+
+    Total: 4 bars, 16 beats, 0:08.0
+    """
+  with_tool(() => { expect run_command("-", input: input) == printed(chart) })
+}

@@ -1,5 +1,6 @@
 // Adds to each played bar what depends on the bars before it, such as its number and its time.
 import unicode
+import ./cues { Cue, Listener }
 import ./player { Played, Player }
 import ./settings { Section }
 import ./song { Song }
@@ -10,19 +11,21 @@ pub data Entry {
   start: Seconds,
   played: Played,
   visit: Visit?,  // none before the first section
+  cues: List<Cue>,
 }
 
 // One stay in a section. `number` counts the stays in sections of that name.
 pub data Visit { name: Text, number: Int }
 
 pub fn each_bar<E>(song: Song, handle: fn(Entry) fails E) {
-  var player = Player(), totals = Totals(), visits = Visits {}
+  var player = Player(), totals = Totals(), visits = Visits {}, listener = Listener()
   while player.next_bar(song) is some(played) {
     handle(Entry {
       number: totals.bars + 1,
       start: copy totals.time,
       played,
       visit: visits.enter(played),
+      cues: listener.hear(played.pieces),
     })
 
     totals.add_bar(played.setting.meter, played.setting.tempo)

@@ -1,0 +1,22 @@
+import ./sheet
+
+// Each cue's words, and how many bars ago they ended.
+fn cues_in(text: Str) -> List<Text> {
+  var listener = Listener(), cues = List<Cue>()
+  for item in sheet.parse(text) {
+    if item is :bar(pieces) { cues.append(listener.hear(pieces)) }
+  }
+
+  cues.map(cue => "{cue.words.join(" ")}:{cue.bars_ago}")
+}
+
+test "a cue is the last five words before the fill, across bar lines" {
+  expect cues_in("| a b c | d e f [fill] g [fill] | [fill] h |")
+    == ["b c d e f:0", "c d e f g:0", "c d e f g:1"]
+}
+
+test "a cue doesn't join words across a bar that has none" {
+  expect cues_in("| a b | - | % / [fill] | c [fill] |") == ["a b:2", "c:0"]
+}
+
+test "a fill can come before any words" { expect cues_in("| [fill] a |") == [":0"] }
