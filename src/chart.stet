@@ -1,11 +1,12 @@
 // Lays out the practice chart.
 import ./cues { Cue }
+import ./player { Played }
 import ./sheet { Piece }
 import ./song { Song }
 import ./timeline { Entry, Visit }
 import ./timing { Totals }
 
-const headings: List<Text> = ["Bar", "Time", "Meter", "Tempo"]
+const headings: List<Text> = ["Bar", "Time", "Meter", "Tempo", "Pass"]
 
 // The song is played twice, first to size the columns, so that the chart needn't fit in memory.
 pub fn write<E>(song: Song, print_line: fn(Str) fails E) {
@@ -21,7 +22,7 @@ pub fn write<E>(song: Song, print_line: fn(Str) fails E) {
       visit = entry.visit
     }
 
-    print_line(row(widths, cells(entry), entry.played.pieces.map(piece_text).join(" ")))
+    print_line(row(widths, cells(song, entry), entry.played.pieces.map(piece_text).join(" ")))
     for cue in entry.cues { print_line(remark(widths, cue_text(cue))) }
     totals.add_bar(entry.played.setting.meter, entry.played.setting.tempo)
   })
@@ -30,15 +31,31 @@ pub fn write<E>(song: Song, print_line: fn(Str) fails E) {
 }
 
 // What goes under each heading. These are all ASCII, so their sizes are their widths.
-fn cells(entry: Entry) -> List<Text> {
+fn cells(song: Song, entry: Entry) -> List<Text> {
   setting = entry.played.setting
-  ["{entry.number}", "{entry.start}", "{setting.meter}", "{setting.tempo}"]
+  [
+    "{entry.number}",
+    "{entry.start}",
+    "{setting.meter}",
+    "{setting.tempo}",
+    passes_text(song, entry.played),
+  ]
+}
+
+fn passes_text(song: Song, played: Played) -> Text {
+  var parts = List<Text>()
+  for pass in reverse played.passes {
+    repeat = song.repeats[pass.repeat]
+    parts.push("{pass.number} of {repeat.times}")
+  }
+
+  parts.join(", ")
 }
 
 fn column_widths(song: Song) -> List<Size> {
   var widths: List<Size> = headings.map(heading => heading.size)
   timeline.each_bar(song, entry => {
-    for column, cell in cells(entry) { widths[column] = max(widths[column], cell.size) }
+    for column, cell in cells(song, entry) { widths[column] = max(widths[column], cell.size) }
   })
 
   widths

@@ -21,15 +21,15 @@ test "a sheet with no directions is charted as it's written" with scenarios {
   chart = """
     Plain Song
 
-    Bar    Time  Meter   Tempo  Words
-      1  0:00.0    4/4     120  -
+    Bar    Time  Meter   Tempo  Pass  Words
+      1  0:00.0    4/4     120        -
 
     Verse
-      2  0:02.0    4/4     120  one two
-      3  0:04.0    3/4     120  three
+      2  0:02.0    4/4     120        one two
+      3  0:04.0    3/4     120        three
 
     verse (2nd time)
-      4  0:05.5    6/8  3/8=50  four
+      4  0:05.5    6/8  3/8=50        four
 
     Total: 4 bars, 17 beats, 0:07.9
     """
@@ -53,14 +53,14 @@ test "a sheet that can't be read prints no chart" with scenarios {
 test "each fill is printed with its cue" with scenarios {
   input = "| [fill] | here we [fill: toms] go | - | [fill] |"
   chart = """
-    Bar    Time  Meter  Tempo  Words
-      1  0:00.0    4/4    120  [FILL]
-                                 * fill before any words
-      2  0:02.0    4/4    120  here we [FILL] go
-                                 * fill (toms) after "here we"
-      3  0:04.0    4/4    120  -
-      4  0:06.0    4/4    120  [FILL]
-                                 * fill after "here we go", sung 2 bars earlier
+    Bar    Time  Meter  Tempo  Pass  Words
+      1  0:00.0    4/4    120        [FILL]
+                                       * fill before any words
+      2  0:02.0    4/4    120        here we [FILL] go
+                                       * fill (toms) after "here we"
+      3  0:04.0    4/4    120        -
+      4  0:06.0    4/4    120        [FILL]
+                                       * fill after "here we go", sung 2 bars earlier
 
     Total: 4 bars, 16 beats, 0:08.0
     """

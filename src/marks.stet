@@ -18,7 +18,15 @@ pub fn Written.problem(self, complaint: Str) -> Problem {
 
 pub data Mark { meaning: Meaning, written: Written }
 
-pub type Meaning = title(Text) | section(Text) | meter(Meter) | tempo(Tempo) | fill(Text)
+pub type Meaning =
+  | title(Text)
+  | section(Text)
+  | meter(Meter)
+  | tempo(Tempo)
+  | fill(Text)
+  | repeat_start        // |:
+  | repeat_end(Count?)  // :| and any count that's written beside it
+  | repeat(Count)       // a count, such as [repeat twice] or x3
 
 // Any other name needs the word "section", so that a misspelled direction isn't taken for one.
 const section_names: List<Text> = [
@@ -42,6 +50,8 @@ fn parse_meaning(text: Str) -> Meaning {
   if after(text, "section") is some(name) { return :section(required_name(name)) }
   if after(text, "fill") is some(note) { return :fill(note) }
   if after(text, "tempo") is some(tempo) { return :tempo(parse_tempo(tempo)) }
+  if after(text, "repeat") is some(count) { return :repeat(parse_times(count)) }
+  if is_multiplier(text) { return :repeat(parse_times(text)) }
   if is_usual_section(text) { return :section(text) }
   if text.has('/') { return :meter(parse_meter(text)) }
   fail Unreadable { hint: "isn't a known mark. If it names a section, write [section NAME]" }
@@ -90,5 +100,24 @@ fn parse_tempo(text: Str) -> Tempo {
     Tempo { per_minute }
   } else {
     Tempo { per_minute, click: parse_meter(first) }
+  }
+}
+
+// Such as x3 or 3x.
+pub fn is_multiplier(text: Str) -> Bool {
+  lower = text.lower_ascii()
+  digits = lower.strip_prefix("x") else lower.strip_suffix("x") else return false
+  not digits.is_empty() and digits.bytes.all(byte => byte.is_digit())
+}
+
+fn parse_times(text: Str) -> Count {
+  lower = text.lower_ascii()
+  if lower is "" | "twice" { return 2 }
+  if parse_count(lower.trim_suffix("times").trim_chars("x")) is some(times) and times >= 2 {
+    return times
+  }
+
+  fail Unreadable {
+    hint: "needs the number of plays in all, from 2 up, as in [repeat twice] or x3",
   }
 }

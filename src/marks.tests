@@ -21,3 +21,11 @@ test "a number that's out of range is refused" {
     each("0/4", "4/0", "-3/4", "4/", "tempo 0", "tempo 4=60", "tempo 99999999999999999999")
   ) fails Unreadable { .. }
 }
+
+test "a count is the number of plays in all" {
+  expect parse_meaning(each("repeat", "Repeat Twice", "repeat 2 times", "repeat x2", "X2", "2x"))
+    == :repeat(2)
+  expect parse_meaning(
+    each("repeat once", "x1", "x0", "repeat Chorus", "x99999999999999999999")
+  ) fails Unreadable { .. }
+}

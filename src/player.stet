@@ -3,16 +3,25 @@
 import ./settings { Setting }
 import ./sheet { Piece }
 import ./song { Song }
+import ./timing { Count }
 
 pub data Played {
   at: Size,  // the bar's position in the song's items
   pieces: List<Piece>,
   setting: Setting,
+  passes: List<Pass>,  // one for each repeat that the bar is in, from the inside out
 }
 
-pub type Player { at: Size }
+pub data Pass { repeat: Size, number: Count }
 
-pub fn Player.new() -> Player { Player { at: 0 } }
+pub type Player {
+  at: Size,
+  passes: List<Count>,  // for each repeat, the pass that it's on, or 1 if the player is outside it
+}
+
+pub fn Player.new(song: Song) -> Player {
+  Player { at: 0, passes: List.filled(song.repeats.size, 1) }
+}
 
 // Returns none when the song is over.
 pub fn Player.next_bar(edit self, song: Song) -> Played? {
@@ -24,9 +33,28 @@ pub fn Player.next_bar(edit self, song: Song) -> Played? {
 
   while @at < song.items.size {
     at = @at
-    @at += 1
-    if song.items[at] is :bar(pieces) { return Played { at, pieces, setting: song.settings[at] } }
+    passes = song.around[at].map(repeat => Pass { repeat, number: @passes[repeat] })
+    @move_to(song, at + 1, song.around[at])
+    if song.items[at] is :bar(pieces) {
+      return Played { at, pieces, setting: song.settings[at], passes }
+    }
   }
 
   none
+}
+
+// Moves on to `next`, unless one of the repeats `around` the player ends there with passes to go.
+fn Player.move_to(edit self, song: Song, next: Size, around: [Size]) {
+  @at = next
+  for id in around {
+    repeat = song.repeats[id]
+    if repeat.end != next { return }
+    if @passes[id] < repeat.times {
+      @passes[id] += 1
+      @at = repeat.start
+      return
+    }
+
+    @passes[id] = 1
+  }
 }

@@ -41,7 +41,31 @@ type Reader {
 }
 
 fn Reader.add_mark(edit self, take mark: Mark) {
-  if @pieces.is_empty() { @items.push(:mark(mark)) } else { @waiting.push(mark) }
+  if not @pieces.is_empty() {
+    @waiting.push(mark)
+  } else if not @join_count(mark) {
+    @items.push(:mark(mark))
+  }
+}
+
+// A :| and a count at the same bar line are one repeat, whichever is written first. Returns true if
+// `mark` was the second of such a pair, and has been joined to the first.
+fn Reader.join_count(edit self, mark: Mark) -> Bool {
+  if mark.meaning is not :repeat(_) | :repeat_end(_) { return false }
+  at = @items.find_last_where(shapes_repeats) else return false
+  :mark(first) = @items[at] else return false
+  @items[at] = match (first.meaning, mark.meaning) {
+    (:repeat(times), :repeat_end(none)) => :mark(Mark { ..first, meaning: :repeat_end(times) })
+    (:repeat_end(none), :repeat(times)) => :mark(Mark { ..mark, meaning: :repeat_end(times) })
+    else => return false
+  }
+
+  true
+}
+
+fn shapes_repeats(item: Item) -> Bool {
+  :mark(mark) = item else return true
+  mark.meaning is :section(_) | :repeat_start | :repeat_end(_) | :repeat(_)
 }
 
 fn Reader.add_bar_line(edit self, take bar_line: BarLine) {
@@ -53,12 +77,19 @@ fn Reader.add_bar_line(edit self, take bar_line: BarLine) {
   }
 
   @end_bar()
+  written = bar_line.written
+  if bar_line.ends_repeat() { @add_mark(Mark { meaning: :repeat_end(none), written }) }
+  if bar_line.starts_repeat() { @add_mark(Mark { meaning: :repeat_start, written }) }
   @last_bar_line = bar_line
 }
 
-// The bar line that ends one line of text may be written again to begin the next.
+// The bar line that ends one line of text may be written again to begin the next. So may one just
+// outside a repeat, and a double bar may stand beside a repeat sign.
 fn could_enclose_bar(left: BarLine, right: BarLine) -> Bool {
-  left.written.line == right.written.line
+  if left.written.line != right.written.line { return false }
+  if left.ends_repeat() and not left.starts_repeat() { return false }
+  if right.starts_repeat() and not right.ends_repeat() { return false }
+  left.is_plain() or right.is_plain()
 }
 
 fn Reader.end_bar(edit self) {

@@ -45,3 +45,7 @@ test "a sheet needs bars" {
     message: "the sheet has no bars. Divide the words with bar lines, as in | one bar | another |",
   }
 }
+
+test "repeat signs needn't have spaces around them" {
+  expect outline("|:he said: a:|b::||") == "|: (he said: a) :| (b:) :||"
+}

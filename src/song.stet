@@ -1,11 +1,14 @@
 // A sheet whose marks have all been worked out, so that it's ready to play.
 import ./marks { Mark }
+import ./repeats { Repeat }
 import ./settings { Setting }
 import ./sheet { Item }
 
 pub type Song {
   pub readonly items: List<Item>,
   pub readonly settings: List<Setting>,  // one for each item
+  pub readonly repeats: List<Repeat>,
+  pub readonly around: List<List<Size>>,  // the repeats that each item is in, from the inside out
 }
   claim @settings.size == @items.size
   claim every at in 0..@items.size { settings.is_as_written(@settings[at], @items[..at]) }
@@ -13,7 +16,13 @@ pub type Song {
 pub fn parse(text: Str) -> Song {
   items = sheet.parse(text)
   check_sections(items)
-  Song { settings: settings.find(items), items }
+  found = repeats.find(items)
+  Song {
+    settings: settings.find(items),
+    around: repeats.around_each(found, items.size),
+    repeats: found,
+    items,
+  }
 }
 
 // On many lyric sheets a lone [Chorus] means "sing it again", so skipping one would lose bars.

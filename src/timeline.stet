@@ -18,7 +18,7 @@ pub data Entry {
 pub data Visit { name: Text, number: Int }
 
 pub fn each_bar<E>(song: Song, handle: fn(Entry) fails E) {
-  var player = Player(), totals = Totals(), visits = Visits {}, listener = Listener()
+  var player = Player(song), totals = Totals(), visits = Visits {}, listener = Listener()
   while player.next_bar(song) is some(played) {
     handle(Entry {
       number: totals.bars + 1,

@@ -5,7 +5,12 @@ import ./marks { Mark, Written }
 
 pub type Token = bar_line(BarLine) | mark(Mark) | word(Text)
 
+// One of | || |: :| and :|: where a repeat sign's line may be doubled too.
 pub data BarLine { written: Written }
+
+pub fn BarLine.is_plain(self) -> Bool { @written.text == "|" }
+pub fn BarLine.ends_repeat(self) -> Bool { @written.text.starts_with(":") }
+pub fn BarLine.starts_repeat(self) -> Bool { @written.text.ends_with(":") }
 
 pub fn split(text: Str, line: Int) -> List<Token> {
   var tokens = List<Token>(), scanner = scan.new(text), column = 1
@@ -27,10 +32,15 @@ fn skip_token(edit scanner: Scanner) {
   if scanner.eat("[") {
     _ = scanner.eat_chars_while(c => c is not '[' | ']' | '|')
     _ = scanner.eat("]")
-  } else if scanner.eat("|") {
+  } else if scanner.eat("|") or scanner.eat(":|") {
     _ = scanner.eat("|")
+    _ = scanner.eat(":")
   } else {
-    _ = scanner.eat_chars_while(c => not c.is_space() and c is not '[' | '|')
+    var ahead = copy scanner
+    word = ahead.eat_chars_while(c => not c.is_space() and c is not '[' | '|')
+
+    // A colon that touches a bar line is part of a repeat sign.
+    _ = scanner.eat(if ahead.peek() == '|' { word.trim_suffix(":") } else { word })
   }
 }
 
@@ -43,5 +53,6 @@ fn classify(written: Written) -> Token {
 
   if text.has(']') { fail written.problem("has no opening [") }
   if text.has('|') { return :bar_line(BarLine { written }) }
-  :word(text)
+  bare = text.trim_prefix("(").trim_suffix(")")
+  if marks.is_multiplier(bare) { :mark(marks.parse(bare, written)) } else { :word(text) }
 }
