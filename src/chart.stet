@@ -46,7 +46,8 @@ fn passes_text(song: Song, played: Played) -> Text {
   var parts = List<Text>()
   for pass in reverse played.passes {
     repeat = song.repeats[pass.repeat]
-    parts.push("{pass.number} of {repeat.times}")
+    prefix = if repeat.endings.any(ending => ending.holds(played.at)) { "ending " } else { "" }
+    parts.push("{prefix}{pass.number} of {repeat.times}")
   }
 
   parts.join(", ")

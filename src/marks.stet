@@ -24,9 +24,13 @@ pub type Meaning =
   | meter(Meter)
   | tempo(Tempo)
   | fill(Text)
-  | repeat_start        // |:
-  | repeat_end(Count?)  // :| and any count that's written beside it
-  | repeat(Count)       // a count, such as [repeat twice] or x3
+  | repeat_start          // |:
+  | repeat_end(Count?)    // :| and any count that's written beside it
+  | repeat(Count)         // a count, such as [repeat twice] or x3
+  | ending(List<Passes>)  // [1.] or [1-3, 5.]
+  | double_bar            // ||
+
+pub data Passes { first: Count, last: Count } where first <= last
 
 // Any other name needs the word "section", so that a misspelled direction isn't taken for one.
 const section_names: List<Text> = [
@@ -52,6 +56,11 @@ fn parse_meaning(text: Str) -> Meaning {
   if after(text, "tempo") is some(tempo) { return :tempo(parse_tempo(tempo)) }
   if after(text, "repeat") is some(count) { return :repeat(parse_times(count)) }
   if is_multiplier(text) { return :repeat(parse_times(text)) }
+  if after(text, "ending") is some(passes) { return :ending(parse_passes(passes)) }
+  if text.strip_suffix(".") is some(passes) and text[0].is_digit() {
+    return :ending(parse_passes(passes))
+  }
+
   if is_usual_section(text) { return :section(text) }
   if text.has('/') { return :meter(parse_meter(text)) }
   fail Unreadable { hint: "isn't a known mark. If it names a section, write [section NAME]" }
@@ -120,4 +129,17 @@ fn parse_times(text: Str) -> Count {
   fail Unreadable {
     hint: "needs the number of plays in all, from 2 up, as in [repeat twice] or x3",
   }
+}
+
+fn parse_passes(text: Str) -> List<Passes> { text.split(',').map(range => parse_range(range)) }
+
+fn parse_range(text: Str) -> Passes {
+  (low, high) = text.cut('-')
+  if parse_count(low) is some(first)
+      and parse_count(high else low) is some(last)
+      and first <= last {
+    return Passes { first, last }
+  }
+
+  fail Unreadable { hint: "needs passes from 1 up, as in [1.], [1,3.] or [1-3.]" }
 }

@@ -29,3 +29,9 @@ test "a count is the number of plays in all" {
     each("repeat once", "x1", "x0", "repeat Chorus", "x99999999999999999999")
   ) fails Unreadable { .. }
 }
+
+test "an ending lists its passes" {
+  expect parse_meaning(each("1-3, 5.", "ending 1-3,5"))
+    == :ending([Passes { first: 1, last: 3 }, Passes { first: 5, last: 5 }])
+  expect parse_meaning(each("0.", "3-1.", "1,.", "ending")) fails Unreadable { .. }
+}

@@ -33,6 +33,7 @@ pub fn Player.next_bar(edit self, song: Song) -> Played? {
 
   while @at < song.items.size {
     at = @at
+    if @skip_ending(song) { continue }
     passes = song.around[at].map(repeat => Pass { repeat, number: @passes[repeat] })
     @move_to(song, at + 1, song.around[at])
     if song.items[at] is :bar(pieces) {
@@ -41,6 +42,21 @@ pub fn Player.next_bar(edit self, song: Song) -> Played? {
   }
 
   none
+}
+
+// If the player has come to an ending for another pass, moves past it and returns true.
+fn Player.skip_ending(edit self, song: Song) -> Bool {
+  around = song.around[@at]
+  for depth, id in around {
+    for ending in song.repeats[id].endings {
+      if ending.holds(@at) and not ending.is_for(@passes[id]) {
+        @move_to(song, ending.end, around[depth..])
+        return true
+      }
+    }
+  }
+
+  false
 }
 
 // Moves on to `next`, unless one of the repeats `around` the player ends there with passes to go.

@@ -1,10 +1,11 @@
-// Matches up a sheet's repeat signs.
-import ./marks { Mark, Written }
+// Matches up a sheet's repeat signs and alternate endings.
+import ./endings { Ending }
+import ./marks { Mark, Meaning, Passes, Written }
 import ./sheet { Item }
 import ./timing { Count }
 
-// The items from `start` up to `end` are played `times` times.
-pub data Repeat { start: Size, end: Size, times: Count }
+// The items from `start` up to `end`, which include the endings, are gone through `times` times.
+pub data Repeat { start: Size, end: Size, times: Count, endings: List<Ending> }
 
 // Returns the repeats in the order that they end, so an inner one comes before those around it.
 pub fn find(items: [Item]) -> List<Repeat> {
@@ -13,12 +14,26 @@ pub fn find(items: [Item]) -> List<Repeat> {
     if item is :mark(mark) { finder.read(at, mark) }
   }
 
-  if finder.open.last() is some(open) { fail open.written.problem("has no :| to close it") }
+  if finder.stage() == :last_ending { finder.leave_last_ending(items.size) }
+  if finder.open.last() is some(open) {
+    if open.endings.last() is some(ending) { fail endings.needs_close(ending) }
+    fail open.written.problem("has no :| to close it")
+  }
+
   take finder.found
 }
 
 // A repeat whose end hasn't been reached yet.
-data Open { start: Size, written: Written, times: Count? = none }
+data Open {
+  start: Size,
+  written: Written,
+  times: Count? = none,
+  endings: List<Ending> = [],
+  stage: Stage = :body,
+}
+
+// An early ending has to be closed by :| but the last one may just run on into the song.
+type Stage = body | early_ending | between_endings | last_ending
 
 type Finder {
   items: [Item],
@@ -27,14 +42,57 @@ type Finder {
   section_start: Size = 0,
 }
 
+fn Finder.stage(self) -> Stage? { @open.last()?.stage }
+
 fn Finder.read(edit self, at: Size, mark: Mark) {
+  if @stops_last_ending(at, mark.meaning) { @leave_last_ending(at) }
   match mark.meaning {
     :section(_) => @section_start = at
     :repeat_start => @open.push(Open { start: at, written: mark.written })
     :repeat_end(times) => @close(at, mark.written, times)
+    :repeat(_) if @stage() == :last_ending =>
+      fail mark.written.problem("is inside a last ending. Close that with :| or || first")
     :repeat(times) => @close(at, mark.written, times)
+    :ending(passes) => @begin_ending(at, mark.written, passes)
     else => {}
   }
+}
+
+fn Finder.stops_last_ending(self, at: Size, meaning: Meaning) -> Bool {
+  open = @open.last() else return false
+  ending = open.endings.last() else return false
+  open.stage == :last_ending
+    and meaning is :double_bar | :section(_) | :repeat_start | :ending(_)
+    and sheet.has_bar(@items[ending.start..at])
+}
+
+fn Finder.leave_last_ending(edit self, at: Size) {
+  open = @open.pop() else panic("an ending is inside an open repeat")
+  @finish(open, at)
+}
+
+fn Finder.begin_ending(edit self, at: Size, written: Written, passes: [Passes]) {
+  var open = @open.pop() else @open_at_section(written, is_counted: false)
+  if edit open.endings.last() is some(previous) {
+    if not previous.goes_back { fail endings.needs_close(previous) }
+    previous.end = at
+  }
+
+  open.endings.push(Ending { start: at, end: at, passes, written })
+  is_early = open.stage == :body or @has_later_ending(open, at)
+  open.stage = if is_early { :early_ending } else { :last_ending }
+  @open.push(open)
+}
+
+// The sheet's next ending belongs to another repeat if this one already has any of its passes.
+fn Finder.has_later_ending(self, open: Open, at: Size) -> Bool {
+  for item in @items[at + 1..] {
+    if item is :mark(Mark { meaning: :ending(passes), .. }) {
+      return not open.endings.any(ending => ending.shares_pass(passes))
+    }
+  }
+
+  false
 }
 
 fn Finder.close(edit self, at: Size, written: Written, times: Count?) {
@@ -43,8 +101,30 @@ fn Finder.close(edit self, at: Size, written: Written, times: Count?) {
     fail written.problem("has no bars to repeat. It goes after them")
   }
 
-  open.times = times
-  @finish(open, at + 1)
+  if times is some(count) {
+    if open.times is some(earlier) and earlier != count {
+      fail written.problem("has a count of {count}, but an earlier ending has {earlier}")
+    }
+
+    open.times = count
+  }
+
+  if edit open.endings.last() is some(ending) { ending.goes_back = true }
+  if open.stage != :body and @is_ending_next(at) {
+    open.stage = :between_endings
+    @open.push(open)
+  } else {
+    @finish(open, at + 1)
+  }
+}
+
+fn Finder.is_ending_next(self, at: Size) -> Bool {
+  for item in @items[at + 1..] {
+    if item is :mark(Mark { meaning: :section(_), .. }) { continue }
+    if sheet.shapes_repeats(item) { return item is :mark(Mark { meaning: :ending(_), .. }) }
+  }
+
+  false
 }
 
 // With no |: a repeat goes back to the start of its section. That's refused if it would land inside
@@ -59,8 +139,21 @@ fn Finder.open_at_section(self, written: Written, is_counted: Bool) -> Open {
   Open { start: @section_start, written }
 }
 
-fn Finder.finish(edit self, open: Open, end: Size) {
-  @found.push(Repeat { start: open.start, end, times: open.times else 2 })
+fn Finder.finish(edit self, take open: Open, end: Size) {
+  if edit open.endings.last() is some(last) { last.end = end }
+  for ending in open.endings {
+    if not sheet.has_bar(@items[ending.start..ending.end]) {
+      fail ending.written.problem("has no bars. It goes just after a bar line")
+    }
+  }
+
+  times = if open.stage == :body {
+    open.times else 2
+  } else {
+    endings.count_passes(open.endings, open.times)
+  }
+
+  @found.push(Repeat { start: open.start, end, times, endings: open.endings })
 }
 
 // For each of a sheet's items, lists the positions in `repeats` of those that it's inside.

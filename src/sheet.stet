@@ -63,9 +63,10 @@ fn Reader.join_count(edit self, mark: Mark) -> Bool {
   true
 }
 
-fn shapes_repeats(item: Item) -> Bool {
+// False for a mark that makes no difference to what's repeated, such as a meter.
+pub fn shapes_repeats(item: Item) -> Bool {
   :mark(mark) = item else return true
-  mark.meaning is :section(_) | :repeat_start | :repeat_end(_) | :repeat(_)
+  mark.meaning is :section(_) | :repeat_start | :repeat_end(_) | :repeat(_) | :ending(_)
 }
 
 fn Reader.add_bar_line(edit self, take bar_line: BarLine) {
@@ -78,6 +79,7 @@ fn Reader.add_bar_line(edit self, take bar_line: BarLine) {
 
   @end_bar()
   written = bar_line.written
+  if bar_line.is_double() { @add_mark(Mark { meaning: :double_bar, written }) }
   if bar_line.ends_repeat() { @add_mark(Mark { meaning: :repeat_end(none), written }) }
   if bar_line.starts_repeat() { @add_mark(Mark { meaning: :repeat_start, written }) }
   @last_bar_line = bar_line

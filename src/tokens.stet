@@ -9,6 +9,7 @@ pub type Token = bar_line(BarLine) | mark(Mark) | word(Text)
 pub data BarLine { written: Written }
 
 pub fn BarLine.is_plain(self) -> Bool { @written.text == "|" }
+pub fn BarLine.is_double(self) -> Bool { @written.text == "||" }
 pub fn BarLine.ends_repeat(self) -> Bool { @written.text.starts_with(":") }
 pub fn BarLine.starts_repeat(self) -> Bool { @written.text.ends_with(":") }
 

@@ -1,0 +1,69 @@
+// Alternate endings, and the rules for a set of them.
+import ./marks { Passes, Written }
+import ./timing { Count }
+
+// The items from `start` up to `end` are played only on `passes`.
+pub data Ending {
+  start: Size,
+  end: Size,
+  passes: List<Passes>,
+  written: Written,
+  goes_back: Bool = false,  // it's closed by :|
+}
+
+pub fn Ending.holds(self, at: Size) -> Bool { @start <= at < @end }
+
+pub fn Ending.is_for(self, pass: Count) -> Bool {
+  @passes.any(range => range.first <= pass <= range.last)
+}
+
+pub fn Ending.shares_pass(self, others: [Passes]) -> Bool {
+  @passes.any(own => others.any(other => own.first <= other.last and other.first <= own.last))
+}
+
+// Returns how many passes a repeat with these endings has. `count` is the number that's written.
+pub fn count_passes(endings: [Ending], count: Count?) -> Count {
+  require not endings.is_empty()
+
+  highest = highest_pass(endings)
+  final = endings[endings.size - 1]
+  if not final.goes_back and final.passes != [Passes { first: highest, last: highest }] {
+    fail needs_close(final)
+  }
+
+  if count == highest or (count is none and not final.goes_back) { return highest }
+
+  // Every ending goes back, so there's one more pass, which has no ending.
+  with_extra =
+    highest.checked_add(1) else fail final.written.problem("has too many passes to count")
+  if count is some(written) and (written != with_extra or not final.goes_back) {
+    fail final.written.problem(
+      "completes endings for {highest} passes, but the repeat's count is {written}"
+    )
+  }
+
+  with_extra
+}
+
+pub fn needs_close(ending: Ending) -> marks.Problem {
+  ending.written.problem("needs a :| at its end")
+}
+
+// Fails unless each pass up to the highest has exactly one ending.
+fn highest_pass(endings: [Ending]) -> Count {
+  ranges = endings.flat_map(ending => ending.passes.map(range => (range, ending.written)))
+  var covered = 0
+  for (range, written) in ranges.sorted_by(((range, _)) => range.first) {
+    if range.first <= covered {
+      fail written.problem("is a second ending for pass {range.first}")
+    }
+
+    if range.first > covered + 1 {
+      fail written.problem("leaves pass {covered + 1} without an ending")
+    }
+
+    covered = range.last
+  }
+
+  covered
+}
