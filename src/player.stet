@@ -31,6 +31,20 @@ pub fn Player.next_bar(edit self, song: Song) -> Played? {
       and settings.is_as_written(played.setting, song.items[..played.at])
   }
 
+  // A bar in an alternate ending is played only on a pass that the ending's mark lists.
+  claim if result is some(played) {
+    every id in 0..song.repeats.size {
+      every ending in song.repeats[id].endings {
+        if ending.start <= played.at < ending.end {
+          any pass in played.passes {
+            pass.repeat == id
+              and any range in ending.passes { range.first <= pass.number <= range.last }
+          }
+        }
+      }
+    }
+  }
+
   while @at < song.items.size {
     at = @at
     if @skip_ending(song) { continue }
@@ -46,6 +60,14 @@ pub fn Player.next_bar(edit self, song: Song) -> Played? {
 
 // If the player has come to an ending for another pass, moves past it and returns true.
 fn Player.skip_ending(edit self, song: Song) -> Bool {
+  claim if not result {
+    identical(self, old self) and every id in song.around[@at] {
+      id < song.repeats.size and every ending in song.repeats[id].endings {
+        if ending.holds(@at) { id < @passes.size and ending.is_for(@passes[id]) }
+      }
+    }
+  }
+
   around = song.around[@at]
   for depth, id in around {
     for ending in song.repeats[id].endings {

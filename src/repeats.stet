@@ -6,6 +6,7 @@ import ./timing { Count }
 
 // The items from `start` up to `end`, which include the endings, are gone through `times` times.
 pub data Repeat { start: Size, end: Size, times: Count, endings: List<Ending> }
+  where every ending in endings { start <= ending.start and ending.end <= end }
 
 // Returns the repeats in the order that they end, so an inner one comes before those around it.
 pub fn find(items: [Item]) -> List<Repeat> {
@@ -156,11 +157,28 @@ fn Finder.finish(edit self, take open: Open, end: Size) {
   @found.push(Repeat { start: open.start, end, times, endings: open.endings })
 }
 
+pub spec fn lists_every_repeat(around: [List<Size>], repeats: [Repeat]) -> Bool {
+  every id in 0..repeats.size {
+    every at in 0..around.size {
+      if repeats[id].start <= at < repeats[id].end { around[at].has(id) }
+    }
+  }
+}
+
 // For each of a sheet's items, lists the positions in `repeats` of those that it's inside.
 pub fn around_each(repeats: [Repeat], item_count: Size) -> List<List<Size>> {
+  claim result.size == item_count and lists_every_repeat(result, repeats)
+
   var around = List.filled(item_count, List<Size>())
   for id, repeat in repeats {
-    for at in repeat.start..repeat.end { around[at].push(id) }
+    invariant around.size == item_count and lists_every_repeat(around, repeats[..id])
+
+    for at in repeat.start..repeat.end {
+      invariant around.size == item_count and lists_every_repeat(around, repeats[..id])
+      invariant every done in repeat.start..at { done < item_count and around[done].has(id) }
+
+      around[at].push(id)
+    }
   }
 
   around

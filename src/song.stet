@@ -12,6 +12,7 @@ pub type Song {
 }
   claim @settings.size == @items.size
   claim every at in 0..@items.size { settings.is_as_written(@settings[at], @items[..at]) }
+  claim @around.size == @items.size and repeats.lists_every_repeat(@around, @repeats)
 
 pub fn parse(text: Str) -> Song {
   items = sheet.parse(text)
