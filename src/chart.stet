@@ -1,5 +1,6 @@
 // Lays out the practice chart.
 import ./cues { Cue }
+import ./directions { Jump }
 import ./player { Played }
 import ./sheet { Piece }
 import ./song { Song }
@@ -9,13 +10,14 @@ import ./timing { Totals }
 const headings: List<Text> = ["Bar", "Time", "Meter", "Tempo", "Pass"]
 
 // The song is played twice, first to size the columns, so that the chart needn't fit in memory.
-pub fn write<E>(song: Song, print_line: fn(Str) fails E) {
-  widths = column_widths(song)
+pub fn write<E>(song: Song, jumps: [Jump], print_line: fn(Str) fails E) {
+  widths = column_widths(song, jumps)
   if song.title() is some(title) { print_line("{title}\n") }
   print_line(row(widths, headings, "Words"))
 
   var totals = Totals(), visit: Visit? = none
-  timeline.each_bar(song, entry => {
+  timeline.each_bar(song, jumps, entry => {
+    for jump in entry.played.jumps { print_line(remark(widths, "-> {jump.text}")) }
     if entry.visit != visit {
       print_line("")
       if entry.visit is some(entered) { print_line(section_heading(entered)) }
@@ -46,16 +48,16 @@ fn passes_text(song: Song, played: Played) -> Text {
   var parts = List<Text>()
   for pass in reverse played.passes {
     repeat = song.repeats[pass.repeat]
-    prefix = if repeat.endings.any(ending => ending.holds(played.at)) { "ending " } else { "" }
+    prefix = if repeat.ending_at(played.at) is not none { "ending " } else { "" }
     parts.push("{prefix}{pass.number} of {repeat.times}")
   }
 
   parts.join(", ")
 }
 
-fn column_widths(song: Song) -> List<Size> {
+fn column_widths(song: Song, jumps: [Jump]) -> List<Size> {
   var widths: List<Size> = headings.map(heading => heading.size)
-  timeline.each_bar(song, entry => {
+  timeline.each_bar(song, jumps, entry => {
     for column, cell in cells(song, entry) { widths[column] = max(widths[column], cell.size) }
   })
 

@@ -2,6 +2,7 @@
 import cli
 import io
 import ./chart
+import ./directions
 import ./song
 
 // Unfolds the repeats, endings and jumps in a lyric sheet into a bar-by-bar practice chart.
@@ -23,7 +24,8 @@ fn main() -> u8 {
 
   text = bytes.utf8() else return report(bad_sheet, "the sheet isn't UTF-8 text")
   parsed = song.parse(text) catch problem { return report(bad_sheet, problem.message) }
-  io.with_stdout(add => chart.write(parsed, line => add("{line}\n"))) catch e {
+  jumps = directions.follow(parsed) catch problem { return report(bad_sheet, problem.message) }
+  io.with_stdout(add => chart.write(parsed, jumps, line => add("{line}\n"))) catch e {
     return report(lost_output, "the chart is incomplete: {e}")
   }
 

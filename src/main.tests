@@ -66,3 +66,27 @@ test "each fill is printed with its cue" with scenarios {
     """
   with_tool(() => { expect run_command("-", input: input) == printed(chart) })
 }
+
+fn endless(lines: [Text]) -> CommandResult {
+  advice = "Use [return to NAME] to go back just once, or leave the loop by [fine] or [to coda]."
+  refused(1, "these directions would loop forever:\n  {lines.join("\n  ")}\n{advice}")
+}
+
+test "a loop is reported with just the marks that are responsible" with scenarios {
+  input = """
+    [Intro] | a | [D.C.]
+    [Verse] |: b :|x1000000000000 [go to chorus]
+    [Chorus] | c | [go to verse]
+    [Outro] | d | [D.C.]
+    """
+  with_tool(() => {
+    expect run_command("-", input: input) == endless([
+      "[go to chorus] (line 2, column 31) leads to [Chorus] (line 3, column 1)",
+      "[go to verse] (line 3, column 16) leads to [Verse] (line 2, column 1)",
+    ])
+    expect run_command("-", input: "a | [go to top]")
+      == endless(["[go to top] (line 1, column 5) leads to the top"])
+    expect run_command("-", input: "[Coda] a | [to coda] b | [D.C. al coda]")
+      == endless(["[to coda] (line 1, column 12) leads to [Coda] (line 1, column 1)"])
+  })
+}

@@ -29,6 +29,18 @@ pub type Meaning =
   | repeat(Count)         // a count, such as [repeat twice] or x3
   | ending(List<Passes>)  // [1.] or [1-3, 5.]
   | double_bar            // ||
+  | segno
+  | direction(Direction)
+
+// `until` is what follows "al", as in [D.S. al coda].
+pub data Direction { kind: Kind, target: Target, until: Target? = none }
+
+pub type Kind =
+  | return_once  // [return to X], [D.C.] and [D.S.]
+  | go_always    // [go to X]
+  | way_out      // [to X] and [fine]
+
+pub type Target = top | segno | fine | section(Text)
 
 pub data Passes { first: Count, last: Count } where first <= last
 
@@ -51,7 +63,7 @@ data Unreadable { hint: Text }
 
 fn parse_meaning(text: Str) -> Meaning {
   if after(text, "title") is some(title) { return :title(required_name(title)) }
-  if after(text, "section") is some(name) { return :section(required_name(name)) }
+  if after(text, "section") is some(name) { return :section(section_name(name)) }
   if after(text, "fill") is some(note) { return :fill(note) }
   if after(text, "tempo") is some(tempo) { return :tempo(parse_tempo(tempo)) }
   if after(text, "repeat") is some(count) { return :repeat(parse_times(count)) }
@@ -61,6 +73,8 @@ fn parse_meaning(text: Str) -> Meaning {
     return :ending(parse_passes(passes))
   }
 
+  if text.equals_no_case_ascii("segno") { return :segno }
+  if parse_direction(text.lower_ascii()) is some(direction) { return :direction(direction) }
   if is_usual_section(text) { return :section(text) }
   if text.has('/') { return :meter(parse_meter(text)) }
   fail Unreadable { hint: "isn't a known mark. If it names a section, write [section NAME]" }
@@ -77,6 +91,14 @@ fn after(text: Str, keyword: Str) -> Text? {
 fn required_name(name: Str) -> Text {
   if name.is_empty() { fail Unreadable { hint: "needs a name" } }
   name
+}
+
+fn section_name(name: Str) -> Text {
+  if parse_target(name) is not :section(_) {
+    fail Unreadable { hint: "needs another name, since directions use this one" }
+  }
+
+  required_name(name)
 }
 
 // A usual name, and perhaps a number, as in "Verse 2".
@@ -142,4 +164,36 @@ fn parse_range(text: Str) -> Passes {
   }
 
   fail Unreadable { hint: "needs passes from 1 up, as in [1.], [1,3.] or [1-3.]" }
+}
+
+fn parse_direction(text: Str) -> Direction? {
+  if text == "fine" { return Direction { kind: :way_out, target: :fine } }
+  if after(text, "to") is some(name) {
+    return Direction { kind: :way_out, target: parse_target(name) }
+  }
+
+  (jump, way_out) = text.cut_text(" al ")
+  until = way_out.map(name => parse_target(name))
+  if after(jump, "go to") is some(name) {
+    return Direction { kind: :go_always, target: parse_target(name), until }
+  }
+
+  target: Target = match jump.replace(".", "") {
+    "dc" | "da capo" => :top
+    "ds" | "dal segno" => :segno
+    else => parse_target(try after(jump, "return to"))
+  }
+
+  Direction { kind: :return_once, target, until }
+}
+
+// Names match whatever their case, and with or without "the".
+pub fn parse_target(name: Str) -> Target {
+  key = unicode.name_key(name)
+  match key.trim_prefix("the ") {
+    "top" => :top
+    "segno" => :segno
+    "fine" => :fine
+    other => :section(other)
+  }
 }

@@ -1,5 +1,9 @@
 // Goes through a song in playing order. It keeps no history, so a long song costs no more memory
 // than its sheet does.
+import ./directions { Jump }
+import ./marks { Written }
+import ./places { Place }
+import ./repeats { Pass }
 import ./settings { Setting }
 import ./sheet { Piece }
 import ./song { Song }
@@ -9,18 +13,18 @@ pub data Played {
   at: Size,  // the bar's position in the song's items
   pieces: List<Piece>,
   setting: Setting,
-  passes: List<Pass>,  // one for each repeat that the bar is in, from the inside out
+  passes: List<Pass>,    // one for each repeat that the bar is in, from the inside out
+  jumps: List<Written>,  // those taken since the bar before
 }
-
-pub data Pass { repeat: Size, number: Count }
 
 pub type Player {
   at: Size,
   passes: List<Count>,  // for each repeat, the pass that it's on, or 1 if the player is outside it
+  jumps: List<Jump>,    // those still to take, with the next one last
 }
 
-pub fn Player.new(song: Song) -> Player {
-  Player { at: 0, passes: List.filled(song.repeats.size, 1) }
+pub fn Player.new(song: Song, jumps: [Jump]) -> Player {
+  Player { at: 0, passes: List.filled(song.repeats.size, 1), jumps: jumps.reversed() }
 }
 
 // Returns none when the song is over.
@@ -45,17 +49,33 @@ pub fn Player.next_bar(edit self, song: Song) -> Played? {
     }
   }
 
+  var jumps = List<Written>()
   while @at < song.items.size {
     at = @at
     if @skip_ending(song) { continue }
     passes = song.around[at].map(repeat => Pass { repeat, number: @passes[repeat] })
+    if @take_jump(Place { at, passes }) is some(jump) {
+      jumps.push(jump)
+      continue
+    }
+
     @move_to(song, at + 1, song.around[at])
     if song.items[at] is :bar(pieces) {
-      return Played { at, pieces, setting: song.settings[at], passes }
+      return Played { at, pieces, setting: song.settings[at], passes, jumps }
     }
   }
 
   none
+}
+
+// If the next jump starts from `here`, takes it and returns its mark.
+fn Player.take_jump(edit self, here: Place) -> Written? {
+  if @jumps.last()?.from != here { return none }
+  jump = try @jumps.pop()
+  for pass in here.passes { @passes[pass.repeat] = 1 }
+  for pass in jump.to.passes { @passes[pass.repeat] = pass.number }
+  @at = jump.to.at
+  jump.written
 }
 
 // If the player has come to an ending for another pass, moves past it and returns true.

@@ -8,6 +8,20 @@ import ./timing { Count }
 pub data Repeat { start: Size, end: Size, times: Count, endings: List<Ending> }
   where every ending in endings { start <= ending.start and ending.end <= end }
 
+// One time through a repeat, which is given by its position among the song's repeats.
+pub data Pass { repeat: Size, number: Count }
+
+pub fn Repeat.ending_at(self, at: Size) -> read Ending? {
+  @endings.first_where(ending => ending.holds(at))
+}
+
+// The first and the last of the passes that play the item `at`.
+pub fn Repeat.passes_at(self, at: Size) -> Passes {
+  ending = @ending_at(at) else return Passes { first: 1, last: @times }
+  ranges = ending.passes.sorted_by(range => range.first)
+  Passes { first: ranges[0].first, last: ranges[ranges.size - 1].last }
+}
+
 // Returns the repeats in the order that they end, so an inner one comes before those around it.
 pub fn find(items: [Item]) -> List<Repeat> {
   var finder = Finder { items }

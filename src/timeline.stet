@@ -1,6 +1,7 @@
 // Adds to each played bar what depends on the bars before it, such as its number and its time.
-import unicode
 import ./cues { Cue, Listener }
+import ./directions { Jump }
+import ./marks { Target }
 import ./player { Played, Player }
 import ./settings { Section }
 import ./song { Song }
@@ -14,11 +15,12 @@ pub data Entry {
   cues: List<Cue>,
 }
 
-// One stay in a section. `number` counts the stays in sections of that name.
+// One stay in a section, which lasts until a jump or another section. `number` counts the stays in
+// sections of that name.
 pub data Visit { name: Text, number: Int }
 
-pub fn each_bar<E>(song: Song, handle: fn(Entry) fails E) {
-  var player = Player(song), totals = Totals(), visits = Visits {}, listener = Listener()
+pub fn each_bar<E>(song: Song, jumps: [Jump], handle: fn(Entry) fails E) {
+  var player = Player(song, jumps), totals = Totals(), visits = Visits {}, listener = Listener()
   while player.next_bar(song) is some(played) {
     handle(Entry {
       number: totals.bars + 1,
@@ -32,13 +34,13 @@ pub fn each_bar<E>(song: Song, handle: fn(Entry) fails E) {
   }
 }
 
-type Visits { current: Section? = none, counts: Map<Text, Int> = Map() }
+type Visits { current: Section? = none, counts: Map<Target, Int> = Map() }
 
 fn Visits.enter(edit self, played: Played) -> Visit? {
-  is_new = played.setting.section != @current
+  is_new = played.setting.section != @current or not played.jumps.is_empty()
   @current = played.setting.section
   section = try played.setting.section
-  edit count = @counts.get_or_insert(unicode.name_key(section.name), 0)
+  edit count = @counts.get_or_insert(marks.parse_target(section.name), 0)
   if is_new { count += 1 }
   Visit { name: section.name, number: count }
 }
