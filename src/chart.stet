@@ -1,23 +1,26 @@
 // Lays out the practice chart.
 import ./cues { Cue }
-import ./directions { Jump }
 import ./player { Played }
 import ./sheet { Piece }
 import ./song { Song }
-import ./timeline { Entry, Visit }
+import ./stretch { Stretch }
+import ./timeline { Entry, Timeline, Visit }
 import ./timing { Totals }
 
 const headings: List<Text> = ["Bar", "Time", "Meter", "Tempo", "Pass"]
 
 // The song is played twice, first to size the columns, so that the chart needn't fit in memory.
-pub fn write<E>(song: Song, jumps: [Jump], print_line: fn(Str) fails E) {
-  widths = column_widths(song, jumps)
+pub fn write<E>(song: Song, timeline: Timeline, stretch: Stretch, print_line: fn(Str) fails E) {
+  widths = column_widths(song, timeline, stretch)
   if song.title() is some(title) { print_line("{title}\n") }
   print_line(row(widths, headings, "Words"))
 
   var totals = Totals(), visit: Visit? = none
-  timeline.each_bar(song, jumps, entry => {
-    for jump in entry.played.jumps { print_line(remark(widths, "-> {jump.text}")) }
+  stretch.each_bar(timeline, entry => {
+    if entry.number > stretch.first {
+      for jump in entry.played.jumps { print_line(remark(widths, "-> {jump.text}")) }
+    }
+
     if entry.visit != visit {
       print_line("")
       if entry.visit is some(entered) { print_line(section_heading(entered)) }
@@ -55,9 +58,9 @@ fn passes_text(song: Song, played: Played) -> Text {
   parts.join(", ")
 }
 
-fn column_widths(song: Song, jumps: [Jump]) -> List<Size> {
+fn column_widths(song: Song, timeline: Timeline, stretch: Stretch) -> List<Size> {
   var widths: List<Size> = headings.map(heading => heading.size)
-  timeline.each_bar(song, jumps, entry => {
+  stretch.each_bar(timeline, entry => {
     for column, cell in cells(song, entry) { widths[column] = max(widths[column], cell.size) }
   })
 

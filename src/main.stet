@@ -4,13 +4,21 @@ import io
 import ./chart
 import ./directions
 import ./song
+import ./stretch { Point }
+import ./timeline { Timeline }
 
 // Unfolds the repeats, endings and jumps in a lyric sheet into a bar-by-bar practice chart.
 data Options {
   sheet: cli.FileOrDash,  // the marked lyric sheet, or - for standard input
-}
+  // start at this bar or section, such as 17, Chorus, or Chorus:2 for its second time
+  from: Point?,
+  to: Point?,    // stop after this bar or section
+  only: Point?,  // print just this bar or section
+} where only is none or (from is none and to is none), "--only can't go with --from or --to"
 
-Options is cli.Cli { sheet as "SHEET" }
+Options is cli.Cli {
+  sheet as "SHEET", from as "--from PLACE", to as "--to PLACE", only as "--only PLACE"
+}
 
 const bad_sheet: u8 = 1
 const bad_request: u8 = 2
@@ -25,7 +33,16 @@ fn main() -> u8 {
   text = bytes.utf8() else return report(bad_sheet, "the sheet isn't UTF-8 text")
   parsed = song.parse(text) catch problem { return report(bad_sheet, problem.message) }
   jumps = directions.follow(parsed) catch problem { return report(bad_sheet, problem.message) }
-  io.with_stdout(add => chart.write(parsed, jumps, line => add("{line}\n"))) catch e {
+  bars = Timeline(parsed, jumps)
+  chosen = stretch.find(
+    bars,
+    options.only else options.from,
+    options.only else options.to,
+  ) catch e {
+    return report(bad_request, e.message())
+  }
+
+  io.with_stdout(add => chart.write(parsed, bars, chosen, line => add("{line}\n"))) catch e {
     return report(lost_output, "the chart is incomplete: {e}")
   }
 

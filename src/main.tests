@@ -1,7 +1,7 @@
 import server/scenarios { CommandResult, run_command }
 
 fn with_tool(scene: fn()) {
-  scenarios.run(main, autostart: false, files: [("plain.txt", plain)], scene)
+  scenarios.run(main, autostart: false, files: [("plain.txt", plain), ("song.txt", example)], scene)
 }
 
 fn printed(chart: Str) -> CommandResult { CommandResult { stdout: "{chart}\n" } }
@@ -9,6 +9,8 @@ fn printed(chart: Str) -> CommandResult { CommandResult { stdout: "{chart}\n" } 
 fn refused(exit_code: u8, message: Str) -> CommandResult {
   CommandResult { exit_code, stderr: "roadmap: {message}\n" }
 }
+
+const example: Str = embed "../examples/porch-light.txt"
 
 const plain = """
   [title Plain Song]
@@ -88,5 +90,102 @@ test "a loop is reported with just the marks that are responsible" with scenario
       == endless(["[go to top] (line 1, column 5) leads to the top"])
     expect run_command("-", input: "[Coda] a | [to coda] b | [D.C. al coda]")
       == endless(["[to coda] (line 1, column 12) leads to [Coda] (line 1, column 1)"])
+  })
+}
+
+test "the example is unfolded in full" with scenarios {
+  chart = """
+    Porch Light
+
+    Bar    Time  Meter  Tempo           Pass  Words
+
+    Intro
+      1  0:00.0    4/4     96                 -
+      2  0:02.5    4/4     96                 [FILL]
+                                                * fill (snare) before any words
+
+    Verse
+      3  0:05.0    4/4     96         1 of 2  Left the porch light
+      4  0:07.5    4/4     96         1 of 2  on all night
+      5  0:10.0    4/4     96  ending 1 of 2  just in case
+      6  0:12.5    4/4     96         2 of 2  Left the porch light
+      7  0:15.0    4/4     96         2 of 2  on all night
+      8  0:17.5    4/4     96  ending 2 of 2  you lost your way [FILL]
+                                                * fill (toms) after "night you lost your way"
+
+    Chorus
+      9  0:20.0    4/4     96         1 of 2  Come on
+     10  0:22.5    4/4     96         1 of 2  home to me
+     11  0:25.0    4/4     96         2 of 2  Come on
+     12  0:27.5    4/4     96         2 of 2  home to me
+
+    Bridge
+     13  0:30.0    6/8     96                 Miles and
+     14  0:31.9    6/8     96                 miles of rain [FILL]
+                                                * fill after "Miles and miles of rain"
+                                                -> [return to the chorus]
+
+    Chorus (2nd time)
+     15  0:33.8    4/4     96         1 of 2  Come on
+     16  0:36.3    4/4     96         1 of 2  home to me
+     17  0:38.8    4/4     96         2 of 2  Come on
+     18  0:41.3    4/4     96         2 of 2  home to me
+                                                -> [to coda]
+
+    Coda
+     19  0:43.8    4/4     96                 [FILL] Home
+                                                * fill (cymbals) after "Come on home to me"
+
+    Total: 19 bars, 80 beats, 0:46.3
+    """
+  with_tool(() => { expect run_command("song.txt") == printed(chart) })
+}
+
+test "a stretch keeps the song's numbers, times and cues, and has its own total" with scenarios {
+  chart = """
+    Porch Light
+
+    Bar    Time  Meter  Tempo  Pass  Words
+
+    Coda
+     19  0:43.8    4/4     96        [FILL] Home
+                                       * fill (cymbals) after "Come on home to me"
+
+    Total: 1 bar, 4 beats, 0:02.5
+    """
+  with_tool(() => { expect run_command("song.txt --from 19") == printed(chart) })
+}
+
+fn bars_printed(options: Str) -> List<Int> {
+  run_command("song.txt {options}").stdout
+    .lines()
+    .filter_map(line => line.words().first()?.to_int())
+}
+
+test "a stretch is chosen by bars or by sections" with scenarios {
+  with_tool(() => {
+    expect bars_printed("--from 4 --to 6") == [4, 5, 6]
+    expect bars_printed("--only 7") == [7]
+    expect bars_printed("--to intro") == [1, 2]
+    expect bars_printed("--only Chorus") == [9, 10, 11, 12]
+    expect bars_printed("--only chorus:2") == [15, 16, 17, 18]
+    expect bars_printed("--from 11 --to chorus") == [11, 12]
+    expect bars_printed("--from bridge --to chorus") == [13, 14, 15, 16, 17, 18]
+  })
+}
+
+test "a stretch that isn't in the song is refused" with scenarios {
+  with_tool(() => {
+    expect run_command("song.txt --to 20") == refused(2, "the chart has no bar 20")
+    expect run_command("song.txt --from 5 --to 3")
+      == refused(2, "the chart has no bar 3 from bar 5 on")
+    expect run_command("song.txt --only chorus:3")
+      == refused(2, "the chart has no section chorus:3")
+    expect run_command("song.txt --from 0") == refused(
+      2,
+      "--from has to be a bar from 1 up, or a section such as Chorus or Chorus:2 (see --help)",
+    )
+    expect run_command("song.txt --only 3 --to 4")
+      == refused(2, "--only can't go with --from or --to (see --help)")
   })
 }

@@ -19,18 +19,36 @@ pub data Entry {
 // sections of that name.
 pub data Visit { name: Text, number: Int }
 
-pub fn each_bar<E>(song: Song, jumps: [Jump], handle: fn(Entry) fails E) {
-  var player = Player(song, jumps), totals = Totals(), visits = Visits {}, listener = Listener()
-  while player.next_bar(song) is some(played) {
-    handle(Entry {
-      number: totals.bars + 1,
-      start: copy totals.time,
-      played,
-      visit: visits.enter(played),
-      cues: listener.hear(played.pieces),
-    })
+pub type Timeline {
+  song: read Song,
+  player: Player,
+  totals: Totals,
+  visits: Visits,
+  listener: Listener,
+}
 
-    totals.add_bar(played.setting.meter, played.setting.tempo)
+pub fn Timeline.new(song: Song, jumps: [Jump]) -> Timeline {
+  Timeline {
+    song,
+    player: Player(song, jumps),
+    totals: Totals(),
+    visits: Visits {},
+    listener: Listener(),
+  }
+}
+
+pub Timeline is Iterator {
+  fn next(edit self) -> Entry? {
+    played = try @player.next_bar(@song)
+    start = copy @totals.time
+    @totals.add_bar(played.setting.meter, played.setting.tempo)
+    Entry {
+      number: @totals.bars,
+      start,
+      visit: @visits.enter(played),
+      cues: @listener.hear(played.pieces),
+      played,
+    }
   }
 }
 
