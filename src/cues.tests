@@ -4,7 +4,7 @@ import ./sheet
 fn cues_in(text: Str) -> List<Text> {
   var listener = Listener(), cues = List<Cue>()
   for item in sheet.parse(text) {
-    if item is :bar(pieces) { cues.append(listener.hear(pieces)) }
+    if item is :bar(bar) { cues.append(listener.hear(bar.pieces)) }
   }
 
   cues.map(cue => "{cue.words.join(" ")}:{cue.bars_ago}")

@@ -3,6 +3,7 @@ import cli
 import io
 import ./chart
 import ./directions
+import ./player
 import ./song
 import ./stretch { Point }
 import ./timeline { Timeline }
@@ -46,7 +47,15 @@ fn main() -> u8 {
     return report(lost_output, "the chart is incomplete: {e}")
   }
 
+  warn_of_unplayed(player.unplayed_lines(parsed, jumps))
   0
+}
+
+fn warn_of_unplayed(lines: [Int]) {
+  if lines.is_empty() { return }
+  noun = if lines.size == 1 { "line" } else { "lines" }
+  numbers = lines.map(line => "{line}").join(", ")
+  io.print_error("roadmap: warning: bars on {noun} {numbers} are never played")
 }
 
 fn report(exit_code: u8, message: Str) -> u8 {

@@ -189,3 +189,17 @@ test "a stretch that isn't in the song is refused" with scenarios {
       == refused(2, "--only can't go with --from or --to (see --help)")
   })
 }
+
+test "bars that are never played get a warning" with scenarios {
+  chart = """
+    Bar    Time  Meter  Tempo  Pass  Words
+      1  0:00.0    4/4    120        a
+
+    Total: 1 bar, 4 beats, 0:02.0
+    """
+  stderr = "roadmap: warning: bars on lines 2, 3 are never played\n"
+  with_tool(() => {
+    expect run_command("-", input: "| a [fine] |\n| b | c |\n| d |")
+      == CommandResult { ..printed(chart), stderr }
+  })
+}

@@ -31,7 +31,8 @@ pub fn Player.new(song: Song, jumps: [Jump]) -> Player {
 pub fn Player.next_bar(edit self, song: Song) -> Played? {
   // However the player got to a bar, it has the meter and the tempo that are written there.
   claim if result is some(played) {
-    song.items[played.at] == :bar(played.pieces)
+    song.items[played.at] is :bar(bar)
+      and bar.pieces == played.pieces
       and settings.is_as_written(played.setting, song.items[..played.at])
   }
 
@@ -60,8 +61,8 @@ pub fn Player.next_bar(edit self, song: Song) -> Played? {
     }
 
     @move_to(song, at + 1, song.around[at])
-    if song.items[at] is :bar(pieces) {
-      return Played { at, pieces, setting: song.settings[at], passes, jumps }
+    if song.items[at] is :bar(bar) {
+      return Played { at, pieces: bar.pieces, setting: song.settings[at], passes, jumps }
     }
   }
 
@@ -115,4 +116,18 @@ fn Player.move_to(edit self, song: Song, next: Size, around: [Size]) {
 
     @passes[id] = 1
   }
+}
+
+// The lines with bars that the directions skip. That may be a cut, or a mark in the wrong place.
+pub fn unplayed_lines(song: Song, jumps: [Jump]) -> List<Int> {
+  var player = Player(song, jumps), is_played = List.filled(song.items.size, false)
+  while player.next_bar(song) is some(played) { is_played[played.at] = true }
+
+  var lines = List<Int>()
+  for at, item in song.items {
+    if item is :bar(bar) and not is_played[at] { lines.push(bar.line) }
+  }
+
+  lines.dedup()
+  lines
 }

@@ -3,7 +3,10 @@ import unicode
 import ./marks { Mark, Problem }
 import ./tokens { BarLine }
 
-pub type Item = bar(List<Piece>) | mark(Mark)
+pub type Item = bar(Bar) | mark(Mark)
+
+// `line` is the line of the sheet that it begins on.
+pub data Bar { pieces: List<Piece>, line: Int }
 
 pub type Piece = word(Text) | fill(Text)
 
@@ -14,9 +17,9 @@ pub fn parse(text: Str) -> List<Item> {
     for token in tokens.split(line, index + 1) {
       match token {
         :bar_line(bar_line) => reader.add_bar_line(bar_line)
-        :mark(Mark { meaning: :fill(note), .. }) => reader.pieces.push(:fill(note))
+        :mark(Mark { meaning: :fill(note), .. }) => reader.add_piece(:fill(note), index + 1)
         :mark(mark) => reader.add_mark(mark)
-        :word(word) => reader.pieces.push(:word(word))
+        :word(word) => reader.add_piece(:word(word), index + 1)
       }
     }
   }
@@ -36,8 +39,14 @@ pub fn has_bar(items: [Item]) -> Bool { items.any(item => item is :bar(_)) }
 type Reader {
   items: List<Item> = [],
   pieces: List<Piece> = [],  // the bar that's being read
+  line: Int = 0,             // where that bar begins
   waiting: List<Mark> = [],  // marks inside that bar, which act at its end
   last_bar_line: BarLine? = none,
+}
+
+fn Reader.add_piece(edit self, take piece: Piece, line: Int) {
+  if @pieces.is_empty() { @line = line }
+  @pieces.push(piece)
 }
 
 fn Reader.add_mark(edit self, take mark: Mark) {
@@ -96,6 +105,6 @@ fn could_enclose_bar(left: BarLine, right: BarLine) -> Bool {
 
 fn Reader.end_bar(edit self) {
   if @pieces.is_empty() { return }
-  @items.push(:bar(replace(edit @pieces, [])))
+  @items.push(:bar(Bar { pieces: replace(edit @pieces, []), line: @line }))
   for mark in replace(edit @waiting, []) { @add_mark(mark) }
 }

@@ -2,7 +2,7 @@
 fn outline(text: Str) -> Text {
   parse(text)
     .map(item => match item {
-      :bar(pieces) => "({pieces.map(piece_outline).join(" ")})"
+      :bar(bar) => "({bar.pieces.map(piece_outline).join(" ")})"
       :mark(mark) => mark.written.text
     })
     .join(" ")
