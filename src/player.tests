@@ -155,3 +155,33 @@ test "a direction that leads nowhere is refused" {
   expect order("a | [return to tag] [Tag] b").contains("returns to a place that hasn't come yet")
   expect order("a | [D.C. al coda] [Coda] b").contains("doesn't go back over the way out")
 }
+
+// A bar that begins an ending has that ending's passes as its word.
+table Scrap    | text: Str {
+  bar          | "a |"
+  start        | "|: a |"
+  end          | "a :|"
+  count        | "x3"
+  double       | "a ||"
+  section      | "[Verse] a |"
+  first        | "[1.] 1 :|"
+  pair         | "[1.] 1 :| [2.] 2 |"
+  odd_and_even | "[1,3.] 13 :| [2.] 2 :|"
+  third        | "[3.] 3 |"
+  da_capo      | "[D.C.]"
+  return_to    | "[return to verse]"
+}
+
+test "any jumble of signs is refused, or else loses no bar and plays no ending out of turn" (
+  scraps: [Scrap?; 7],
+) {
+  text = scraps.filter_map(scrap => scrap?.text).join("\n")
+  bars = play(text) catch _ { return }
+  expect Set.of(bars.map(played => played.at)).size
+    == song.parse(text).items.count(item => item is :bar(_))
+  for played in bars {
+    if first_word(played) != "a" {
+      expect first_word(played).contains("{played.passes[0].number}")
+    }
+  }
+}
