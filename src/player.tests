@@ -87,7 +87,7 @@ test "endings that don't fit together are refused" {
     == "[1.] (line 1, column 18) is a second ending for pass 1"
   expect order("|: a | [1.] b :| [3.] c")
     == "[3.] (line 1, column 18) leaves pass 2 without an ending"
-  expect order("|: a [1.] b :| [2.] c")
+  expect order("|: a [1.] :| [2.] c")
     == "[1.] (line 1, column 6) has no bars. It goes just after a bar line"
   expect order("|: a | [1.] b :|x3 [2.] c").ends_with("for 2 passes, but the repeat's count is 3")
   expect order("|: a | [1.] b :|x3 [2.] c :|x2").ends_with("but an earlier ending has 3")

@@ -40,11 +40,15 @@ type Reader {
   items: List<Item> = [],
   pieces: List<Piece> = [],  // the bar that's being read
   line: Int = 0,             // where that bar begins
-  waiting: List<Mark> = [],  // marks inside that bar, which act at its end
+  waiting: List<Mark> = [],  // marks after that bar's words, which act at its end
   last_bar_line: BarLine? = none,
 }
 
 fn Reader.add_piece(edit self, take piece: Piece, line: Int) {
+  if @waiting.first() is some(mark) {
+    fail mark.written.problem("is in the middle of a bar. Put it beside a bar line")
+  }
+
   if @pieces.is_empty() { @line = line }
   @pieces.push(piece)
 }

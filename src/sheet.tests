@@ -21,8 +21,8 @@ test "comments, a byte-order mark and other kinds of space are skipped" {
   expect outline("\u{feff}# a | b\r\n|\ta\u{a0}b |\r\n  # [\r\n") == "(a b)"
 }
 
-test "a mark inside a bar acts at its end, but a fill stays where it is" {
-  expect outline("| [3/4] a [Chorus] b [fill] c | [fill] |") == "[3/4] (a b * c) [Chorus] (*)"
+test "a mark after a bar's words acts at its end, but a fill stays where it is" {
+  expect outline("| [3/4] a b [fill] c [Chorus] | [fill] |") == "[3/4] (a b * c) [Chorus] (*)"
 }
 
 test "control characters never reach the terminal" {
@@ -48,4 +48,10 @@ test "a sheet needs bars" {
 
 test "repeat signs needn't have spaces around them" {
   expect outline("|:he said: a:|b::||") == "|: (he said: a) :| (b:) :||"
+}
+
+test "a forgotten bar line between sections doesn't merge two bars" {
+  expect parse("[Verse] a | b\n[Chorus] c | d") fails Problem {
+    message: "[Chorus] (line 2, column 1) is in the middle of a bar. Put it beside a bar line",
+  }
 }
