@@ -21,3 +21,30 @@ to make differently.
    never called a loop.
 6. A fill's cue is what I've just heard sung, even if I got there by a jump.
 7. A stretch has the same bar numbers, times and cues as it has in the whole chart.
+
+## Other rules
+- A meter or a tempo holds down the page, so a coda or a second ending that has none of its own takes
+  the one written above it, and not the one that was just played.
+- A direction inside a repeat waits for the last pass that reaches it.
+- A jump to a repeat's first bar plays the whole repeat. A jump within a repeat stays on its pass if
+  that pass plays the bar. Any other jump into a repeat joins the last pass that does.
+- `[to coda]` doesn't wait for a plain return that's in or after the coda. If it has no jump to wait
+  for, or it points back, it's taken every time. A `[fine]` with no jump to wait for stops the song.
+- Of several sections with one name, a return picks the last before it. Other jumps pick the next,
+  or else the last.
+- Each pass up to the highest needs exactly one ending. If the last ending has a `:|` too, there's
+  one more pass with no ending, unless a count says otherwise.
+- A last ending with no `:|` stops at the next `||`, `|:`, section or ending.
+- A bare `:|` after another repeat in its section needs its own `|:`. A count is at least 2.
+- These are refused, with their line and column: an unknown mark, a mark between a bar's words, a
+  section with no bars, and a blank between two bar lines on one line. A blank is allowed just
+  outside a repeat, or where neither bar line is a plain `|`, and it isn't a bar.
+- Bars that are never played get a warning on standard error. The chart is still printed.
+- A cue is the last five words sung, and doesn't join words across a bar that has none. Dashes,
+  slashes, dots and `%` aren't words.
+- A bar's time is when it starts, to the nearest tenth of a second.
+- A section is counted again, as in `Chorus:2`, when it's entered from another or by a jump. A repeat
+  within it doesn't count.
+- `--to Chorus` means the first chorus that ends at or after the stretch's start. A stretch that goes
+  past the end of the song is refused.
+- If there are several titles, the first is printed.
