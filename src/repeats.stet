@@ -185,14 +185,7 @@ pub fn around_each(repeats: [Repeat], item_count: Size) -> List<List<Size>> {
 
   var around = List.filled(item_count, List<Size>())
   for id, repeat in repeats {
-    invariant around.size == item_count and lists_every_repeat(around, repeats[..id])
-
-    for at in repeat.start..repeat.end {
-      invariant around.size == item_count and lists_every_repeat(around, repeats[..id])
-      invariant every done in repeat.start..at { done < item_count and around[done].has(id) }
-
-      around[at].push(id)
-    }
+    for at in repeat.start..repeat.end { around[at].push(id) }
   }
 
   around

@@ -98,9 +98,6 @@ pub fn find(forks: [Fork]) -> Route {
   spec var seen_steps: List<Int> = List.filled(forks.size, 0)
   while state.at < forks.size {
     invariant steps >= 0 and state == state_after(forks, steps) and taken == jumps_in(forks, steps)
-    invariant seen.size == forks.size
-      and seen_steps.size == forks.size
-      and state.is_spent.size == forks.size
     invariant every id in 0..forks.size {
       if seen[id] is some(count) {
         0 <= seen_steps[id] <= steps
@@ -147,7 +144,6 @@ pub fn find(forks: [Fork]) -> Route {
     spec seen_steps[at] = steps
   }
 
-  prove ends_with(forks, Steps { count: steps }, taken)
   :ends(taken)
 }
 

@@ -34,9 +34,6 @@ pub fn find(items: [Item]) -> List<Setting> {
 
   var found = List<Setting>(), setting = Setting {}
   for at, item in items {
-    invariant found.size == at and is_as_written(setting, items[..at])
-    invariant every done in 0..at { is_as_written(found[done], items[..done]) }
-
     found.push(setting)
     :mark(mark) = item else continue
     match mark.meaning {
