@@ -21,6 +21,13 @@ pub fn Ending.shares_pass(self, others: [Passes]) -> Bool {
   @passes.any(own => others.any(other => own.first <= other.last and other.first <= own.last))
 }
 
+// True if the last of these endings could do without a :| since no pass comes after its own.
+pub fn may_run_on(endings: [Ending]) -> Bool {
+  if endings.size < 2 { return false }
+  [only] = endings[endings.size - 1].passes else return false
+  endings.all(ending => ending.passes.all(range => range.last <= only.first))
+}
+
 // Returns how many passes a repeat with these endings has. `count` is the number that's written.
 pub fn count_passes(endings: [Ending], count: Count?) -> Count {
   require not endings.is_empty()

@@ -1,3 +1,4 @@
+import ./composer { Length }
 import ./directions
 import ./song
 
@@ -77,6 +78,24 @@ test "the last ending stops at a double bar, a section or a repeat" {
 test "an ending can hold sections and repeats" {
   expect order("|: a | [1.] b :| [2.] c | [Bridge] |: d :| e :| [Outro] [3.] f") == "abacddeaf"
   expect order("|: a | [1.] |: b | [1.] c :| [2.] d || :| [2.] |: e :|") == "abcbdaee"
+}
+
+test "a last ending inside another stops both, except at a double bar" {
+  nested = "|: a | [1.] b :| [2.] |: c | [1.] d :| [2.] e"
+  expect order(nested) == "abacdce"
+  expect order("{nested} {each("| [Chorus]", "|:")} f :|") == "abacdceff"
+  expect order("|: {nested} | [1.] f :| [2.] g") == "abacdcefabacdceg"
+  expect order("{nested} || f :|") == "abacdcefa"
+}
+
+test "an outer repeat's endings can come straight after an inner one's" {
+  expect order("|: |: a | [1.] b :| [1.] c :| [2.] d") == "abacabad"
+  expect order("|: |: a | [1,3.] b :| [2,4.] c :|x4 [1.] d :| [2.] e") == "abacabacdabacabace"
+}
+
+test "an ending that has to go back doesn't stop at a section or a repeat" {
+  expect order("|: a | [1,3.] b :| [2,4.] c | [Bridge] d :|x4") == "abacdabacd"
+  expect order("|: a | [1,3.] b :| [2.] c |: d | [1.] e :| [2.] f :|x2 :| [4.] g") == "abacdedfabag"
 }
 
 test "endings that don't fit together are refused" {
@@ -184,4 +203,15 @@ test "any jumble of signs is refused, or else loses no bar and plays no ending o
       expect first_word(played).contains("{played.passes[0].number}")
     }
   }
+}
+
+test "a generated song is played just as it's written out" (seed: u64, length: Length) {
+  composed = composer.compose(seed, length)
+  parsed = song.parse(composed.sheet())
+  bars = play(composed.sheet()).map(played => {
+    :bar(bar) = parsed.items[played.at] else panic("only bars are played")
+    (bar.line, played.passes.reversed().map(pass => Int(pass.number)))
+  })
+
+  expect bars == composed.slots.map(slot => (slot.line + 1, slot.passes.map(pass => pass.number)))
 }

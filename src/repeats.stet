@@ -29,7 +29,7 @@ pub fn find(items: [Item]) -> List<Repeat> {
     if item is :mark(mark) { finder.read(at, mark) }
   }
 
-  if finder.stage() == :last_ending { finder.leave_last_ending(items.size) }
+  while finder.stage() == :last_ending { finder.leave_last_ending(items.size) }
   if finder.open.last() is some(open) {
     if open.endings.last() is some(ending) { fail endings.needs_close(ending) }
     fail open.written.problem("has no :| to close it")
@@ -47,6 +47,10 @@ data Open {
   stage: Stage = :body,
 }
 
+fn Open.has_any(self, passes: [Passes]) -> Bool {
+  @endings.any(ending => ending.shares_pass(passes))
+}
+
 // An early ending has to be closed by :| but the last one may just run on into the song.
 type Stage = body | early_ending | between_endings | last_ending
 
@@ -60,7 +64,11 @@ type Finder {
 fn Finder.stage(self) -> Stage? { @open.last()?.stage }
 
 fn Finder.read(edit self, at: Size, mark: Mark) {
-  if @stops_last_ending(at, mark.meaning) { @leave_last_ending(at) }
+  while @stops_last_ending(at, mark.meaning) {
+    @leave_last_ending(at)
+    if mark.meaning is :double_bar { break }  // Like a bracket, it closes only the innermost.
+  }
+
   match mark.meaning {
     :section(_) => @section_start = at
     :repeat_start => @open.push(Open { start: at, written: mark.written })
@@ -94,7 +102,7 @@ fn Finder.begin_ending(edit self, at: Size, written: Written, passes: [Passes]) 
   }
 
   open.endings.push(Ending { start: at, end: at, passes, written })
-  is_early = open.stage == :body or @has_later_ending(open, at)
+  is_early = not endings.may_run_on(open.endings) or @has_later_ending(open, at)
   open.stage = if is_early { :early_ending } else { :last_ending }
   @open.push(open)
 }
@@ -102,9 +110,7 @@ fn Finder.begin_ending(edit self, at: Size, written: Written, passes: [Passes]) 
 // The sheet's next ending belongs to another repeat if this one already has any of its passes.
 fn Finder.has_later_ending(self, open: Open, at: Size) -> Bool {
   for item in @items[at + 1..] {
-    if item is :mark(Mark { meaning: :ending(passes), .. }) {
-      return not open.endings.any(ending => ending.shares_pass(passes))
-    }
+    if item is :mark(Mark { meaning: :ending(passes), .. }) { return not open.has_any(passes) }
   }
 
   false
@@ -125,7 +131,7 @@ fn Finder.close(edit self, at: Size, written: Written, times: Count?) {
   }
 
   if edit open.endings.last() is some(ending) { ending.goes_back = true }
-  if open.stage != :body and @is_ending_next(at) {
+  if open.stage != :body and @is_own_ending_next(open, at) {
     open.stage = :between_endings
     @open.push(open)
   } else {
@@ -133,10 +139,13 @@ fn Finder.close(edit self, at: Size, written: Written, times: Count?) {
   }
 }
 
-fn Finder.is_ending_next(self, at: Size) -> Bool {
+// An ending for a pass that `open` already has belongs to the repeat around it, if there is one.
+fn Finder.is_own_ending_next(self, open: Open, at: Size) -> Bool {
   for item in @items[at + 1..] {
     if item is :mark(Mark { meaning: :section(_), .. }) { continue }
-    if sheet.shapes_repeats(item) { return item is :mark(Mark { meaning: :ending(_), .. }) }
+    if not sheet.shapes_repeats(item) { continue }
+    :mark(Mark { meaning: :ending(passes), .. }) = item else return false
+    return @open.is_empty() or not open.has_any(passes)
   }
 
   false

@@ -1,0 +1,190 @@
+// Makes up songs for the tests, and calls none of the program. It starts from a song's structure,
+// and writes both its sheet and the list of its lines with every repeat written out.
+import random { Rng }
+
+// Each bar and each mark has a line of the sheet to itself.
+pub data Line { text: Text, content: Content }
+
+pub type Content =
+  | bar(List<Text>)
+  | section(Text)
+  | segno
+  | meter(Meter)
+  | tempo(Tempo)
+  | sign  // of a repeat or an ending
+
+pub table Meter | beats: Int | unit: Int {
+  common        | 4          | 4
+  waltz         | 3          | 4
+  seven         | 7          | 8
+}
+
+pub table Tempo | text: Str | quarters_per_minute: Int {
+  slow          | "70"      | 70
+  odd           | "97"      | 97
+  usual         | "120"     | 120
+  dotted        | "3/8=40"  | 60
+}
+
+// A line of the written-out song. Its `passes` go from the outside in.
+pub data Slot { line: Size, passes: List<Pass> }
+
+// A repeat is known by the line that it starts on.
+pub data Pass { repeat: Size, number: Int, times: Int, is_ending: Bool }
+
+pub data Composition { lines: List<Line>, slots: List<Slot> }
+
+pub fn Composition.sheet(self) -> Text { @lines.map(line => line.text).join("\n") }
+
+pub type Length = Int where 1 <= it <= 5
+
+pub fn compose(seed: u64, length: Length) -> Composition {
+  var composer = Composer { rng: random.new(seed) }, slots = List<Slot>()
+  for _ in 0..length { slots.append(composer.phrase(Room {})) }
+  composer.drop_double_bars()
+  Composition { lines: composer.lines, slots }
+}
+
+const section_names: List<Text> = ["Verse", "VERSE", "Chorus", "Coda", "Coda 2"]
+
+const ending_sets: List<List<List<Int>>> = [
+  [[1]],
+  [[1], [2]],
+  [[1], [2]],
+  [[1, 2], [3]],
+  [[1], [2], [3]],
+  [[1, 3], [2], [4]],
+  [[1, 3], [2, 4]],
+]
+
+// What a phrase may hold. `next_ending` is the first pass of the next ending on the page.
+data Room { depth: Int = 0, has_endings: Bool = true, next_ending: Int = 1 }
+
+const max_depth = 3
+
+type Composer { rng: Rng, lines: List<Line> = [], is_section_empty: Bool = false }
+
+fn Composer.pick<T: Copy>(edit self, choices: [T]) -> T { choices[@rng.below(choices.size)] }
+
+fn Composer.write(edit self, text: Str, content: Content = :sign) -> Slot {
+  @lines.push(Line { text, content })
+  Slot { line: @lines.size - 1, passes: [] }
+}
+
+fn Composer.phrase(edit self, room: Room) -> List<Slot> {
+  if room.depth == 0 and @rng.chance(0.1) { return @repeated_section() }
+  if @rng.chance(0.4) and not @is_section_empty { @section() }
+  if @rng.below(max_depth + 3) < max_depth - room.depth { @repeat(room) } else { @bar() }
+}
+
+fn Composer.phrases(edit self, room: Room) -> List<Slot> {
+  first = @phrase(room)
+  if @rng.chance(0.4) { first + @phrase(room) } else { first }
+}
+
+fn Composer.section(edit self) {
+  name = @pick(section_names)
+  _ = @write("[{name}]", :section(name))
+  @is_section_empty = true
+}
+
+fn Composer.bar(edit self) -> List<Slot> {
+  meter = @pick(Meter.all)
+  tempo = @pick(Tempo.all)
+  if @rng.chance(0.3) { _ = @write("[{meter.beats}/{meter.unit}]", :meter(meter)) }
+  if @rng.chance(0.3) { _ = @write("[tempo {tempo.text}]", :tempo(tempo)) }
+  if @rng.chance(0.15) { _ = @write("[segno]", :segno) }
+
+  var pieces = List<Text>()
+  for index in 0..@pick([1, 1, 2, 3, 8]) {
+    word = "w{@lines.size + 1}-{index}"
+    others: List<Text> = ["-", "%", "/.", "[fill]", "[fill: toms]"]
+    pieces.push(if @rng.chance(0.5) { word } else { @pick(others) })
+  }
+
+  @is_section_empty = false
+  [@write("{pieces.join(" ")} |", :bar(pieces))]
+}
+
+// A repeat with no start sign.
+fn Composer.repeated_section(edit self) -> List<Slot> {
+  start = @lines.size
+  @section()
+  body = @bar()
+  _ = @write(@pick(["[repeat twice]", ":|", "x2"]))
+  written_out(start, 2, body, [])
+}
+
+data Ending { passes: List<Int>, slots: List<Slot> }
+
+fn Composer.repeat(edit self, outside: Room) -> List<Slot> {
+  room = Room { ..outside, depth: outside.depth + 1 }
+  start = @write("|:").line
+  if not room.has_endings or @rng.chance(0.4) {
+    slots = @phrases(room)
+    times = @pick([2, 3])
+    _ = @write(if times == 2 { ":|" } else { ":|x3" })
+    return written_out(start, times, slots, [])
+  }
+
+  body = @phrases(Room { ..room, next_ending: 1 })
+  set = @pick(ending_sets)
+  var endings = List<Ending>(), covered = 0, could_be_last = false
+  for index, passes in set {
+    if index > 0 { _ = @write(":|") }
+    _ = @write("[{passes.map(pass => "{pass}").join(",")}.]")
+    covered += passes.size
+    could_be_last = index > 0 and passes == [covered]
+    is_last = index == set.size - 1
+    inside = if is_last { room } else { Room { ..room, next_ending: set[index + 1][0] } }
+    slots = if could_be_last { @short_ending(inside, is_last) } else { @phrases(inside) }
+    endings.push(Ending { passes, slots })
+  }
+
+  // If it ran on, a later ending for a pass that this repeat lacks would be read as its own.
+  runs_on = could_be_last and room.next_ending <= covered and @rng.chance(0.7)
+  has_extra_pass = not runs_on and (covered == 1 or @rng.chance(0.5))
+  _ = @write(if runs_on { "||" } else if has_extra_pass { ":|" } else { ":|x{covered}" })
+  written_out(start, if has_extra_pass { covered + 1 } else { covered }, body, endings)
+}
+
+// An ending that could be the last stops at a section or a |: after its first bar, unless the next
+// ending on the page is its own repeat's.
+fn Composer.short_ending(edit self, room: Room, is_last: Bool) -> List<Slot> {
+  if not is_last and @rng.chance(0.5) { return @phrases(Room { ..room, has_endings: false }) }
+  first = if room.depth < max_depth and @rng.chance(0.3) { @repeat(room) } else { @bar() }
+  if @rng.chance(0.3) { first + @bar() } else { first }
+}
+
+fn written_out(repeat: Size, times: Int, body: [Slot], endings: [Ending]) -> List<Slot> {
+  var slots = List<Slot>()
+  for number in 1..=times {
+    pass = Pass { repeat, number, times, is_ending: false }
+    slots.append(within(pass, body))
+    for ending in endings {
+      if ending.passes.has(number) {
+        slots.append(within(Pass { ..pass, is_ending: true }, ending.slots))
+      }
+    }
+  }
+
+  slots
+}
+
+fn within(pass: Pass, slots: [Slot]) -> List<Slot> {
+  outer: List<Pass> = [pass]
+  slots.map(slot => Slot { line: slot.line, passes: outer + slot.passes })
+}
+
+// A last ending needs no || before a section, a repeat, an ending or the end of the sheet.
+fn Composer.drop_double_bars(edit self) {
+  var is_needed = false
+  for edit line in reverse @lines {
+    if line.text == "||" and not is_needed and @rng.chance(0.8) {
+      line.text = ""
+    } else {
+      is_start = line.content is :sign and (line.text == "|:" or line.text.starts_with("["))
+      is_needed = not is_start and line.content is not :section(_)
+    }
+  }
+}
