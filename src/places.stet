@@ -16,8 +16,7 @@ pub fn Place.order_key(self, song: Song) -> List<Int> {
 
 // A direction inside a repeat waits for the last pass that reaches it.
 pub fn last_time(song: Song, at: Size) -> Place {
-  passes =
-    song.around[at].map(id => Pass { repeat: id, number: song.repeats[id].passes_at(at).last })
+  passes = song.around[at].map(id => Pass { repeat: id, number: song.repeats[id].last_pass_at(at) })
   Place { at, passes }
 }
 
@@ -36,7 +35,7 @@ pub fn landing(song: Song, origin: Place, at: Size) -> Place {
 // pass if that plays the bar. Any other joins the last pass that does, so that a return to a chorus
 // doesn't bring back the verse that shares its repeat.
 fn landing_pass(song: Song, repeat: Repeat, at: Size, current: Count?) -> Count {
-  if not sheet.has_bar(song.items[repeat.start..at]) { return repeat.passes_at(at).first }
+  if not sheet.has_bar(song.items[repeat.start..at]) { return 1 }
   if current is some(pass) and (repeat.ending_at(at)?.is_for(pass) else true) { return pass }
-  repeat.passes_at(at).last
+  repeat.last_pass_at(at)
 }

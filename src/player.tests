@@ -154,6 +154,11 @@ test "a jump to a repeat's first bar plays it all, and one into its middle joins
   expect order("|: a | [1.] [segno] b :| [2.] c || d [D.S.]") == "abacdbacd"
 }
 
+test "a jump to a repeat's first bar plays it all, even if that bar isn't for the first pass" {
+  expect order("|: [2.] b :| [1.] a :|x2 [D.C.]") == "abab"
+  expect order("[3.] c | x3 [1.] a :| [2.] b | [D.C.] d :|") == "ababdc"
+}
+
 test "a jump within a repeat stays on its pass" {
   expect order("|: v | [Chorus] c | [1.] a [return to chorus] :| [2.] b") == "vcacavcb"
 }

@@ -15,11 +15,10 @@ pub fn Repeat.ending_at(self, at: Size) -> read Ending? {
   @endings.first_where(ending => ending.holds(at))
 }
 
-// The first and the last of the passes that play the item `at`.
-pub fn Repeat.passes_at(self, at: Size) -> Passes {
-  ending = @ending_at(at) else return Passes { first: 1, last: @times }
-  ranges = ending.passes.sorted_by(range => range.first)
-  Passes { first: ranges[0].first, last: ranges[ranges.size - 1].last }
+// The last of the passes that play the item `at`.
+pub fn Repeat.last_pass_at(self, at: Size) -> Count {
+  ending = @ending_at(at) else return @times
+  ending.passes.map(range => range.last).max() else panic("an ending lists at least one pass")
 }
 
 // Returns the repeats in the order that they end, so an inner one comes before those around it.
