@@ -11,7 +11,13 @@ pub type Content =
   | segno
   | meter(Meter)
   | tempo(Tempo)
+  | direction(Direction)
   | sign  // of a repeat or an ending
+
+// `target` is "top", "segno", "fine" or a section's name in lower case, and so is `until`.
+pub data Direction { kind: Kind, target: Text, until: Text? = none }
+
+pub type Kind = return_to | go_to | way_out
 
 pub table Meter | beats: Int | unit: Int {
   common        | 4          | 4
@@ -41,6 +47,7 @@ pub type Length = Int where 1 <= it <= 5
 pub fn compose(seed: u64, length: Length) -> Composition {
   var composer = Composer { rng: random.new(seed) }, slots = List<Slot>()
   for _ in 0..length { slots.append(composer.phrase(Room {})) }
+  composer.write_directions()
   composer.drop_double_bars()
   Composition { lines: composer.lines, slots }
 }
@@ -62,7 +69,12 @@ data Room { depth: Int = 0, has_endings: Bool = true, next_ending: Int = 1 }
 
 const max_depth = 3
 
-type Composer { rng: Rng, lines: List<Line> = [], is_section_empty: Bool = false }
+type Composer {
+  rng: Rng,
+  lines: List<Line> = [],
+  is_section_empty: Bool = false,
+  gaps: List<Size> = [],  // the lines that are kept for directions, until every label is known
+}
 
 fn Composer.pick<T: Copy>(edit self, choices: [T]) -> T { choices[@rng.below(choices.size)] }
 
@@ -74,7 +86,16 @@ fn Composer.write(edit self, text: Str, content: Content = :sign) -> Slot {
 fn Composer.phrase(edit self, room: Room) -> List<Slot> {
   if room.depth == 0 and @rng.chance(0.1) { return @repeated_section() }
   if @rng.chance(0.4) and not @is_section_empty { @section() }
-  if @rng.below(max_depth + 3) < max_depth - room.depth { @repeat(room) } else { @bar() }
+  before = @gap(0.03)
+  is_repeat = @rng.below(max_depth + 3) < max_depth - room.depth
+  slots = if is_repeat { @repeat(room) } else { @bar() }
+  before + slots + @gap(if room.depth == 0 { 0.35 } else { 0.05 })
+}
+
+fn Composer.gap(edit self, chance: F64) -> List<Slot> {
+  if not @rng.chance(chance) { return [] }
+  @gaps.push(@lines.size)
+  [@write("")]
 }
 
 fn Composer.phrases(edit self, room: Room) -> List<Slot> {
@@ -103,7 +124,8 @@ fn Composer.bar(edit self) -> List<Slot> {
   }
 
   @is_section_empty = false
-  [@write("{pieces.join(" ")} |", :bar(pieces))]
+  bar: List<Slot> = [@write("{pieces.join(" ")} |", :bar(pieces))]
+  bar + @gap(0.15)
 }
 
 // A repeat with no start sign.
@@ -174,6 +196,54 @@ fn written_out(repeat: Size, times: Int, body: [Slot], endings: [Ending]) -> Lis
 fn within(pass: Pass, slots: [Slot]) -> List<Slot> {
   outer: List<Pass> = [pass]
   slots.map(slot => Slot { line: slot.line, passes: outer + slot.passes })
+}
+
+fn Composer.write_directions(edit self) {
+  for at in copy @gaps {
+    direction = @direction(at)
+    @lines[at] = Line { text: "[{@spell(direction)}]", content: :direction(direction) }
+  }
+}
+
+fn Composer.direction(edit self, at: Size) -> Direction {
+  kind = @pick([Kind.return_to, :return_to, :return_to, :way_out, :way_out, :go_to])
+  bars_end = @lines[..at].find_last_where(line => line.content is :bar(_))
+  behind = if bars_end is some(end) { @lines[..end].filter_map(label) + ["top"] } else { [] }
+  ahead = @lines[at..].filter_map(label) + ["fine"]
+  goes_back = kind == :return_to or @rng.chance(if kind == :go_to { 0.5 } else { 0.05 })
+  if behind.is_empty() or not goes_back {
+    return Direction { kind: if kind == :go_to { kind } else { :way_out }, target: @pick(ahead) }
+  }
+
+  ways_out = @lines[..at].filter_map(line => match line.content {
+    :direction(Direction { kind: :way_out, target, .. }) => some(target)
+    else => none
+  })
+
+  has_until = kind != :way_out and not ways_out.is_empty() and @rng.chance(0.4)
+  Direction { kind, target: @pick(behind), until: if has_until { @pick(ways_out) } else { none } }
+}
+
+fn Composer.spell(edit self, direction: Direction) -> Text {
+  jump: Text = match (direction.kind, direction.target[..]) {
+    (:return_to, "top") => @pick(["D.C.", "da capo", "return to the top"])
+    (:return_to, "segno") => @pick(["D.S.", "dal segno", "return to segno"])
+    (:return_to, name) => "return to the {name}"
+    (:go_to, name) => "go to {name}"
+    (:way_out, "fine") => "Fine"
+    (:way_out, name) => "to {name}"
+  }
+
+  if direction.until is some(until) { "{jump} al {until}" } else { jump }
+}
+
+// The name by which a direction can lead to this line.
+pub fn label(line: Line) -> Text? {
+  match line.content {
+    :section(name) => name.lower_ascii()
+    :segno => "segno"
+    else => none
+  }
 }
 
 // A last ending needs no || before a section, a repeat, an ending or the end of the sheet.

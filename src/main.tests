@@ -1,4 +1,6 @@
 import server/scenarios { CommandResult, run_command }
+import ./composer { Length }
+import ./model
 
 fn with_tool(scene: fn()) {
   scenarios.run(main, autostart: false, files: [("plain.txt", plain), ("song.txt", example)], scene)
@@ -201,5 +203,41 @@ test "bars that are never played get a warning" with scenarios {
   with_tool(() => {
     expect run_command("-", input: "| a [fine] |\n| b | c |\n| d |")
       == CommandResult { ..printed(chart), stderr }
+  })
+}
+
+test "a generated song's chart or refusal is just what the model gives" (seed: u64, length: Length)
+    with scenarios {
+  composed = composer.compose(seed, length)
+  expected = match model.perform(composed) {
+    :rows(rows) => charted(composed, rows, rows)
+    :endless(jumps) => endless(jumps)
+    :misses_way_out(mark) => refused(
+      1,
+      "{mark} doesn't go back over the way out that it names, such as [to coda] or [fine]",
+    )
+  }
+
+  with_tool(() => { expect run_command("-", input: composed.sheet()) == expected })
+}
+
+fn charted(composed: composer.Composition, all: [model.Row], shown: [model.Row]) -> CommandResult {
+  CommandResult { stdout: model.chart(shown), stderr: model.warning(composed, all) }
+}
+
+test "any run of a generated song's bars is printed as it is in the model's whole chart" (
+  seed: u64,
+  length: Length,
+  skipped: u8,
+  shown: u8,
+) with scenarios {
+  composed = composer.compose(seed, length)
+  :rows(rows) = model.perform(composed) else return
+  if rows.is_empty() { return }
+  start = Int(skipped) % rows.size
+  end = start + 1 + Int(shown) % (rows.size - start)
+  with_tool(() => {
+    expect run_command("- --from {start + 1} --to {end}", input: composed.sheet())
+      == charted(composed, rows, rows[start..end])
   })
 }

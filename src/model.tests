@@ -1,235 +1,265 @@
-// A slow model of README.md's rules, which calls none of the program. It starts from a song's
-// structure and not its text, writes every repeat out in a list, and then follows the directions.
+// A slow model of the rules in README.md and NOTES.md, which calls none of the program. It follows
+// the directions through a song whose repeats are already written out.
+import ./composer { Composition, Direction, Line, Meter, Pass, Slot, Tempo, label }
 
-pub data BarPlan {
-  meter: Meter?,
-  tempo: Tempo?,
-  is_sung: Bool,
-  has_fill: Bool,
-  direction: Direction?,
+pub type Outcome =
+  | rows(List<Row>)
+  | endless(List<Text>)   // a line for each jump of the loop
+  | misses_way_out(Text)  // the mark whose "al" names nothing that it goes back over
+
+// A bar of the whole chart.
+pub data Row {
+  number: Int,
+  slot: Slot,
+  pieces: List<Text>,
+  start: Int,  // in ticks
+  meter: Meter,
+  tempo: Tempo,
+  jumps: List<Text>,
+  visit: Visit?,
+  cues: List<Text>,
 }
 
-pub table Meter | beats: Int | unit: Int {
-  common        | 4          | 4
-  waltz         | 3          | 4
-  seven         | 7          | 8
-}
+pub data Visit { line: Size, name: Text, number: Int }
 
-pub table Tempo | per_minute: Int {
-  slow          | 70
-  odd           | 97
-  usual         | 120
-}
-
-// Every bar in those meters and tempos lasts a whole number of these.
+// Every bar in the composer's meters and tempos lasts a whole number of these.
 const ticks_per_second = 70 * 97 * 120
 
-// A direction picks a bar, since each bar is written as a section of its own.
-pub type Direction = return_to(u8) | go_to(u8) | way_out(u8) | fine
+// `from` and `to` are slots, and `label` is the line of the mark that it leads to.
+data Jump { from: Int, to: Int, direction: Direction, label: Int? }
 
-pub type Phrase = single(BarPlan) | twice(BarPlan, BarPlan)
+pub fn perform(song: Composition) -> Outcome {
+  jumps = find_jumps(song)
+  var rows = List<Row>(), taken = List<Jump>(), since_bar = List<Text>(), at = 0
+  while song.slots.get(at) is some(slot) {
+    if jumps.first_where(jump => jump.from == at) is some(jump) and is_taken(jump, jumps, taken) {
+      taken.push(jump)
+      if closed_loop(taken) is some(cycle) { return :endless(cycle.map(one => blame(song, one))) }
+      since_bar.push(song.lines[slot.line].text)
+      at = jump.to
+      continue
+    }
 
-pub type Block =
-  | plain(Phrase)
-  | three_times(Phrase, Phrase)
-  | two_endings(Phrase, Phrase, BarPlan)
-  | three_endings(Phrase, Phrase, Phrase, BarPlan)
+    if song.lines[slot.line].content is :bar(pieces) {
+      rows.push(next_row(song.lines[..slot.line], rows, slot, pieces, replace(edit since_bar, [])))
+    }
 
-// A bar of the written-out song. Its `passes` go from the outside in.
-data Slot { bar: Size, passes: List<Pass> }
-data Pass { first_bar: Size, number: Int }
-
-pub type Model { pub readonly sheet: Text, bars: List<BarPlan>, slots: List<Slot> }
-
-pub fn Model.new(blocks: [Block]) -> Model {
-  var model = Model { sheet: "", bars: [], slots: [] }
-  for block in blocks {
-    slots = model.write_block(block)
-    model.slots.append(slots)
+    at += 1
   }
 
-  // A direction can't be written until the number of bars is known.
-  for bar in 0..model.bars.size {
-    model.sheet = model.sheet.replace("<{bar}>", model.direction_text(bar))
-  }
-
-  model
-}
-
-fn Model.write_block(edit self, block: Block) -> List<Slot> {
-  match block {
-    :plain(phrase) => @write_phrase("", phrase, "")
-    :three_times(a, b) => {
-      start = @write_phrase("|:", a, "")
-      body = start + @write_phrase("", b, ":|x3")
-      repeated([body, body, body])
-    }
-    :two_endings(a, b, c) => {
-      body = @write_phrase("|:", a, "")
-      first = @write_phrase("[1.]", b, ":|")
-      second = @write_phrase("[2.]", :single(c), "||")
-      repeated([body + first, body + second])
-    }
-    :three_endings(a, b, c, d) => {
-      body = @write_phrase("|:", a, "")
-      odd = @write_phrase("[1,3.]", b, ":|")
-      second = @write_phrase("[2.]", c, ":|")
-      fourth = @write_phrase("[4.]", :single(d), "")
-      repeated([body + odd, body + second, body + odd, body + fourth])
+  for jump in jumps {
+    if jump.direction.until is not none and not jumps.any(out => awaited(out, jumps).has(jump)) {
+      return :misses_way_out(mark(song, song.slots[jump.from].line))
     }
   }
+
+  :rows(rows)
 }
 
-fn Model.write_phrase(edit self, before: Str, phrase: Phrase, after: Str) -> List<Slot> {
-  match phrase {
-    :single(plan) => [@write_bar(before, plan, after)]
-    :twice(a, b) => {
-      first = @write_bar("{before} |:", a, "")
-      second = @write_bar("", b, ":| {after}")
-      repeated([[first, second], [first, second]])
-    }
-  }
-}
-
-fn Model.write_bar(edit self, before: Str, plan: BarPlan, after: Str) -> Slot {
-  bar = @bars.size
-  @bars.push(plan)
-  @sheet.add("{before} [section s{bar}] ")
-  if plan.meter is some(meter) { @sheet.add("[{meter.beats}/{meter.unit}] ") }
-  if plan.tempo is some(tempo) { @sheet.add("[tempo {tempo.per_minute}] ") }
-  @sheet.add(if plan.is_sung { "w{bar}" } else { "-" })
-  if plan.has_fill { @sheet.add(" [fill]") }
-  @sheet.add(" <{bar}> |\n{after}\n")
-  Slot { bar, passes: [] }
-}
-
-fn repeated(passes: [List<Slot>]) -> List<Slot> {
-  var slots = List<Slot>()
-  for index, pass in passes {
-    outer: List<Pass> = [Pass { first_bar: pass[0].bar, number: index + 1 }]
-    slots.append(pass.map(slot => Slot { bar: slot.bar, passes: outer + slot.passes }))
-  }
-
-  slots
-}
-
-// The bar that `bar`'s direction leads to, or none for the end.
-fn Model.target(self, bar: Size) -> Size? {
-  match try @bars[bar].direction {
-    :return_to(pick) => Int(pick) % (bar + 1)
-    :go_to(pick) | :way_out(pick) => (bar + 1 + Int(pick)) % @bars.size
-    :fine => none
-  }
-}
-
-fn Model.direction_text(self, bar: Size) -> Text {
-  direction = @bars[bar].direction else return ""
-  target = @target(bar) else return "[fine]"
-  match direction {
-    :return_to(_) => "[return to s{target}]"
-    :go_to(_) => "[go to s{target}]"
-    else => "[to s{target}]"
-  }
-}
-
-// The slot that a jump from the slot `from` lands on.
-fn Model.landing(self, from: Size) -> Int {
-  target = @target(@slots[from].bar) else return @slots.size
-  var choices = List.filled_by(@slots.size, at => at).filter(at => @slots[at].bar == target)
-  for depth in 0..@slots[choices[0]].passes.size {
-    passes = choices.map(at => @slots[at].passes[depth])
-    var chosen = passes[passes.size - 1]
-    if @slots[from].passes.get(depth) is some(current) and passes.has(current) { chosen = current }
-    if passes[0].first_bar == target { chosen = passes[0] }
-    choices.retain(at => @slots[at].passes[depth] == chosen)
-  }
-
-  choices[0]
-}
-
-data Jump { from: Int, to: Int, direction: Direction }
-
-// Each direction is heeded after its bar's last slot.
-fn Model.jumps(self) -> List<Jump> {
+// Each direction is heeded in its last slot.
+fn find_jumps(song: Composition) -> List<Jump> {
   var jumps = List<Jump>()
-  for from, slot in @slots {
-    direction = @bars[slot.bar].direction else continue
-    if @slots[from + 1..].any(later => later.bar == slot.bar) { continue }
-    jumps.push(Jump { from, to: @landing(from), direction })
+  for from, slot in song.slots {
+    :direction(direction) = song.lines[slot.line].content else continue
+    if song.slots[from + 1..].any(later => later.line == slot.line) { continue }
+    named = find_label(song.lines, slot.line, direction)
+    to = if direction.target == "fine" {
+      song.slots.size
+    } else {
+      landing(song, slot, next_bar(song.lines, named else 0))
+    }
+
+    jumps.push(Jump { from, to, direction, label: named })
   }
 
   jumps
 }
 
+fn find_label(lines: [Line], from: Int, direction: Direction) -> Int? {
+  named = List.filled_by(lines.size, at => at).filter(at => label(lines[at]) == direction.target)
+  ahead = named.first_where(at => next_bar(lines, at) > from)
+  if direction.kind != :return_to and ahead is some(next) { return next }
+  try named.last_where(at => next_bar(lines, at) < from)
+}
+
+fn next_bar(lines: [Line], from: Int) -> Int {
+  from + (lines[from..].find_where(line => line.content is :bar(_)) else panic("a bar follows"))
+}
+
+// The slot that a jump to the line `bar` lands on.
+fn landing(song: Composition, from: Slot, bar: Int) -> Int {
+  var choices = List.filled_by(song.slots.size, at => at).filter(at => song.slots[at].line == bar)
+  for depth in 0..song.slots[choices[0]].passes.size {
+    passes = choices.map(at => song.slots[at].passes[depth])
+    here = from.passes.get(depth)
+    same = passes.first_where(pass => pass.repeat == here?.repeat and pass.number == here?.number)
+    is_first_bar = next_bar(song.lines, passes[0].repeat) == bar
+    chosen = if is_first_bar { passes[0] } else { same else passes[passes.size - 1] }
+    choices.retain(at => song.slots[at].passes[depth] == chosen)
+  }
+
+  choices[0]
+}
+
+fn Jump.goes_back(self) -> Bool { @to <= @from }
+
 fn is_taken(jump: Jump, all: [Jump], taken: [Jump]) -> Bool {
-  match jump.direction {
-    :return_to(_) => not taken.has(jump)
-    :go_to(_) => true
-    :way_out(_) | :fine => {
-      awaited = all.last_where(other => other.to <= jump.from < other.from < jump.to)
-      awaited is none or awaited == taken.last_where(other => other.to <= other.from)
+  if jump.direction.kind == :return_to { return not taken.has(jump) }
+  returns = awaited(jump, all)
+  returns.is_empty() or returns.any(one => one == taken.last_where(other => other.goes_back()))
+}
+
+// The jumps back that a way out waits for.
+fn awaited(out: Jump, all: [Jump]) -> List<Jump> {
+  if out.direction.kind != :way_out or out.goes_back() { return [] }
+  over = all.filter(other => other.to <= out.from < other.from)
+  naming = over.filter(other => other.direction.until == out.direction.target)
+  plain = over.filter(other => other.direction.until is none and other.from < out.to)
+  if naming.is_empty() { plain.last_items(1) } else { naming }
+}
+
+// If a jump back comes round again and no return has been used up since, nothing has changed.
+fn closed_loop(taken: [Jump]) -> List<Jump>? {
+  latest = taken[taken.size - 1]
+  before = try taken[..taken.size - 1].find_last_where(jump => jump == latest)
+  cycle = taken[before + 1..]
+  if not latest.goes_back() or cycle.any(jump => jump.direction.kind == :return_to) { return none }
+  cycle
+}
+
+fn mark(song: Composition, line: Int) -> Text {
+  "{song.lines[line].text} (line {line + 1}, column 1)"
+}
+
+fn blame(song: Composition, jump: Jump) -> Text {
+  destination = if jump.label is some(line) { mark(song, line) } else { "the top" }
+  "{mark(song, song.slots[jump.from].line)} leads to {destination}"
+}
+
+fn next_row(above: [Line], earlier: [Row], slot: Slot, pieces: [Text], jumps: [Text]) -> Row {
+  var meter = Meter.common, tempo = Tempo.usual, visit: Visit? = none
+  for at, line in above {
+    match line.content {
+      :meter(written) => meter = written
+      :tempo(written) => tempo = written
+      :section(name) => visit = Visit { line: at, name, number: 0 }
+      else => {}
     }
   }
-}
 
-// The bars in playing order, or none if there are more jumps than a song that ends could have.
-pub fn Model.order(self) -> List<Size>? {
-  jumps = @jumps()
-  var order = List<Size>(), taken = List<Jump>(), at = 0
-  while at < @slots.size {
-    if taken.size > 2 * jumps.size * jumps.size { return none }
-    order.push(@slots[at].bar)
-    if jumps.first_where(jump => jump.from == at) is some(jump) and is_taken(jump, jumps, taken) {
-      taken.push(jump)
-      at = jump.to
-    } else {
-      at += 1
-    }
+  if edit visit is some(entered) {
+    so_far = earlier.last_where(row => row.is_in(entered.name))?.visit?.number else 0
+    stays = jumps.is_empty() and earlier.last()?.visit?.line == entered.line
+    entered.number = if stays { so_far } else { so_far + 1 }
   }
 
-  order
-}
-
-// For each bar: its number, time, meter, tempo and section, and the cue for any fill.
-pub fn Model.rows(self, order: [Size]) -> List<Text> {
-  var rows = List<Text>(), ticks = 0
-  for index, bar in order {
-    meter = @meter(bar)
-    cue = if @bars[bar].has_fill { "<{@cue(order[..index + 1])}>" } else { "" }
-    rows.push(
-      "{index + 1} {clock(ticks)} {meter.beats}/{meter.unit} {@tempo(bar).per_minute} s{bar} {cue}"
-    )
-    ticks += @ticks(bar)
+  var cues = List<Text>()
+  for at, piece in pieces {
+    if piece == "[fill]" { cues.push("* fill {cue(earlier, pieces[..at])}") }
+    if piece == "[fill: toms]" { cues.push("* fill (toms) {cue(earlier, pieces[..at])}") }
   }
 
-  rows
+  start = earlier.sum(ticks)
+  Row { number: earlier.size + 1, slot, pieces, start, meter, tempo, jumps, visit, cues }
 }
 
-pub fn Model.total(self, order: [Size]) -> Text {
-  bars = if order.size == 1 { "1 bar" } else { "{order.size} bars" }
-  "Total: {bars}, {order.sum(bar => @meter(bar).beats)} beats, {clock(order.sum(bar => @ticks(bar)))}"
+pub fn Row.is_in(self, section: Str) -> Bool {
+  @visit is some(visit) and visit.name.equals_no_case_ascii(section)
 }
 
-fn Model.meter(self, bar: Size) -> Meter {
-  @bars[..bar + 1].filter_map(plan => plan.meter).last() else :common
+fn cue(earlier: [Row], before_fill: [Text]) -> Text {
+  bars = earlier.map(row => sung(row.pieces)) + [sung(before_fill)]
+  last = bars.find_last_where(words => not words.is_empty()) else return "before any words"
+  first = bars[..last].find_last_where(words => words.is_empty()) else 0
+  text = "after \"{bars[first..last + 1].flat_map(words => words).last_items(5).join(" ")}\""
+  if earlier.size - last > 1 { "{text}, sung {earlier.size - last} bars earlier" } else { text }
 }
 
-fn Model.tempo(self, bar: Size) -> Tempo {
-  @bars[..bar + 1].filter_map(plan => plan.tempo).last() else :usual
+fn sung(pieces: [Text]) -> List<Text> { pieces.filter(piece => piece.starts_with("w")) }
+
+fn ticks(row: Row) -> Int {
+  ticks_per_second * 60 / row.tempo.quarters_per_minute * 4 / row.meter.unit * row.meter.beats
 }
 
-fn Model.ticks(self, bar: Size) -> Int {
-  ticks_per_second * 60 / @tempo(bar).per_minute * 4 / @meter(bar).unit * @meter(bar).beats
-}
-
-fn clock(ticks: Int) -> Text {
-  tenths = (ticks * 10 + ticks_per_second / 2) / ticks_per_second
+fn clock(time: Int) -> Text {
+  tenths = (time * 10 + ticks_per_second / 2) / ticks_per_second
   "{tenths / 600}:{(tenths / 10 % 60).zero_pad(2)}.{tenths % 10}"
 }
 
-fn Model.cue(self, heard: [Size]) -> Text {
-  last = heard.find_last_where(bar => @bars[bar].is_sung) else return ""
-  silence = heard[..last].find_last_where(bar => not @bars[bar].is_sung)
-  first = if silence is some(at) { at + 1 } else { 0 }
-  heard[first..last + 1].last_items(5).map(bar => "w{bar}").join(" ")
+pub fn chart(rows: [Row]) -> Text {
+  headings: List<List<Text>> = [["Bar", "Time", "Meter", "Tempo", "Pass"]]
+  columns = aligned(headings + rows.map(cells))
+  margin = " ".repeat(columns[0].size + 2)
+  var text = "{columns[0]}Words\n"
+  for at, row in rows {
+    if at > 0 {
+      text.add(row.jumps.map(jump => "{margin}-> {jump}\n").join(""))
+    }
+
+    if row.visit != rows.get(at - 1)?.visit { text.add("\n{heading(row.visit)}") }
+    words = row.pieces.map(piece => if piece.starts_with("[") { "[FILL]" } else { piece })
+    text.add("{columns[at + 1]}{words.join(" ")}\n")
+    for remark in row.cues { text.add("{margin}{remark}\n") }
+  }
+
+  bars = if rows.size == 1 { "1 bar" } else { "{rows.size} bars" }
+  "{text}\nTotal: {bars}, {rows.sum(row => row.meter.beats)} beats, {clock(rows.sum(ticks))}\n"
+}
+
+fn cells(row: Row) -> List<Text> {
+  passes = row.slot.passes.map(pass_text).join(", ")
+  ["{row.number}", clock(row.start), "{row.meter.beats}/{row.meter.unit}", row.tempo.text, passes]
+}
+
+fn pass_text(pass: Pass) -> Text {
+  "{if pass.is_ending { "ending " } else { "" }}{pass.number} of {pass.times}"
+}
+
+fn aligned(grid: [List<Text>]) -> List<Text> {
+  var lines = List<Text>.filled(grid.size, "")
+  for column in 0..grid[0].size {
+    width = grid.map(texts => texts[column].size).max() else 0
+    for at, texts in grid { lines[at].add("{texts[column].pad_start(width)}  ") }
+  }
+
+  lines
+}
+
+fn heading(visit: Visit?) -> Text {
+  Visit { name, number, .. } = visit else return ""
+  if number == 1 { return "{name}\n" }
+  suffix = if number / 10 % 10 == 1 {
+    "th"
+  } else {
+    ["th", "st", "nd", "rd"].get(number % 10) else "th"
+  }
+
+  "{name} ({number}{suffix} time)\n"
+}
+
+pub fn warning(song: Composition, rows: [Row]) -> Text {
+  var unplayed = List<Text>()
+  for at, line in song.lines {
+    if line.content is :bar(_) and not rows.any(row => row.slot.line == at) {
+      unplayed.push("{at + 1}")
+    }
+  }
+
+  if unplayed.is_empty() { return "" }
+  noun = if unplayed.size == 1 { "line" } else { "lines" }
+  "roadmap: warning: bars on {noun} {unplayed.join(", ")} are never played\n"
+}
+
+fn has_nested_ending(row: Row) -> Bool { row.slot.passes.count(pass => pass.is_ending) > 1 }
+
+test "the generated songs often have each thing that the model is there to check" {
+  outcomes = List.filled_by(200, seed => perform(composer.compose(u64(seed), 4)))
+  charts = outcomes.filter_map(outcome => if outcome is :rows(rows) { some(rows) } else { none })
+  expect charts.size >= 100
+  expect outcomes.count(outcome => outcome is :endless(jumps) and jumps.size > 1) >= 3
+  expect outcomes.count(outcome => outcome is :misses_way_out(_)) >= 3
+  expect charts.count(rows => rows.any(has_nested_ending)) >= 10
+  for text in ["[D.C.", "[D.S.", " al ", "[to ", "[go to "] {
+    expect charts.count(rows => rows.any(row => row.jumps.any(jump => jump.contains(text)))) >= 5
+  }
 }

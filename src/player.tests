@@ -1,4 +1,3 @@
-import ./composer { Length }
 import ./directions
 import ./song
 
@@ -208,15 +207,4 @@ test "any jumble of signs is refused, or else loses no bar and plays no ending o
       expect first_word(played).contains("{played.passes[0].number}")
     }
   }
-}
-
-test "a generated song is played just as it's written out" (seed: u64, length: Length) {
-  composed = composer.compose(seed, length)
-  parsed = song.parse(composed.sheet())
-  bars = play(composed.sheet()).map(played => {
-    :bar(bar) = parsed.items[played.at] else panic("only bars are played")
-    (bar.line, played.passes.reversed().map(pass => Int(pass.number)))
-  })
-
-  expect bars == composed.slots.map(slot => (slot.line + 1, slot.passes.map(pass => pass.number)))
 }
