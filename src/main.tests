@@ -1,3 +1,4 @@
+import random
 import server/scenarios { CommandResult, run_command }
 import ./composer { Length }
 import ./model
@@ -239,5 +240,79 @@ test "any run of a generated song's bars is printed as it is in the model's whol
   with_tool(() => {
     expect run_command("- --from {start + 1} --to {end}", input: composed.sheet())
       == charted(composed, rows, rows[start..end])
+  })
+}
+
+// Mostly a place that's in the song, and now and then one that's just past it.
+fn pick_point(rows: [model.Row], edit rng: random.Rng) -> model.Point {
+  row = rng.choice(rows) else return :bar(1)
+  beyond = if rng.chance(0.2) { 1 } else { 0 }
+  match (row.visit, rng.below(4)) {
+    (_, 0) => :section("chorus")
+    (some(visit), 1) => :section(visit.name)
+    (some(visit), 2) => :visit(visit.name.lower_ascii(), visit.number + beyond)
+    else => :bar(row.number + beyond)
+  }
+}
+
+fn expected_stretch(
+  composed: composer.Composition,
+  rows: [model.Row],
+  from: model.Point?,
+  to: model.Point?,
+) -> CommandResult {
+  var start = 0
+  if from is some(point) {
+    start = rows.find_where(row => point.names(row)) else return not_found(point, 1)
+  }
+
+  point = to else return charted(composed, rows, rows[start..])
+  shown = model.up_to(rows[start..], point) else return not_found(point, start + 1)
+  charted(composed, rows, shown)
+}
+
+fn not_found(point: model.Point, from_bar: Int) -> CommandResult {
+  what = if point is :bar(_) { "bar" } else { "section" }
+  where_from = if from_bar == 1 { "" } else { " from bar {from_bar} on" }
+  refused(2, "the chart has no {what} {point.option()}{where_from}")
+}
+
+test "a generated song's stretch is chosen as the model chooses it" (seed: u64, length: Length)
+    with scenarios {
+  composed = composer.compose(seed, length)
+  :rows(rows) = model.perform(composed) else return
+  var rng = random.new(~seed)
+  a = pick_point(rows, edit rng)
+  b = pick_point(rows, edit rng)
+  requests: List<(Text, model.Point?, model.Point?)> = [
+    ("--from '{a.option()}'", a, none),
+    ("--to '{b.option()}'", none, b),
+    ("--only '{a.option()}'", a, a),
+    ("--from '{a.option()}' --to '{b.option()}'", a, b),
+  ]
+  with_tool(
+    () => for (options, from, to) in requests {
+      expect run_command("- {options}", input: composed.sheet())
+        == expected_stretch(composed, rows, from, to)
+    }
+  )
+}
+
+test "a mark that can't be read is refused with its place" with scenarios {
+  with_tool(() => {
+    expect run_command("-", input: "a |\n b | [retrun to top]") == refused(
+      1,
+      "[retrun to top] (line 2, column 6) isn't a known mark. If it names a section, write [section NAME]",
+    )
+    expect run_command("-", input: "[section Top] a |") == refused(
+      1,
+      "[section Top] (line 1, column 1) needs another name, since directions use this one",
+    )
+  })
+}
+
+test "of several titles, the first is printed" with scenarios {
+  with_tool(() => {
+    expect run_command("-", input: "[title One] a | [title Two]").stdout.starts_with("One\n\nBar")
   })
 }

@@ -163,7 +163,7 @@ fn next_row(above: [Line], earlier: [Row], slot: Slot, pieces: [Text], jumps: [T
   Row { number: earlier.size + 1, slot, pieces, start, meter, tempo, jumps, visit, cues }
 }
 
-pub fn Row.is_in(self, section: Str) -> Bool {
+fn Row.is_in(self, section: Str) -> Bool {
   @visit is some(visit) and visit.name.equals_no_case_ascii(section)
 }
 
@@ -184,6 +184,32 @@ fn ticks(row: Row) -> Int {
 fn clock(time: Int) -> Text {
   tenths = (time * 10 + ticks_per_second / 2) / ticks_per_second
   "{tenths / 600}:{(tenths / 10 % 60).zero_pad(2)}.{tenths % 10}"
+}
+
+// One end of a stretch.
+pub type Point = bar(Int) | section(Text) | visit(Text, Int)
+
+pub fn Point.option(self) -> Text {
+  match self {
+    :bar(number) => "{number}"
+    :section(name) => name
+    :visit(name, number) => "{name}:{number}"
+  }
+}
+
+pub fn Point.names(self, row: Row) -> Bool {
+  match self {
+    :bar(number) => row.number == number
+    :section(name) => row.is_in(name)
+    :visit(name, number) => row.is_in(name) and row.visit?.number == number
+  }
+}
+
+// The rows up to the end of the first bar or visit that `point` names.
+pub fn up_to(rows: [Row], point: Point) -> List<Row>? {
+  first = try rows.find_where(row => point.names(row))
+  if point is :bar(_) { return rows[..first + 1] }
+  rows[..first + rows.count(row => row.visit == rows[first].visit)]
 }
 
 pub fn chart(rows: [Row]) -> Text {
