@@ -13,6 +13,10 @@ pub data Ending {
 
 pub fn Ending.holds(self, at: Size) -> Bool { @start <= at < @end }
 
+pub spec fn Ending.lists(self, pass: Int) -> Bool {
+  any range in @passes { range.first <= pass <= range.last }
+}
+
 pub fn Ending.is_for(self, pass: Count) -> Bool {
   @passes.any(range => range.first <= pass <= range.last)
 }
@@ -28,9 +32,31 @@ pub fn may_run_on(endings: [Ending]) -> Bool {
   endings.all(ending => ending.passes.all(range => range.last <= only.first))
 }
 
+spec fn has_ending(endings: [Ending], pass: Int) -> Bool {
+  any ending in endings { ending.lists(pass) }
+}
+
+// No ending is left out by too few passes, and only the last pass can be without one.
+pub spec fn fit_passes(endings: [Ending], times: Int) -> Bool {
+  are_within(endings, times) and every pass in 1..times { has_ending(endings, pass) }
+}
+
+pub spec fn are_within(endings: [Ending], times: Int) -> Bool {
+  every ending in endings {
+    every range in ending.passes { range.last <= times }
+  }
+}
+
 // Returns how many passes a repeat with these endings has. `count` is the number that's written.
 pub fn count_passes(endings: [Ending], count: Count?) -> Count {
   require not endings.is_empty()
+  claim if succeeds { fit_passes(endings, result) }
+  claim if succeeds and count is some(written) { result == written }
+
+  // With no count, the last pass is without an ending just if the last ending goes back.
+  claim if succeeds and count is none {
+    has_ending(endings, result) == not endings[endings.size - 1].goes_back
+  }
 
   highest = highest_pass(endings)
   final = endings[endings.size - 1]
@@ -58,9 +84,14 @@ pub fn needs_close(ending: Ending) -> marks.Problem {
 
 // Fails unless each pass up to the highest has exactly one ending.
 fn highest_pass(endings: [Ending]) -> Count {
-  ranges = endings.flat_map(ending => ending.passes.map(range => (range, ending.written)))
+  claim if succeeds { fit_passes(endings, result) and has_ending(endings, result) }
+
+  ranges = sorted_ranges(endings)
   var covered = 0
-  for (range, written) in ranges.sorted_by(((range, _)) => range.first) {
+  for at, (range, written) in ranges {
+    invariant every pass in 1..covered + 1 { has_ending(endings, pass) }
+    invariant every done in 0..at { ranges[done].0.last <= covered }
+
     if range.first <= covered {
       fail written.problem("is a second ending for pass {range.first}")
     }
@@ -73,4 +104,17 @@ fn highest_pass(endings: [Ending]) -> Count {
   }
 
   covered
+}
+
+fn sorted_ranges(endings: [Ending]) -> List<(Passes, Written)> {
+  claim every pair in result {
+    any ending in endings { ending.passes.has(pair.0) }
+  }
+
+  claim every ending in endings {
+    every range in ending.passes { result.has((range, ending.written)) }
+  }
+
+  ranges = endings.flat_map(ending => ending.passes.map(range => (range, ending.written)))
+  ranges.sorted_by(((range, _)) => range.first)
 }

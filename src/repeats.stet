@@ -11,6 +11,36 @@ pub data Repeat { start: Size, end: Size, times: Count, endings: List<Ending> }
 // One time through a repeat, which is given by its position among the song's repeats.
 pub data Pass { repeat: Size, number: Count }
 
+pub spec fn Repeat.holds(self, at: Int) -> Bool { @start <= at < @end }
+
+pub spec fn Repeat.straddles(self, at: Int) -> Bool { @start < at < @end }
+
+pub spec fn Repeat.is_sound(self) -> Bool {
+  @start < @end
+    and are_apart(@endings)
+    and (@endings.size == 0 or endings.fit_passes(@endings, @times))
+}
+
+spec fn are_apart(list: [Ending]) -> Bool {
+  every later in 0..list.size {
+    every earlier in 0..later { list[earlier].end <= list[later].start }
+  }
+}
+
+// It's wholly before `later`, or wholly within its body or one of its endings.
+pub spec fn Repeat.nests_with(self, later: Repeat) -> Bool {
+  @end <= later.end and not @straddles(later.start) and every ending in later.endings {
+    not @straddles(ending.start) and not @straddles(ending.end)
+  }
+}
+
+pub spec fn are_nested(repeats: [Repeat]) -> Bool {
+  every later in 0..repeats.size {
+    repeats[later].is_sound()
+      and every earlier in 0..later { repeats[earlier].nests_with(repeats[later]) }
+  }
+}
+
 pub fn Repeat.ending_at(self, at: Size) -> read Ending? {
   @endings.first_where(ending => ending.holds(at))
 }
@@ -23,12 +53,23 @@ pub fn Repeat.last_pass_at(self, at: Size) -> Count {
 
 // Returns the repeats in the order that they end, so an inner one comes before those around it.
 pub fn find(items: [Item]) -> List<Repeat> {
+  claim if succeeds {
+    are_nested(result) and every repeat in result { repeat.end <= items.size }
+  }
+
   var finder = Finder { items }
   for at, item in items {
+    invariant finder.is_sound(at)
+
     if item is :mark(mark) { finder.read(at, mark) }
   }
 
-  while finder.stage() == :last_ending { finder.leave_last_ending(items.size) }
+  while finder.stage() == :last_ending {
+    invariant finder.is_sound(items.size)
+
+    finder.leave_last_ending(items.size)
+  }
+
   if finder.open.last() is some(open) {
     if open.endings.last() is some(ending) { fail endings.needs_close(ending) }
     fail open.written.problem("has no :| to close it")
@@ -60,10 +101,54 @@ type Finder {
   section_start: Size = 0,
 }
 
+// What holds of the repeats that are found and open, when the items before `at` have been read.
+spec fn Finder.is_sound(self, at: Int) -> Bool {
+  @section_start <= at
+    and are_nested(@found)
+    and (every repeat in @found { repeat.end <= at })
+    and every inner, open in @open {
+      open.is_sound(@found)
+        and open.latest() <= at
+        and every outer in 0..inner { @open[outer].latest() <= open.start }
+    }
+}
+
+// `open` could be the innermost open repeat.
+spec fn Finder.admits(self, open: Open, at: Int) -> Bool {
+  open.is_sound(@found)
+    and open.latest() <= at
+    and every outer in @open { outer.latest() <= open.start }
+}
+
+// Where the part of it that's being read began.
+spec fn Open.latest(self) -> Int {
+  if @endings.size == 0 { @start } else { @endings[@endings.size - 1].start }
+}
+
+spec fn Open.is_sound(self, found: [Repeat]) -> Bool {
+  is_clear(found, @start)
+    and are_apart(@endings)
+    and (@stage == :body) == (@endings.size == 0)
+    and every ending in @endings {
+      @start <= ending.start <= ending.end <= @latest()
+        and is_clear(found, ending.start)
+        and is_clear(found, ending.end)
+    }
+}
+
+spec fn is_clear(found: [Repeat], at: Int) -> Bool {
+  every repeat in found { not repeat.straddles(at) }
+}
+
 fn Finder.stage(self) -> Stage? { @open.last()?.stage }
 
 fn Finder.read(edit self, at: Size, mark: Mark) {
+  proved require @is_sound(at)
+  claim if succeeds { @is_sound(at + 1) }
+
   while @stops_last_ending(at, mark.meaning) {
+    invariant @is_sound(at)
+
     @leave_last_ending(at)
     if mark.meaning is :double_bar { break }  // Like a bracket, it closes only the innermost.
   }
@@ -89,11 +174,17 @@ fn Finder.stops_last_ending(self, at: Size, meaning: Meaning) -> Bool {
 }
 
 fn Finder.leave_last_ending(edit self, at: Size) {
+  proved require @is_sound(at) and @stage() == :last_ending
+  claim if succeeds { @is_sound(at) }
+
   open = @open.pop() else panic("an ending is inside an open repeat")
   @finish(open, at)
 }
 
 fn Finder.begin_ending(edit self, at: Size, written: Written, passes: [Passes]) {
+  proved require @is_sound(at)
+  claim if succeeds { @is_sound(at + 1) }
+
   var open = @open.pop() else @open_at_section(written, is_counted: false)
   if edit open.endings.last() is some(previous) {
     if not previous.goes_back { fail endings.needs_close(previous) }
@@ -116,6 +207,9 @@ fn Finder.has_later_ending(self, open: Open, at: Size) -> Bool {
 }
 
 fn Finder.close(edit self, at: Size, written: Written, times: Count?) {
+  proved require @is_sound(at)
+  claim if succeeds { @is_sound(at + 1) }
+
   var open = @open.pop() else @open_at_section(written, is_counted: times is not none)
   if not sheet.has_bar(@items[open.start..at]) {
     fail written.problem("has no bars to repeat. It goes after them")
@@ -163,6 +257,9 @@ fn Finder.open_at_section(self, written: Written, is_counted: Bool) -> Open {
 }
 
 fn Finder.finish(edit self, take open: Open, end: Size) {
+  proved require @is_sound(end) and @admits(open, end) and (open.start < end or open.stage != :body)
+  claim if succeeds { @is_sound(end) }
+
   if edit open.endings.last() is some(last) { last.end = end }
   for ending in open.endings {
     if not sheet.has_bar(@items[ending.start..ending.end]) {
@@ -179,17 +276,19 @@ fn Finder.finish(edit self, take open: Open, end: Size) {
   @found.push(Repeat { start: open.start, end, times, endings: open.endings })
 }
 
-pub spec fn lists_every_repeat(around: [List<Size>], repeats: [Repeat]) -> Bool {
-  every id in 0..repeats.size {
-    every at in 0..around.size {
-      if repeats[id].start <= at < repeats[id].end { around[at].has(id) }
+// `ids` are just the repeats that the item `at` is in, from the inside out.
+pub spec fn are_around(ids: [Size], repeats: [Repeat], at: Int) -> Bool {
+  (every id, repeat in repeats {
+    if repeat.holds(at) { ids.has(id) }
+  })
+    and every depth, id in ids {
+      id < repeats.size and repeats[id].holds(at) and every inner in 0..depth { ids[inner] < id }
     }
-  }
 }
 
 // For each of a sheet's items, lists the positions in `repeats` of those that it's inside.
 pub fn around_each(repeats: [Repeat], item_count: Size) -> List<List<Size>> {
-  claim result.size == item_count and lists_every_repeat(result, repeats)
+  claim result.size == item_count and every at, ids in result { are_around(ids, repeats, at) }
 
   var around = List.filled(item_count, List<Size>())
   for id, repeat in repeats {

@@ -12,7 +12,9 @@ pub type Song {
 }
   claim @settings.size == @items.size
   claim every at in 0..@items.size { settings.is_as_written(@settings[at], @items[..at]) }
-  claim @around.size == @items.size and repeats.lists_every_repeat(@around, @repeats)
+  claim repeats.are_nested(@repeats) and every repeat in @repeats { repeat.end <= @items.size }
+  claim @around.size == @items.size
+  claim every at, ids in @around { repeats.are_around(ids, @repeats, at) }
 
 pub fn parse(text: Str) -> Song {
   items = sheet.parse(text)
