@@ -11,8 +11,13 @@ data Label { at: Size, written: Written? }
 
 data Link { jump: Jump, direction: Direction, label: Label }
 
-// Returns the jumps in the order that they're taken.
-pub fn follow(song: Song) -> List<Jump> {
+// A song, and its jumps in the order that they're taken.
+pub type Plan { pub readonly song: read Song, pub readonly jumps: List<Jump> }
+  claim every jump in @jumps { jump.to.is_in(@song) }
+
+pub fn follow(song: Song) -> Plan {
+  claim if succeeds { result.song == song }
+
   links = find_links(song).sorted_by(link => link.jump.from.order_key(song))
   resumes: List<Size> = links.map(link => {
     landing = link.jump.to.order_key(song)
@@ -30,10 +35,14 @@ pub fn follow(song: Song) -> List<Jump> {
   }
 
   check_ways_out(links, forks)
-  taken.map(id => links[id].jump)
+  Plan { song, jumps: taken.map(id => links[id].jump) }
 }
 
 fn find_links(song: Song) -> List<Link> {
+  claim if succeeds {
+    every link in result { link.jump.to.is_in(song) }
+  }
+
   labels = find_labels(song)
   var links = List<Link>()
   for at, item in song.items {

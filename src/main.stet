@@ -33,8 +33,8 @@ fn main() -> u8 {
 
   text = bytes.utf8() else return report(bad_sheet, "the sheet isn't UTF-8 text")
   parsed = song.parse(text) catch problem { return report(bad_sheet, problem.message) }
-  jumps = directions.follow(parsed) catch problem { return report(bad_sheet, problem.message) }
-  bars = Timeline(parsed, jumps)
+  plan = directions.follow(parsed) catch problem { return report(bad_sheet, problem.message) }
+  bars = Timeline(plan)
   chosen = stretch.find(
     bars,
     options.only else options.from,
@@ -47,7 +47,7 @@ fn main() -> u8 {
     return report(lost_output, "the chart is incomplete: {e}")
   }
 
-  warn_of_unplayed(player.unplayed_lines(parsed, jumps))
+  warn_of_unplayed(player.unplayed_lines(plan))
   0
 }
 

@@ -7,6 +7,100 @@ import ./timing { Count }
 // An item, and the pass of each repeat that it's in, from the inside out.
 pub data Place { at: Size, passes: List<Pass> }
 
+// The pass that it's on in a repeat, or 1 if it's outside that repeat.
+pub spec fn Place.pass(self, repeat: Int) -> Int {
+  opaque
+
+  claim result >= 1
+
+  @passes.first_where(pass => pass.repeat == repeat)?.number else 1
+}
+
+// It's the end of the song, or an item with a pass that each repeat around it really has.
+pub spec fn Place.is_in(self, song: Song) -> Bool {
+  around = song.around.get(@at) else return @at == song.items.size and @passes.size == 0
+  @passes.size == around.size and every depth, pass in @passes {
+    pass.repeat == around[depth] and pass.number <= song.repeats[pass.repeat].times
+  }
+}
+
+// The written-out song has each item on every pass, but an ending's only on the passes that it
+// lists.
+pub spec fn Place.is_due(self, song: Song) -> Bool {
+  @at < song.items.size
+    and @is_in(song)
+    and every id, repeat in song.repeats { repeat.plays(@at, @pass(id)) }
+}
+
+// The order of the written-out song. An earlier pass comes first, and within a pass, the page
+// decides.
+pub spec fn Place.is_before(self, other: Place, song: Song) -> Bool {
+  id = outermost_difference(song.repeats, self, other)
+  if id < 0 { @at < other.at } else { @pass(id) < other.pass(id) }
+}
+
+// The outermost repeat that both are in, on different passes, or -1 if there's none.
+spec fn outermost_difference(repeats: [Repeat], a: Place, b: Place) -> Int {
+  claim -1 <= result < repeats.size
+  claim result < 0 or differ(repeats[result], result, a, b)
+  claim every id in result + 1..repeats.size { not differ(repeats[id], id, a, b) }
+
+  id = repeats.size - 1
+  if id < 0 or differ(repeats[id], id, a, b) {
+    id
+  } else {
+    outermost_difference(repeats[..id], a, b)
+  }
+}
+
+spec fn differ(repeat: Repeat, id: Int, a: Place, b: Place) -> Bool {
+  repeat.holds(a.at) and repeat.holds(b.at) and a.pass(id) != b.pass(id)
+}
+
+pub spec fn Place.is_start(self, song: Song) -> Bool {
+  every place: Place {
+    if place.is_due(song) { not place.is_before(self, song) }
+  }
+}
+
+pub spec fn Place.is_end(self, song: Song) -> Bool {
+  every place: Place {
+    if place.is_due(song) { place.is_before(self, song) }
+  }
+}
+
+// Nothing is due between the two.
+pub spec fn Place.is_level_with(self, other: Place, song: Song) -> Bool {
+  every place: Place {
+    if place.is_due(song) { place.is_before(self, song) == place.is_before(other, song) }
+  }
+}
+
+pub spec fn Place.is_just_after(self, other: Place, song: Song) -> Bool {
+  every place: Place {
+    if place.is_due(song) {
+      place.is_before(self, song) == (place.is_before(other, song) or place == other)
+    }
+  }
+}
+
+pub proof fn passes_are_in_range(song: Song, place: Place) {
+  require place.is_in(song)
+  claim every pass in place.passes { place.pass(pass.repeat) == pass.number }
+  claim every id, repeat in song.repeats {
+    if repeat.holds(place.at) { place.pass(id) <= repeat.times } else { place.pass(id) == 1 }
+  }
+}
+
+// Of two different places, just one comes first.
+pub proof fn are_ordered(song: Song, a: Place, b: Place) {
+  require a.is_in(song), b.is_in(song)
+  claim a == b or a.is_before(b, song) != b.is_before(a, song)
+
+  passes_are_in_range(song, a)
+  passes_are_in_range(song, b)
+}
+
 // These keys sort in the order that the places would be reached if there were no jumps.
 pub fn Place.order_key(self, song: Song) -> List<Int> {
   var key = List<Int>()
@@ -16,12 +110,16 @@ pub fn Place.order_key(self, song: Song) -> List<Int> {
 
 // A direction inside a repeat waits for the last pass that reaches it.
 pub fn last_time(song: Song, at: Size) -> Place {
+  claim result.at == at and result.is_in(song)
+
   passes = song.around[at].map(id => Pass { repeat: id, number: song.repeats[id].last_pass_at(at) })
   Place { at, passes }
 }
 
 // Where a jump from `origin` to `at` lands. That's a bar, or the end of the song.
 pub fn landing(song: Song, origin: Place, at: Size) -> Place {
+  claim if origin.is_in(song) { result.at == at and result.is_in(song) }
+
   if at == song.items.size { return Place { at, passes: [] } }
   passes = song.around[at].map(id => {
     current = origin.passes.first_where(pass => pass.repeat == id)?.number

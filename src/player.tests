@@ -3,8 +3,9 @@ import ./song
 
 fn play(text: Str) -> List<Played> {
   parsed = song.parse(text)
-  var player = Player(parsed, directions.follow(parsed)), bars = List<Played>()
-  while player.next_bar(parsed) is some(played) { bars.push(played) }
+  plan = directions.follow(parsed)
+  var player = Player(plan), bars = List<Played>()
+  while player.next_bar() is some(played) { bars.push(played) }
   bars
 }
 

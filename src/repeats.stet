@@ -13,6 +13,13 @@ pub data Pass { repeat: Size, number: Count }
 
 pub spec fn Repeat.holds(self, at: Int) -> Bool { @start <= at < @end }
 
+// False if the item `at` is in an ending that doesn't list this pass.
+pub spec fn Repeat.plays(self, at: Size, pass: Int) -> Bool {
+  every ending in @endings {
+    if ending.start <= at < ending.end { ending.lists(pass) }
+  }
+}
+
 pub spec fn Repeat.straddles(self, at: Int) -> Bool { @start < at < @end }
 
 pub spec fn Repeat.is_sound(self) -> Bool {

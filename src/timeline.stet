@@ -1,10 +1,9 @@
 // Adds to each played bar what depends on the bars before it, such as its number and its time.
 import ./cues { Cue, Listener }
-import ./directions { Jump }
+import ./directions { Plan }
 import ./marks { Target }
 import ./player { Played, Player }
 import ./settings { Section }
-import ./song { Song }
 import ./timing { Seconds, Totals }
 
 pub data Entry {
@@ -19,27 +18,15 @@ pub data Entry {
 // sections of that name.
 pub data Visit { name: Text, number: Int }
 
-pub type Timeline {
-  song: read Song,
-  player: Player,
-  totals: Totals,
-  visits: Visits,
-  listener: Listener,
-}
+pub type Timeline { player: Player, totals: Totals, visits: Visits, listener: Listener }
 
-pub fn Timeline.new(song: Song, jumps: [Jump]) -> Timeline {
-  Timeline {
-    song,
-    player: Player(song, jumps),
-    totals: Totals(),
-    visits: Visits {},
-    listener: Listener(),
-  }
+pub fn Timeline.new(plan: Plan) -> Timeline {
+  Timeline { player: Player(plan), totals: Totals(), visits: Visits {}, listener: Listener() }
 }
 
 pub Timeline is Iterator {
   fn next(edit self) -> Entry? {
-    played = try @player.next_bar(@song)
+    played = try @player.next_bar()
     start = copy @totals.time
     @totals.add_bar(played.setting.meter, played.setting.tempo)
     Entry {
