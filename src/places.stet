@@ -103,16 +103,71 @@ pub proof fn are_ordered(song: Song, a: Place, b: Place) {
 
 // These keys sort in the order that the places would be reached if there were no jumps.
 pub fn Place.order_key(self, song: Song) -> List<Int> {
+  claim result == key_of(song, @at, @passes)
+
   var key = List<Int>()
-  for pass in reverse @passes { key.extend([song.repeats[pass.repeat].start, pass.number]) }
+  for depth, pass in reverse @passes {
+    invariant key + key_of(song, @at, @passes[..depth]) == key_of(song, @at, @passes)
+
+    key.extend([song.repeats[pass.repeat].start, pass.number])
+  }
+
   key + [@at]
+}
+
+pub spec fn key_of(song: Song, at: Int, passes: [Pass]) -> [Int] {
+  claim result.size > 0
+
+  outer = passes.last() else return [at]
+  start = song.repeats.get(outer.repeat)?.start else 0
+  [start, outer.number] + key_of(song, at, passes[..passes.size - 1])
+}
+
+pub proof fn keys_are_in_order(song: Song, a: Place, b: Place) {
+  require a.is_in(song), b.is_in(song)
+  claim (key_of(song, a.at, a.passes) < key_of(song, b.at, b.passes)) == a.is_before(b, song)
+
+  inner_keys_are_in_order(song, a, b, a.passes.size, b.passes.size, song.repeats.size)
+}
+
+// The first `depth` of its passes are those of the repeats below `limit`.
+spec fn Place.splits(self, depth: Int, limit: Int) -> Bool {
+  0 <= depth <= @passes.size and every i, pass in @passes { (i < depth) == (pass.repeat < limit) }
+}
+
+// The same for what's left of the keys, if the repeats from `limit` on don't tell the two apart.
+proof fn inner_keys_are_in_order(song: Song, a: Place, b: Place, i: Int, j: Int, limit: Int) {
+  require a.is_in(song), b.is_in(song), a.splits(i, limit), b.splits(j, limit)
+  require outermost_difference(song.repeats, a, b) < limit
+  claim (key_of(song, a.at, a.passes[..i]) < key_of(song, b.at, b.passes[..j]))
+    == a.is_before(b, song)
+  decreases i
+
+  passes_are_in_range(song, a)
+  passes_are_in_range(song, b)
+  (a_key, b_key) = (key_of(song, a.at, a.passes[..i]), key_of(song, b.at, b.passes[..j]))
+  if i > 0 and j > 0 and a.passes[i - 1] == b.passes[j - 1] {
+    inner_keys_are_in_order(song, a, b, i - 1, j - 1, a.passes[i - 1].repeat)
+  } else if i > 0 and j > 0 and a.passes[i - 1].repeat == b.passes[j - 1].repeat {
+    prove outermost_difference(song.repeats, a, b) == a.passes[i - 1].repeat
+  } else {
+    prove outermost_difference(song.repeats, a, b) < 0
+    prove a.at == b.at or (a_key[0] != b_key[0] and (a_key[0] < b_key[0]) == (a.at < b.at))
+    prove a.at != b.at or (i == 0 and j == 0)
+  }
 }
 
 // A direction inside a repeat waits for the last pass that reaches it.
 pub fn last_time(song: Song, at: Size) -> Place {
-  claim result.at == at and result.is_in(song)
+  claim result.at == at and result.is_due(song)
+  claim every other: Place {
+    if other.is_due(song) and other.at == at { not result.is_before(other, song) }
+  } by {
+    passes_are_in_range(song, other)
+  }
 
   passes = song.around[at].map(id => Pass { repeat: id, number: song.repeats[id].last_pass_at(at) })
+  proof passes_are_in_range(song, Place { at, passes })
   Place { at, passes }
 }
 

@@ -54,6 +54,12 @@ pub fn Repeat.ending_at(self, at: Size) -> read Ending? {
 
 // The last of the passes that play the item `at`.
 pub fn Repeat.last_pass_at(self, at: Size) -> Count {
+  claim if @is_sound() {
+    result <= @times
+      and @plays(at, result)
+      and every later in result + 1..@times + 1 { not @plays(at, later) }
+  }
+
   ending = @ending_at(at) else return @times
   ending.passes.map(range => range.last).max() else panic("an ending lists at least one pass")
 }
