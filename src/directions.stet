@@ -1,34 +1,44 @@
 // Turns a song's directions into the list of jumps that are taken.
-import ./marks { Direction, Mark, Problem, Target, Written }
+import ./labels { Label }
+import ./marks { Direction, Mark, Problem, Written }
 import ./places { Place }
 import ./route { Fork, When }
+import ./sheet { Item }
 import ./song { Song }
 
 pub data Jump { from: Place, to: Place, written: Written }
 
-// A bar that a jump can land on, and the mark that names it. The top and the end have no mark.
-data Label { at: Size, written: Written? }
-
-data Link { jump: Jump, direction: Direction, label: Label }
+// `key` sorts it by where its jump starts.
+data Link { jump: Jump, direction: Direction, label: Label, key: List<Int> }
 
 // A song, and its jumps in the order that they're taken.
 pub type Plan { pub readonly song: read Song, pub readonly jumps: List<Jump> }
-  claim every jump in @jumps { jump.to.is_in(@song) }
+  claim every jump in @jumps { jump.from.is_due(@song) and jump.to.is_in(@song) }
+  // Each jump is still ahead when the one before it has landed.
+  claim every next in 1..@jumps.size { not @jumps[next].from.is_before(@jumps[next - 1].to, @song) }
 
 pub fn follow(song: Song) -> Plan {
   claim if succeeds { result.song == song }
 
-  links = find_links(song).sorted_by(link => link.jump.from.order_key(song))
-  resumes: List<Size> = links.map(link => {
-    landing = link.jump.to.order_key(song)
-    links.partition_point(other => other.jump.from.order_key(song) < landing)
-  })
+  // The jumps that are taken, and those that are blamed, are the ones that the route gives.
+  claim if succeeds {
+    last find_forks(found, _) returned made
+      and last route.find(made) returned :ends(ids)
+      and are_links(found, song)
+      and result.jumps.size == ids.size
+      and every at, id in ids { found.get(id)?.jump == result.jumps[at] }
+  }
 
-  forks = List.filled_by(links.size, id => Fork {
-    when: when_taken(links, resumes, id),
-    resume: resumes[id],
-  })
+  claim before endless(blamed) {
+    last find_forks(found, _) returned made
+      and last route.find(made) returned :loops(ids)
+      and are_links(found, song)
+      and blamed.size == ids.size
+      and every at, id in ids { found.get(id) == blamed[at] }
+  }
 
+  links = in_playing_order(find_links(song), song)
+  forks = find_forks(links, song)
   taken = match route.find(forks) {
     :ends(jumps) => jumps
     :loops(cycle) => fail endless(cycle.map(id => links[id]))
@@ -38,16 +48,102 @@ pub fn follow(song: Song) -> Plan {
   Plan { song, jumps: taken.map(id => links[id].jump) }
 }
 
-fn find_links(song: Song) -> List<Link> {
-  claim if succeeds {
-    every link in result { link.jump.to.is_in(song) }
+// It starts at a direction that's on the sheet, and leads to the bar after a mark that it names.
+spec fn Link.is_written_in(self, song: Song) -> Bool {
+  @jump.from.is_due(song)
+    and song.items[@jump.from.at]
+      == :mark(Mark { meaning: :direction(@direction), written: @jump.written })
+    and @key == places.key_of(song, @jump.from.at, @jump.from.passes)
+    and @jump.to.is_in(song)
+    and @jump.to.at == @label.at
+    and @label.is_for(@direction.target, song.items)
+}
+
+// No direction is left out, and none is made up.
+spec fn are_links(links: [Link], song: Song) -> Bool {
+  cover(links, song.items) and every link in links { link.is_written_in(song) }
+}
+
+spec fn cover(links: [Link], items: [Item]) -> Bool {
+  every at, item in items {
+    if item is :mark(Mark { meaning: :direction(_), .. }) {
+      links.count(link => link.jump.from.at == at) == 1
+    }
+  }
+}
+
+spec fn are_in_order(links: [Link]) -> Bool {
+  every later in 0..links.size {
+    every earlier in 0..later { not (links[later].key < links[earlier].key) }
+  }
+}
+
+fn in_playing_order(links: [Link], song: Song) -> List<Link> {
+  proved require are_links(links, song)
+  claim are_links(result, song) and are_in_order(result)
+
+  links.sorted_by(link => link.key)
+}
+
+fn find_forks(links: [Link], song: Song) -> List<Fork> {
+  proved require are_links(links, song) and are_in_order(links)
+  claim result.size == links.size
+
+  // After a jump, the search goes on with just the directions that aren't behind its landing.
+  claim every id, fork in result {
+    every other, link in links {
+      link.jump.from.is_before(links[id].jump.to, song) == (other < fork.resume)
+    }
   }
 
-  labels = find_labels(song)
+  claim every id, fork in result {
+    match links[id].direction.kind {
+      :return_once => fork.when == :once
+      :go_always => fork.when == :always
+      :way_out => fork.when != :once
+    }
+  }
+
+  // A way out only ever waits for a jump back over it.
+  claim every id, fork in result {
+    if fork.when is :after(awaited) {
+      awaited.size > 0
+        and every back in awaited { id < back < result.size and result[back].resume <= id }
+    }
+  }
+
+  resumes = links.map(link => count_before(links, link.jump.to, song))
+  List.filled_by(links.size, id => Fork {
+    when: when_taken(links, resumes, id),
+    resume: resumes[id],
+  })
+}
+
+// How many of the directions are behind a drummer who's at `place`.
+fn count_before(links: [Link], place: Place, song: Song) -> Size {
+  proved require are_links(links, song) and are_in_order(links) and place.is_in(song)
+  claim result <= links.size
+    and every id, link in links { link.jump.from.is_before(place, song) == (id < result) }
+
+  key = place.order_key(song)
+  prove every link in links { (link.key < key) == link.jump.from.is_before(place, song) } by {
+    places.keys_are_in_order(song, link.jump.from, place)
+  }
+
+  links.partition_point(link => link.key < key)
+}
+
+fn find_links(song: Song) -> List<Link> {
+  claim if succeeds { are_links(result, song) }
+
+  by_target = labels.find(song.items)
   var links = List<Link>()
   for at, item in song.items {
+    invariant every link in links { link.is_written_in(song) and link.jump.from.at < at }
+    invariant cover(links, song.items[..at])
+
     :mark(Mark { meaning: :direction(direction), written }) = item else continue
-    named = labels.get(direction.target)
+    named = by_target.get(direction.target)
       else fail written.problem("leads to a section or a sign that isn't on the sheet")
     before = named.last_where(label => label.at < at)
     after = named.first_where(label => label.at > at)
@@ -57,30 +153,10 @@ fn find_links(song: Song) -> List<Link> {
     )
     from = places.last_time(song, at)
     jump = Jump { to: places.landing(song, from, label.at), from, written }
-    links.push(Link { jump, direction, label })
+    links.push(Link { key: jump.from.order_key(song), jump, direction, label })
   }
 
   links
-}
-
-fn find_labels(song: Song) -> Map<Target, List<Label>> {
-  var labels = Map<Target, List<Label>>()
-  var waiting: List<(Target, Written?)> = [(:top, none)]
-  for at, item in song.items {
-    match item {
-      :mark(Mark { meaning: :section(name), written }) =>
-        waiting.push((marks.parse_target(name), written))
-      :mark(Mark { meaning: :segno, written }) => waiting.push((:segno, written))
-      :mark(_) => {}
-      :bar(_) => for (target, written) in replace(edit waiting, []) {
-        labels.get_or_insert(target, []).push(Label { at, written })
-      }
-    }
-  }
-
-  if waiting.first() is some((_, some(written))) { fail written.problem("has no bars after it") }
-  labels[:fine] = [Label { at: song.items.size, written: none }]
-  labels
 }
 
 fn when_taken(links: [Link], resumes: [Size], id: Size) -> When {
@@ -97,6 +173,8 @@ fn when_taken(links: [Link], resumes: [Size], id: Size) -> When {
 // A way out, such as [to coda], waits for a jump back over it. Those that name it with "al" count.
 // If none does, the last plain one before its destination counts, which makes it the final jump.
 fn awaited_returns(links: [Link], resumes: [Size], way_out: Size) -> List<Size> {
+  claim every back in result { way_out < back < resumes.size and resumes[back] <= way_out }
+
   if resumes[way_out] <= way_out { return [] }  // It points back, so it's no way out at all.
   var naming = List<Size>(), last_plain: Size? = none
   for id in way_out + 1..links.size {

@@ -73,11 +73,19 @@ spec fn is_cycle(forks: [Fork], first: Steps, again: Steps, jumps: [Size]) -> Bo
     and jumps_in(forks, again.count) == jumps_in(forks, first.count) + jumps
 }
 
+// No fork is behind the place where the one before it resumes.
+pub spec fn are_chained(forks: [Fork], jumps: [Size]) -> Bool {
+  (every id in jumps { id < forks.size })
+    and every next in 1..jumps.size { forks[jumps[next - 1]].resume <= jumps[next] }
+}
+
 pub fn find(forks: [Fork]) -> Route {
   claim terminates
   claim if result is :ends(jumps) {
     any steps: Steps { ends_with(forks, steps, jumps) }
   }
+
+  claim if result is :ends(jumps) { are_chained(forks, jumps) }
 
   claim if result is :loops(_) {
     every steps: Steps { not has_ended(forks, steps.count) }
@@ -98,6 +106,8 @@ pub fn find(forks: [Fork]) -> Route {
   spec var seen_steps: List<Int> = List.filled(forks.size, 0)
   while state.at < forks.size {
     invariant steps >= 0 and state == state_after(forks, steps) and taken == jumps_in(forks, steps)
+    invariant are_chained(forks, taken)
+    invariant if taken.last() is some(latest) { forks[latest].resume <= state.at }
     invariant every id in 0..forks.size {
       if seen[id] is some(count) {
         0 <= seen_steps[id] <= steps

@@ -1,0 +1,70 @@
+// Finds the places on a sheet that a direction can name.
+import ./marks { Mark, Target, Written }
+import ./sheet { Item }
+
+// A bar that a jump can land on, and the mark that names it. The top and the end have no mark.
+pub data Label { at: Size, written: Written? }
+
+pub spec fn Label.is_for(self, target: Target, items: [Item]) -> Bool {
+  if target == :fine { @at == items.size } else { @is_first_bar(target, items) }
+}
+
+spec fn Label.is_first_bar(self, target: Target, items: [Item]) -> Bool {
+  items.get(@at) is some(:bar(_)) and is_named_before(target, @written, items, @at)
+}
+
+spec fn are_first_bars(labels: Map<Target, List<Label>>, items: [Item]) -> Bool {
+  every target, named in labels {
+    every label in named { label.is_first_bar(target, items) }
+  }
+}
+
+spec fn is_named_before(target: Target, written: Written?, items: [Item], at: Int) -> Bool {
+  any from in 0..at + 1 {
+    starts(target, written, items, from) and has_no_bar(items, from, at)
+  }
+}
+
+spec fn has_no_bar(items: [Item], from: Int, to: Int) -> Bool {
+  every at in from..to { items.get(at) is some(:mark(_)) }
+}
+
+spec fn starts(target: Target, written: Written?, items: [Item], at: Int) -> Bool {
+  if written is none { return target == :top and at == 0 }
+  items.get(at) is some(:mark(mark)) and written == mark.written and match mark.meaning {
+    :section(name) => target == marks.parse_target(name)
+    :segno => target == :segno
+    else => false
+  }
+}
+
+pub fn find(items: [Item]) -> Map<Target, List<Label>> {
+  claim if succeeds {
+    every target, named in result {
+      every label in named { label.is_for(target, items) }
+    }
+  }
+
+  var labels = Map<Target, List<Label>>()
+  var waiting: List<(Target, Written?)> = [(:top, none)]
+  for at, item in items {
+    invariant are_first_bars(labels, items)
+    invariant every pair in waiting { is_named_before(pair.0, pair.1, items, at) }
+
+    match item {
+      :mark(Mark { meaning: :section(name), written }) =>
+        waiting.push((marks.parse_target(name), written))
+      :mark(Mark { meaning: :segno, written }) => waiting.push((:segno, written))
+      :mark(_) => {}
+      :bar(_) => for (target, written) in replace(edit waiting, []) {
+        invariant are_first_bars(labels, items)
+
+        labels.get_or_insert(target, []).push(Label { at, written })
+      }
+    }
+  }
+
+  if waiting.first() is some((_, some(written))) { fail written.problem("has no bars after it") }
+  labels[:fine] = [Label { at: items.size, written: none }]
+  labels
+}
