@@ -1,6 +1,6 @@
 // Lays out the practice chart.
 import ./cues { Cue }
-import ./player { Played }
+import ./places { Place }
 import ./sheet { Piece }
 import ./song { Song }
 import ./stretch { Stretch }
@@ -43,15 +43,15 @@ fn cells(song: Song, entry: Entry) -> List<Text> {
     "{entry.start}",
     "{setting.meter}",
     "{setting.tempo}",
-    passes_text(song, entry.played),
+    passes_text(song, entry.played.turn.place),
   ]
 }
 
-fn passes_text(song: Song, played: Played) -> Text {
+fn passes_text(song: Song, place: Place) -> Text {
   var parts = List<Text>()
-  for pass in reverse played.passes {
+  for pass in reverse place.passes {
     repeat = song.repeats[pass.repeat]
-    prefix = if repeat.ending_at(played.at) is not none { "ending " } else { "" }
+    prefix = if repeat.ending_at(place.at) is not none { "ending " } else { "" }
     parts.push("{prefix}{pass.number} of {repeat.times}")
   }
 

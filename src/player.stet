@@ -3,42 +3,68 @@
 import ./cursor { Cursor }
 import ./directions { Plan }
 import ./marks { Written }
-import ./places { Place }
-import ./repeats { Pass }
-import ./settings { Setting }
-import ./sheet { Piece }
-import ./song { Song }
+import ./performance { Played, Turn }
+import ./places
+import ./settings
 
-pub data Played {
-  at: Size,  // the bar's position in the song's items
-  pieces: List<Piece>,
-  setting: Setting,
-  passes: List<Pass>,    // one for each repeat that the bar is in, from the inside out
-  jumps: List<Written>,  // those taken since the bar before
+pub type Player {
+  pub readonly plan: read Plan,
+  cursor: Cursor,
+  leg: Size,  // how many jumps have been taken
+  pub readonly so_far: ProofOnly<List<Played>>,
+}
+  // The bars so far are the song's first, in order, with none lost or added.
+  claim performance.is_opening(@so_far, @plan)
+  claim is_on_leg(@cursor, @leg, @plan) and has_passed_just(@so_far, @cursor, @leg, @plan)
+  claim @leg == (@so_far.last()?.turn.leg else 0) or @cursor.place().is_end(@plan.song)
+
+spec fn is_on_leg(cursor: Cursor, leg: Size, plan: Plan) -> Bool {
+  cursor.song == plan.song
+    and leg <= plan.jumps.size
+    and (leg == plan.jumps.size or not plan.jumps[leg].from.is_before(cursor.place(), plan.song))
+    and (leg == 0 or every place: places.Place {
+      if place.is_due(plan.song) and place.is_before(plan.jumps[leg - 1].to, plan.song) {
+        place.is_before(cursor.place(), plan.song)
+      }
+    })
 }
 
-pub type Player { plan: read Plan, cursor: Cursor, jumps_taken: Size }
-  claim @cursor.song == @plan.song
+spec fn has_passed_just(bars: [Played], cursor: Cursor, leg: Size, plan: Plan) -> Bool {
+  every turn: Turn {
+    if turn.is_asked_for(plan) {
+      turn.is_before(Turn { leg, place: cursor.place() }, plan) == turn.is_reached_by(bars, plan)
+    }
+  }
+}
 
 pub fn Player.new(plan: Plan) -> Player {
-  Player { plan, cursor: Cursor(plan.song), jumps_taken: 0 }
+  claim result.plan == plan and result.so_far == []
+
+  Player { plan, cursor: Cursor(plan.song), leg: 0, so_far: proof_only([]) }
 }
 
 // Returns none when the song is over.
 pub fn Player.next_bar(edit self) -> Played? {
+  claim @plan == old @plan
+  claim if result is some(played) {
+    @so_far == old @so_far + [played]
+  } else {
+    @so_far == old @so_far and performance.is_whole(@so_far, @plan)
+  }
+
   // However the player got to a bar, it has the meter and the tempo that are written there.
   claim if result is some(played) {
-    @plan.song.items[played.at] is :bar(bar)
+    @plan.song.items[played.turn.place.at] is :bar(bar)
       and bar.pieces == played.pieces
-      and settings.is_as_written(played.setting, @plan.song.items[..played.at])
+      and settings.is_as_written(played.setting, @plan.song.items[..played.turn.place.at])
   }
 
   // A bar in an alternate ending is played only on a pass that the ending's mark lists.
   claim if result is some(played) {
     every id in 0..@plan.song.repeats.size {
       every ending in @plan.song.repeats[id].endings {
-        if ending.start <= played.at < ending.end {
-          any pass in played.passes {
+        if ending.start <= played.turn.place.at < ending.end {
+          any pass in played.turn.place.passes {
             pass.repeat == id
               and any range in ending.passes { range.first <= pass.number <= range.last }
           }
@@ -49,15 +75,28 @@ pub fn Player.next_bar(edit self) -> Played? {
 
   song = @plan.song
   var jumps = List<Written>()
-  while @cursor.next() is some(here) {
-    proof places.passes_are_in_range(song, here)
-    if @plan.jumps.get(@jumps_taken) is some(jump) and jump.from == here {
-      @jumps_taken += 1
+  while @cursor.next() is some(place) {
+    invariant is_on_leg(@cursor, @leg, @plan) and has_passed_just(@so_far, @cursor, @leg, @plan)
+    invariant @so_far == old @so_far and @plan == old @plan
+    invariant old @leg <= @leg and jumps == performance.marks_of_jumps(@plan, old @leg, @leg)
+    invariant old @leg == (@so_far.last()?.turn.leg else 0) or @cursor.place().is_end(song)
+
+    proof places.passes_are_in_range(song, place)
+    prove not place.is_before(place, song)
+    if @plan.jumps.get(@leg) is some(jump) and jump.from == place {
+      @leg += 1
       @cursor.jump_to(jump.to)
       jumps.push(jump.written)
-    } else if song.items[here.at] is :bar(bar) {
-      setting = song.settings[here.at]
-      return Played { at: here.at, pieces: bar.pieces, setting, passes: here.passes, jumps }
+    } else if song.items[place.at] is :bar(bar) {
+      prove if @leg < @plan.jumps.size { place.is_before(@plan.jumps[@leg].from, song) } by {
+        places.are_ordered(song, place, @plan.jumps[@leg].from)
+      }
+
+      setting = song.settings[place.at]
+      played = Played { turn: Turn { leg: @leg, place }, pieces: bar.pieces, setting, jumps }
+      prove played.is_next_after(@so_far, @plan)
+      @so_far = proof_only(@so_far + [played])
+      return played
     }
   }
 
@@ -67,7 +106,7 @@ pub fn Player.next_bar(edit self) -> Played? {
 // The lines with bars that the directions skip. That may be a cut, or a mark in the wrong place.
 pub fn unplayed_lines(plan: Plan) -> List<Int> {
   var player = Player(plan), is_played = List.filled(plan.song.items.size, false)
-  while player.next_bar() is some(played) { is_played[played.at] = true }
+  while player.next_bar() is some(played) { is_played[played.turn.place.at] = true }
 
   var lines = List<Int>()
   for at, item in plan.song.items {

@@ -201,11 +201,11 @@ test "any jumble of signs is refused, or else loses no bar and plays no ending o
 ) {
   text = scraps.filter_map(scrap => scrap?.text).join("\n")
   bars = play(text) catch _ { return }
-  expect Set.of(bars.map(played => played.at)).size
+  expect Set.of(bars.map(played => played.turn.place.at)).size
     == song.parse(text).items.count(item => item is :bar(_))
   for played in bars {
     if first_word(played) != "a" {
-      expect first_word(played).contains("{played.passes[0].number}")
+      expect first_word(played).contains("{played.turn.place.passes[0].number}")
     }
   }
 }

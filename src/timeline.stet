@@ -2,7 +2,8 @@
 import ./cues { Cue, Listener }
 import ./directions { Plan }
 import ./marks { Target }
-import ./player { Played, Player }
+import ./performance { Played }
+import ./player { Player }
 import ./settings { Section }
 import ./timing { Seconds, Totals }
 

@@ -1,0 +1,86 @@
+// Says which bars a song asks for, and in what order. The player is proved to play just these.
+import ./directions { Plan }
+import ./marks { Written }
+import ./places { Place }
+import ./settings { Setting }
+import ./sheet { Piece }
+
+// A place, on the leg of the song that comes after `leg` jumps.
+pub data Turn { leg: Size, place: Place }
+
+pub data Played {
+  turn: Turn,
+  pieces: List<Piece>,
+  setting: Setting,
+  jumps: List<Written>,  // those taken since the bar before
+}
+
+// Each leg has every bar of the written-out song, from where a jump lands up to the next jump.
+pub spec fn Turn.is_asked_for(self, plan: Plan) -> Bool {
+  @leg <= plan.jumps.size
+    and @place.is_due(plan.song)
+    and plan.song.items[@place.at] is :bar(_)
+    and (@leg == 0 or not @place.is_before(plan.jumps[@leg - 1].to, plan.song))
+    and (@leg == plan.jumps.size or @place.is_before(plan.jumps[@leg].from, plan.song))
+}
+
+pub spec fn Turn.is_before(self, other: Turn, plan: Plan) -> Bool {
+  @leg < other.leg or (@leg == other.leg and @place.is_before(other.place, plan.song))
+}
+
+// True if it comes no later than the last of `bars`.
+pub spec fn Turn.is_reached_by(self, bars: [Played], plan: Plan) -> Bool {
+  bars.last() is some(latest) and (self == latest.turn or @is_before(latest.turn, plan))
+}
+
+// No bar that's asked for comes between `earlier` and this one, and this one isn't played again.
+pub spec fn Played.is_next_after(self, earlier: [Played], plan: Plan) -> Bool {
+  @turn.is_asked_for(plan)
+    and plan.song.items[@turn.place.at] is :bar(bar)
+    and @pieces == bar.pieces
+    and @setting == plan.song.settings[@turn.place.at]
+    and @jumps == marks_of_jumps(plan, earlier.last()?.turn.leg else 0, @turn.leg)
+    and every turn: Turn {
+      if turn.is_asked_for(plan) {
+        turn.is_before(@turn, plan) == turn.is_reached_by(earlier, plan)
+      }
+    }
+}
+
+pub spec fn marks_of_jumps(plan: Plan, from_leg: Size, to_leg: Size) -> [Written] {
+  if from_leg <= to_leg <= plan.jumps.size {
+    plan.jumps[from_leg..to_leg].map(jump => jump.written)
+  } else {
+    []
+  }
+}
+
+pub spec fn is_opening(bars: [Played], plan: Plan) -> Bool {
+  every at, played in bars { played.is_next_after(bars[..at], plan) }
+}
+
+pub spec fn is_whole(bars: [Played], plan: Plan) -> Bool {
+  is_opening(bars, plan) and every turn: Turn {
+    if turn.is_asked_for(plan) { turn.is_reached_by(bars, plan) }
+  }
+}
+
+// These rules leave no choice, so every run through a song has the same bars.
+pub proof fn openings_agree(plan: Plan, shorter: [Played], longer: [Played]) {
+  require is_opening(shorter, plan), is_opening(longer, plan), shorter.size <= longer.size
+  claim shorter == longer[..shorter.size]
+
+  at = shorter.size - 1
+  if at >= 0 {
+    openings_agree(plan, shorter[..at], longer)
+    next_is_unique(plan, shorter[..at], shorter[at], longer[at])
+  }
+}
+
+proof fn next_is_unique(plan: Plan, earlier: [Played], a: Played, b: Played) {
+  require a.is_next_after(earlier, plan), b.is_next_after(earlier, plan)
+  claim a == b
+
+  places.are_ordered(plan.song, a.turn.place, b.turn.place)
+  prove not a.turn.is_before(a.turn, plan) and not b.turn.is_before(b.turn, plan)
+}
