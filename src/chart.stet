@@ -1,23 +1,44 @@
 // Lays out the practice chart.
 import ./cues { Cue }
+import ./directions { Plan }
+import ./performance { Played }
 import ./places { Place }
 import ./sheet { Piece }
 import ./song { Song }
-import ./stretch { Stretch }
-import ./timeline { Entry, Timeline, Visit }
+import ./stretch { Excerpt, Stretch }
+import ./timeline { Entry, Visit }
 import ./timing { Totals }
 
 const headings: List<Text> = ["Bar", "Time", "Meter", "Tempo", "Pass"]
 
 // The song is played twice, first to size the columns, so that the chart needn't fit in memory.
-pub fn write<E>(song: Song, timeline: Timeline, stretch: Stretch, print_line: fn(Str) fails E) {
-  widths = column_widths(song, timeline, stretch)
-  if song.title() is some(title) { print_line("{title}\n") }
+pub fn write<E>(plan: Plan, chosen: Stretch, print_line: fn(Str) fails E) {
+  // The rows are the whole chart's, numbered on from the stretch's first bar.
+  claim before bar_row(_, entry, _) {
+    entry.number == chosen.first + bar_row.calls.size
+      and any bars: Bars { stretch.is_in_whole_chart(entry, bars.played, plan) }
+  }
+
+  // Every bar of the stretch has had its row, and the total is their sum.
+  claim before total_line(total) {
+    total.bars == bar_row.calls.size and any bars: Bars {
+      chosen.ends_with(bars.played, plan)
+        and timeline.is_total_of(total, chosen.part_of(bars.played))
+    }
+  }
+
+  claim if succeeds { total_line called }
+
+  widths = column_widths(plan, chosen)
+  if plan.song.title() is some(title) { print_line("{title}\n") }
   print_line(row(widths, headings, "Words"))
 
-  var totals = Totals(), visit: Visit? = none
-  stretch.each_bar(timeline, entry => {
-    if entry.number > stretch.first {
+  var excerpt = Excerpt(plan, chosen), totals = Totals(), visit: Visit? = none
+  while excerpt.next() is some(entry) {
+    invariant excerpt.is_of(plan, chosen) and totals.bars == bar_row.calls.size
+    invariant timeline.is_total_of(totals, chosen.part_of(excerpt.so_far()))
+
+    if entry.number > chosen.first {
       for jump in entry.played.jumps { print_line(remark(widths, "-> {jump.text}")) }
     }
 
@@ -27,13 +48,24 @@ pub fn write<E>(song: Song, timeline: Timeline, stretch: Stretch, print_line: fn
       visit = entry.visit
     }
 
-    print_line(row(widths, cells(song, entry), entry.played.pieces.map(piece_text).join(" ")))
+    prove stretch.is_in_whole_chart(entry, Bars { played: excerpt.so_far() }.played, plan)
+    print_line(bar_row(plan.song, entry, widths))
     for cue in entry.cues { print_line(remark(widths, cue_text(cue))) }
     totals.add_bar(entry.played.setting.meter, entry.played.setting.tempo)
-  })
+  }
 
-  print_line("\nTotal: {totals}")
+  prove chosen.ends_with(Bars { played: excerpt.so_far() }.played, plan)
+  print_line(total_line(totals))
 }
+
+// Any number of bars, where a List has a limit.
+spec data Bars { played: List<Played> }
+
+fn bar_row(song: Song, entry: Entry, widths: [Size]) -> Text {
+  row(widths, cells(song, entry), entry.played.pieces.map(piece_text).join(" "))
+}
+
+fn total_line(totals: Totals) -> Text { "\nTotal: {totals}" }
 
 // What goes under each heading. These are all ASCII, so their sizes are their widths.
 fn cells(song: Song, entry: Entry) -> List<Text> {
@@ -58,11 +90,12 @@ fn passes_text(song: Song, place: Place) -> Text {
   parts.join(", ")
 }
 
-fn column_widths(song: Song, timeline: Timeline, stretch: Stretch) -> List<Size> {
+fn column_widths(plan: Plan, chosen: Stretch) -> List<Size> {
   var widths: List<Size> = headings.map(heading => heading.size)
-  stretch.each_bar(timeline, entry => {
-    for column, cell in cells(song, entry) { widths[column] = max(widths[column], cell.size) }
-  })
+  var excerpt = Excerpt(plan, chosen)
+  while excerpt.next() is some(entry) {
+    for column, cell in cells(plan.song, entry) { widths[column] = max(widths[column], cell.size) }
+  }
 
   widths
 }

@@ -6,7 +6,6 @@ import ./directions
 import ./player
 import ./song
 import ./stretch { Point }
-import ./timeline { Timeline }
 
 // Unfolds the repeats, endings and jumps in a lyric sheet into a bar-by-bar practice chart.
 data Options {
@@ -34,16 +33,15 @@ fn main() -> u8 {
   text = bytes.utf8() else return report(bad_sheet, "the sheet isn't UTF-8 text")
   parsed = song.parse(text) catch problem { return report(bad_sheet, problem.message) }
   plan = directions.follow(parsed) catch problem { return report(bad_sheet, problem.message) }
-  bars = Timeline(plan)
   chosen = stretch.find(
-    bars,
+    plan,
     options.only else options.from,
     options.only else options.to,
   ) catch e {
     return report(bad_request, e.message())
   }
 
-  io.with_stdout(add => chart.write(parsed, bars, chosen, line => add("{line}\n"))) catch e {
+  io.with_stdout(add => chart.write(plan, chosen, line => add("{line}\n"))) catch e {
     return report(lost_output, "the chart is incomplete: {e}")
   }
 
