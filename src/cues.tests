@@ -20,3 +20,8 @@ test "a cue doesn't join words across a bar that has none" {
 }
 
 test "a fill can come before any words" { expect cues_in("| [fill] a |") == [":0"] }
+
+test "dashes, slashes, dots and % aren't words, unless there's more to them" {
+  expect cues_in("| a {each("-", "–", "—", "/", "...", "%", "-/-")} [fill] |") == ["a:0"]
+  expect cues_in("| oh... 100% —é [fill] |") == ["oh... 100% —é:0"]
+}

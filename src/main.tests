@@ -96,6 +96,23 @@ test "a loop is reported with just the marks that are responsible" with scenario
   })
 }
 
+test "every jump of a long loop is reported, in the order that they're taken" with scenarios {
+  input = """
+    [Intro] a | [go to bridge]
+    [Verse] b | [go to outro]
+    [Bridge] c | [go to verse]
+    [Outro] d | [go to intro]
+    """
+  with_tool(() => {
+    expect run_command("-", input: input) == endless([
+      "[go to outro] (line 2, column 13) leads to [Outro] (line 4, column 1)",
+      "[go to intro] (line 4, column 13) leads to [Intro] (line 1, column 1)",
+      "[go to bridge] (line 1, column 13) leads to [Bridge] (line 3, column 1)",
+      "[go to verse] (line 3, column 14) leads to [Verse] (line 2, column 1)",
+    ])
+  })
+}
+
 test "the example is unfolded in full" with scenarios {
   chart = """
     Porch Light

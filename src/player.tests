@@ -135,6 +135,15 @@ test "of several returns, a way out waits for the one that names it, or else the
   ) == "abcadabe"
 }
 
+test "a way out waits for any return that names it, and for none that names another" {
+  expect order("a [to coda] | b [D.C. al coda] | c [D.C. al coda] | [Coda] d") == "abad"
+  expect order("a [to coda] | b [fine] | c [D.C.] | d [D.C. al fine] | [Coda] e") == "abcae"
+}
+
+test "a direction between two endings belongs to the first" {
+  expect order("i |: a | [1.] b :| [D.C.] [2.] c") == "iabiabac"
+}
+
 test "of sections with one name, a return picks the last before it, and other jumps the next" {
   expect order("[Tag] a | [Tag] b | c [return to tag] | [Tag] d") == "abcbcd"
   expect order("[Tag] a [go to tag] | b | [Tag] c | [Tag] d") == "acd"

@@ -3,9 +3,11 @@
 set -eu
 
 expect_total() {
-  "$PROGRAM" - < sheet > chart
+  expected=$1
+  shift
+  "$PROGRAM" - "$@" < sheet > chart
   total=$(tail -n 1 chart)
-  [ "$total" = "Total: $1" ] || { echo "expected $1, but got $total"; exit 1; }
+  [ "$total" = "Total: $expected" ] || { echo "expected $expected, but got $total"; exit 1; }
 }
 
 # 97 bars of 7/8 at 97 last exactly three and a half minutes, though no single one is a round time.
@@ -17,6 +19,18 @@ awk 'BEGIN {
   for (i = 0; i < 10000; i++) print "[Verse] |: a | [1.] b :| [2.] c [return to verse] ||"
 }' > sheet
 expect_total '80000 bars, 320000 beats, 2666:40.0'
+
+# A stretch at the very end still has the whole song's numbers and times.
+expect_total '4 bars, 16 beats, 0:08.0' --only verse:20000
+grep -q '^79997  2666:32.0 ' chart
+
+# A chart that can't be written mustn't pass for a whole one.
+if [ -w /dev/full ]; then
+  code=0
+  "$PROGRAM" sheet > /dev/full 2> errors || code=$?
+  [ "$code" = 3 ]
+  grep -qF 'the chart is incomplete' errors
+fi
 
 echo '[go to top]' >> sheet
 code=0
