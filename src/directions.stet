@@ -48,9 +48,9 @@ pub fn follow(song: Song) -> Plan {
   Plan { song, jumps: taken.map(id => links[id].jump) }
 }
 
-// It starts at a direction that's on the sheet, and leads to the bar after a mark that it names.
+// It starts on the last pass over a direction, and leads to the bar after a mark that it names.
 spec fn Link.is_written_in(self, song: Song) -> Bool {
-  @jump.from.is_due(song)
+  @jump.from.is_last_time(song)
     and song.items[@jump.from.at]
       == :mark(Mark { meaning: :direction(@direction), written: @jump.written })
     and @key == places.key_of(song, @jump.from.at, @jump.from.passes)

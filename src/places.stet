@@ -157,18 +157,26 @@ proof fn inner_keys_are_in_order(song: Song, a: Place, b: Place, i: Int, j: Int,
   }
 }
 
+pub spec fn Place.is_last_time(self, song: Song) -> Bool {
+  @is_due(song) and every other: Place {
+    if other.is_due(song) and other.at == @at { not @is_before(other, song) }
+  }
+}
+
 // A direction inside a repeat waits for the last pass that reaches it.
 pub fn last_time(song: Song, at: Size) -> Place {
-  claim result.at == at and result.is_due(song)
-  claim every other: Place {
-    if other.is_due(song) and other.at == at { not result.is_before(other, song) }
+  claim result.at == at and result.is_last_time(song)
+
+  passes = song.around[at].map(id => Pass { repeat: id, number: song.repeats[id].last_pass_at(at) })
+  place = Place { at, passes }
+  proof passes_are_in_range(song, place)
+  prove every other: Place {
+    if other.is_due(song) and other.at == at { not place.is_before(other, song) }
   } by {
     passes_are_in_range(song, other)
   }
 
-  passes = song.around[at].map(id => Pass { repeat: id, number: song.repeats[id].last_pass_at(at) })
-  proof passes_are_in_range(song, Place { at, passes })
-  Place { at, passes }
+  place
 }
 
 // Where a jump from `origin` to `at` lands. That's a bar, or the end of the song.
