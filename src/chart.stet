@@ -48,13 +48,11 @@ pub fn write<E>(plan: Plan, chosen: Stretch, print_line: fn(Str) fails E) {
       visit = entry.visit
     }
 
-    prove stretch.is_in_whole_chart(entry, Bars { played: excerpt.so_far() }.played, plan)
     print_line(bar_row(plan.song, entry, widths))
     for cue in entry.cues { print_line(remark(widths, cue_text(cue))) }
     totals.add_bar(entry.played.setting.meter, entry.played.setting.tempo)
   }
 
-  prove chosen.ends_with(Bars { played: excerpt.so_far() }.played, plan)
   print_line(total_line(totals))
 }
 

@@ -76,7 +76,6 @@ fn Cursor.skip_ending(edit self) -> Bool {
 
   song = @song
   for depth, id in song.around[@at] {
-    invariant identical(self, old self)
     invariant every inner in song.around[@at][..depth] {
       song.repeats[inner].plays(@at, @passes[inner])
     }

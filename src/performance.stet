@@ -82,5 +82,4 @@ proof fn next_is_unique(plan: Plan, earlier: [Played], a: Played, b: Played) {
   claim a == b
 
   places.are_ordered(plan.song, a.turn.place, b.turn.place)
-  prove not a.turn.is_before(a.turn, plan) and not b.turn.is_before(b.turn, plan)
 }

@@ -96,9 +96,6 @@ pub proof fn passes_are_in_range(song: Song, place: Place) {
 pub proof fn are_ordered(song: Song, a: Place, b: Place) {
   require a.is_in(song), b.is_in(song)
   claim a == b or a.is_before(b, song) != b.is_before(a, song)
-
-  passes_are_in_range(song, a)
-  passes_are_in_range(song, b)
 }
 
 // These keys sort in the order that the places would be reached if there were no jumps.
@@ -106,12 +103,7 @@ pub fn Place.order_key(self, song: Song) -> List<Int> {
   claim result == key_of(song, @at, @passes)
 
   var key = List<Int>()
-  for depth, pass in reverse @passes {
-    invariant key + key_of(song, @at, @passes[..depth]) == key_of(song, @at, @passes)
-
-    key.extend([song.repeats[pass.repeat].start, pass.number])
-  }
-
+  for pass in reverse @passes { key.extend([song.repeats[pass.repeat].start, pass.number]) }
   key + [@at]
 }
 

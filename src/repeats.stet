@@ -72,17 +72,13 @@ pub fn find(items: [Item]) -> List<Repeat> {
 
   var finder = Finder { items }
   for at, item in items {
+    // Nothing that's found cuts across an open repeat's parts, so each one nests when it closes.
     invariant finder.is_sound(at)
 
     if item is :mark(mark) { finder.read(at, mark) }
   }
 
-  while finder.stage() == :last_ending {
-    invariant finder.is_sound(items.size)
-
-    finder.leave_last_ending(items.size)
-  }
-
+  while finder.stage() == :last_ending { finder.leave_last_ending(items.size) }
   if finder.open.last() is some(open) {
     if open.endings.last() is some(ending) { fail endings.needs_close(ending) }
     fail open.written.problem("has no :| to close it")
@@ -160,8 +156,6 @@ fn Finder.read(edit self, at: Size, mark: Mark) {
   claim if succeeds { @is_sound(at + 1) }
 
   while @stops_last_ending(at, mark.meaning) {
-    invariant @is_sound(at)
-
     @leave_last_ending(at)
     if mark.meaning is :double_bar { break }  // Like a bracket, it closes only the innermost.
   }

@@ -106,7 +106,6 @@ pub fn find(forks: [Fork]) -> Route {
   spec var seen_steps: List<Int> = List.filled(forks.size, 0)
   while state.at < forks.size {
     invariant steps >= 0 and state == state_after(forks, steps) and taken == jumps_in(forks, steps)
-    invariant are_chained(forks, taken)
     invariant if taken.last() is some(latest) { forks[latest].resume <= state.at }
     invariant every id in 0..forks.size {
       if seen[id] is some(count) {

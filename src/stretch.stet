@@ -122,9 +122,6 @@ pub fn Excerpt.next(edit self) -> Entry? {
   }
 
   while @latest_number != @stretch.last and @timeline.next() is some(entry) {
-    invariant @is_of(plan, old @stretch)
-    invariant @stretch.part_of(@so_far()) == @stretch.part_of((old self).so_far())
-
     @latest_number = entry.number
     if entry.number >= @stretch.first { return entry }
   }

@@ -72,12 +72,10 @@ proof fn sum_is_exact(sum: Seconds, a: Seconds, b: Seconds, x: Fraction, y: Frac
   require is_sum(sum, a, b), a.is_exactly(x), b.is_exactly(y)
   claim sum.is_exactly(x.plus(y))
 
-  (a_top, a_bottom) = (a.numerator.value(), a.denominator.value())
-  (b_top, b_bottom) = (b.numerator.value(), b.denominator.value())
+  // Both sides are first multiplied by this, which then cancels.
+  scale = a.denominator.value() * b.denominator.value()
   exact = x.plus(y)
-  prove (a_top * b_bottom + b_top * a_bottom) * exact.bottom == exact.top * a_bottom * b_bottom
-  prove sum.numerator.value() * exact.bottom * (a_bottom * b_bottom)
-    == exact.top * sum.denominator.value() * (a_bottom * b_bottom)
+  prove sum.numerator.value() * exact.bottom * scale == exact.top * sum.denominator.value() * scale
 }
 
 fn Seconds.add(edit self, other: Seconds) {
