@@ -77,16 +77,25 @@ Directions that never end are reported in place of the chart:
 The exit code is 1 for a mistake on the sheet, and 2 for a bad option, stretch or file.
 
 ## What's proved, and what's tested
-Proved, for every sheet once it has been read:
-- A bar in an ending is played only on a pass that the ending lists. Finding where each ending starts
-  and stops, and counting the passes, is only tested.
-- Each played bar has the meter and tempo last written before it, however it was reached.
-- Adding a bar to a total adds one bar, its beats and its length, with no rounding. Working out that
-  length, and rounding the printed time, is only tested.
-- The search for a loop always finishes. It reports one exactly when the jumps never end, and the
-  jumps that it lists are those of the loop. Working out where each jump leads and what it waits for
-  is only tested.
+The proofs cover every sheet, from its bars and marks once they've been read, up to the values that
+go into the chart. Reading the sheet and the options, and turning those values into text, is only
+tested.
 
-Reading the sheet, the playing order, cues, stretches and the printed chart are only tested: by
-examples, against a slow model on generated songs, and on a song of nearly a million bars. Indexes
-and arithmetic that aren't proved safe are checked at run time.
+| Rule | Proved | Only tested |
+|-|-|-|
+| Endings | A bar in an ending is played on every pass that the ending lists, unless a jump skips it, and on no other. A repeat has all the passes that its endings list, and only its last can be without one. | Which signs pair up, where an ending stops, that a repeat has its written count, and that no pass has two endings. |
+| Order | From the start, and from each jump to the next, every bar of the written-out song is played once, in order, and no other bar is. No jump of the route is missed. | The Pass column, the section headings, and the warning of unplayed bars. |
+| Jumps | A direction is heeded on the last pass that reaches it. It leads to the first bar of what it names, or for `[fine]`, to the end. A way out waits for nothing but a jump back over it. | Which of several marks with one name it picks, which pass it lands on, and which jumps a way out waits for, if any. |
+| Meter | Each bar has the meter and the tempo last written before it, however it was reached. | |
+| Loops | The search covers every direction on the sheet, and always finishes. It finds a loop exactly when those jumps never end, and blames just the jumps of that loop. | What's only tested of jumps, above. |
+| Totals | A bar's length follows exactly from its meter and tempo. Its number and start count all the bars played before it, and the total adds up just the stretch's bars. A time is rounded only to show it, by at most 0.05 s. | |
+| Cues | Each fill has one cue. It's the last five words, or fewer, of the latest phrase in playing order, with how many bars ago they ended. | What counts as a word. |
+| Stretches | A stretch has a row for each of its bars, with the number, time and cues that the bar has in the whole chart. An end that's given as a number is that bar. | Finding a section's bars, and which stretches are refused. |
+
+src/places.stet defines the written-out song, and src/performance.stet the bars that it asks for.
+That the player itself finishes is only tested. Indexes and arithmetic that aren't proved safe are
+checked at run time.
+
+The tests have worked examples and a song of nearly a million bars. They also compare all that the
+command prints with a slow model, for generated songs and stretches of them. Those songs nest up to
+three deep, with their endings in order and spelled so that they can be read in only one way.
