@@ -172,6 +172,12 @@ test "a jump within a repeat stays on its pass" {
   expect order("|: v | [Chorus] c | [1.] a [return to chorus] :| [2.] b") == "vcacavcb"
 }
 
+test "a return to another ending goes back to a pass that has been played" {
+  expect order("|: a | [1,3.] [Tag] b :| [2.] c [return to tag] :| [4.] d") == "abacbacabad"
+  expect order("|: a | [2.] b | [Tag] c :| [1.] d [return to tag] :|x2")
+    .contains("returns to a place that hasn't come yet")
+}
+
 test "a repeat that was left by a jump starts again from its first pass" {
   expect order("i |: a [to coda] :|x3 b [D.C. al coda] | [Coda] c [D.C.]") == "iaaabiaaaciaaabc"
 }
