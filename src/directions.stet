@@ -49,6 +49,7 @@ pub fn follow(song: Song) -> Plan {
 }
 
 // It starts on the last pass over a direction, and leads to the bar after a mark that it names.
+// A return goes back in playing order, so it can't skip a bar.
 spec fn Link.is_written_in(self, song: Song) -> Bool {
   @jump.from.is_last_time(song)
     and song.items[@jump.from.at]
@@ -57,6 +58,7 @@ spec fn Link.is_written_in(self, song: Song) -> Bool {
     and @jump.to.is_in(song)
     and @jump.to.at == @label.at
     and @label.is_for(@direction.target, song.items)
+    and (@direction.kind != :return_once or @jump.to.is_before(@jump.from, song))
 }
 
 // No direction is left out, and none is made up.
