@@ -85,7 +85,7 @@ tested.
 |-|-|-|
 | Endings | A bar in an ending is played on every pass that the ending lists, unless a jump skips it, and on no other. A repeat has all the passes that its endings list, and only its last can be without one. | Which signs pair up, where an ending stops, that a repeat has its written count, and that no pass has two endings. |
 | Order | From the start, and from each jump to the next, every bar of the written-out song is played once, in order, and no other bar is. No jump of the route is missed. | The Pass column, the section headings, and the warning of unplayed bars. |
-| Jumps | A direction is heeded on the last pass that reaches it. It leads to the first bar of what it names, or for `[fine]`, to the end. A way out waits for nothing but a jump back over it. | Which of several marks with one name it picks, which pass it lands on, and which jumps a way out waits for, if any. |
+| Jumps | A direction is heeded on the last pass that reaches it. It leads to the first bar of what it names, or for `[fine]`, to the end. A return always leads back in playing order. A way out waits for nothing but a jump back over it. | Which of several marks with one name it picks, which pass it lands on, and which jumps a way out waits for, if any. |
 | Meter | Each bar has the meter and the tempo last written before it, however it was reached. | |
 | Loops | The search covers every direction on the sheet, and always finishes. It finds a loop exactly when those jumps never end, and blames just the jumps of that loop. | What's only tested of jumps, above. |
 | Totals | A bar's length follows exactly from its meter and tempo. Its number and start count all the bars played before it, and the total adds up just the stretch's bars. A time is rounded only to show it, by at most 0.05 s. | |

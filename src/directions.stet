@@ -150,15 +150,23 @@ fn find_links(song: Song) -> List<Link> {
     before = named.last_where(label => label.at < at)
     after = named.first_where(label => label.at > at)
     nearest = if direction.kind == :return_once { before } else { after else before }
-    label = nearest else fail written.problem(
-      "returns to a place that hasn't come yet. To jump ahead, write [go to NAME]"
-    )
+    label = nearest else fail too_early(written)
     from = places.last_time(song, at)
-    jump = Jump { to: places.landing(song, from, label.at), from, written }
+    to = places.landing(song, from, label.at, direction.kind)
+    proof places.keys_are_in_order(song, to, from)
+    if direction.kind == :return_once and not (to.order_key(song) < from.order_key(song)) {
+      fail too_early(written)
+    }
+
+    jump = Jump { from, to, written }
     links.push(Link { key: jump.from.order_key(song), jump, direction, label })
   }
 
   links
+}
+
+fn too_early(written: Written) -> Problem {
+  written.problem("returns to a place that hasn't come yet. To jump ahead, write [go to NAME]")
 }
 
 fn when_taken(links: [Link], resumes: [Size], id: Size) -> When {

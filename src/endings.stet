@@ -21,6 +21,10 @@ pub fn Ending.is_for(self, pass: Count) -> Bool {
   @passes.any(range => range.first <= pass <= range.last)
 }
 
+pub fn Ending.last_pass_up_to(self, limit: Count) -> Count? {
+  @passes.filter(range => range.first <= limit).map(range => min(range.last, limit)).max()
+}
+
 pub fn Ending.shares_pass(self, others: [Passes]) -> Bool {
   @passes.any(own => others.any(other => own.first <= other.last and other.first <= own.last))
 }

@@ -66,7 +66,7 @@ fn find_jumps(song: Composition) -> List<Jump> {
     to = if direction.target == "fine" {
       song.slots.size
     } else {
-      landing(song, slot, next_bar(song.lines, named else 0))
+      landing(song, slot, next_bar(song.lines, named else 0), direction)
     }
 
     jumps.push(Jump { from, to, direction, label: named })
@@ -87,14 +87,19 @@ fn next_bar(lines: [Line], from: Int) -> Int {
 }
 
 // The slot that a jump to the line `bar` lands on.
-fn landing(song: Composition, from: Slot, bar: Int) -> Int {
+fn landing(song: Composition, from: Slot, bar: Int, direction: Direction) -> Int {
   var choices = List.filled_by(song.slots.size, at => at).filter(at => song.slots[at].line == bar)
   for depth in 0..song.slots[choices[0]].passes.size {
     passes = choices.map(at => song.slots[at].passes[depth])
     here = from.passes.get(depth)
-    same = passes.first_where(pass => pass.repeat == here?.repeat and pass.number == here?.number)
+    near = passes.last_where(
+      pass => here is some(now)
+        and pass.repeat == now.repeat
+        and (pass.number == now.number
+          or (pass.number < now.number and direction.kind == :return_to))
+    )
     is_first_bar = next_bar(song.lines, passes[0].repeat) == bar
-    chosen = if is_first_bar { passes[0] } else { same else passes[passes.size - 1] }
+    chosen = if is_first_bar { passes[0] } else { near else passes[passes.size - 1] }
     choices.retain(at => song.slots[at].passes[depth] == chosen)
   }
 

@@ -1,4 +1,5 @@
 // Places in a song with its repeats unfolded: where a direction is heeded, and where a jump lands.
+import ./marks { Kind }
 import ./repeats { Pass, Repeat }
 import ./sheet
 import ./song { Song }
@@ -172,13 +173,13 @@ pub fn last_time(song: Song, at: Size) -> Place {
 }
 
 // Where a jump from `origin` to `at` lands. That's a bar, or the end of the song.
-pub fn landing(song: Song, origin: Place, at: Size) -> Place {
+pub fn landing(song: Song, origin: Place, at: Size, kind: Kind) -> Place {
   claim if origin.is_in(song) { result.at == at and result.is_in(song) }
 
   if at == song.items.size { return Place { at, passes: [] } }
   passes = song.around[at].map(id => {
     current = origin.passes.first_where(pass => pass.repeat == id)?.number
-    Pass { repeat: id, number: landing_pass(song, song.repeats[id], at, current) }
+    Pass { repeat: id, number: landing_pass(song, song.repeats[id], at, current, kind) }
   })
 
   Place { at, passes }
@@ -186,9 +187,12 @@ pub fn landing(song: Song, origin: Place, at: Size) -> Place {
 
 // A jump to a repeat's first bar plays it all again. A jump within a repeat stays on the `current`
 // pass if that plays the bar. Any other joins the last pass that does, so that a return to a chorus
-// doesn't bring back the verse that shares its repeat.
-fn landing_pass(song: Song, repeat: Repeat, at: Size, current: Count?) -> Count {
+// doesn't bring back the verse that shares its repeat. A return picks from the passes so far.
+fn landing_pass(song: Song, repeat: Repeat, at: Size, current: Count?, kind: Kind) -> Count {
   if not sheet.has_bar(song.items[repeat.start..at]) { return 1 }
-  if current is some(pass) and (repeat.ending_at(at)?.is_for(pass) else true) { return pass }
+  pass = current else return repeat.last_pass_at(at)
+  ending = repeat.ending_at(at) else return pass
+  if ending.is_for(pass) { return pass }
+  if kind == :return_once and ending.last_pass_up_to(pass) is some(earlier) { return earlier }
   repeat.last_pass_at(at)
 }
