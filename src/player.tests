@@ -168,6 +168,11 @@ test "a jump to a repeat's first bar plays it all, even if that bar isn't for th
   expect order("[3.] c | x3 [1.] a :| [2.] b | [D.C.] d :|") == "ababdc"
 }
 
+test "a jump to a section inside an ending plays it, even if it has the repeat's first bar" {
+  expect order("|: [2.] [Chorus] c :| [1.] [Verse] v :|x2 d [return to chorus]") == "vcdcd"
+  expect order("|: [2.] [Chorus] c :| [1.] [Verse] v [go to chorus] :|x2 d") == "vcd"
+}
+
 test "a jump within a repeat stays on its pass" {
   expect order("|: v | [Chorus] c | [1.] a [return to chorus] :| [2.] b") == "vcacavcb"
 }
