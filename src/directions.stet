@@ -56,7 +56,7 @@ spec fn Link.is_written_in(self, song: Song) -> Bool {
       == :mark(Mark { meaning: :direction(@direction), written: @jump.written })
     and @key == places.key_of(song, @jump.from.at, @jump.from.passes)
     and @jump.to.is_in(song)
-    and @jump.to.at == @label.at
+    and @jump.to.reaches(@label, song)
     and @label.is_for(@direction.target, song.items)
     and (@direction.kind != :return_once or @jump.to.is_before(@jump.from, song))
 }

@@ -2,15 +2,16 @@
 import ./marks { Mark, Target, Written }
 import ./sheet { Item }
 
-// A bar that a jump can land on, and the mark that names it. The top and the end have no mark.
-pub data Label { at: Size, written: Written? }
+// A bar that a jump can land on, and the mark at `start` that names it. The top and the end have no
+// mark.
+pub data Label { start: Size, at: Size, written: Written? }
 
 pub spec fn Label.is_for(self, target: Target, items: [Item]) -> Bool {
   if target == :fine { @at == items.size } else { @is_first_bar(target, items) }
 }
 
 spec fn Label.is_first_bar(self, target: Target, items: [Item]) -> Bool {
-  items.get(@at) is some(:bar(_)) and is_named_before(target, @written, items, @at)
+  items.get(@at) is some(:bar(_)) and is_named_before(target, @written, items, @start, @at)
 }
 
 spec fn are_first_bars(labels: Map<Target, List<Label>>, items: [Item]) -> Bool {
@@ -19,13 +20,17 @@ spec fn are_first_bars(labels: Map<Target, List<Label>>, items: [Item]) -> Bool 
   }
 }
 
-spec fn is_named_before(target: Target, written: Written?, items: [Item], at: Int) -> Bool {
-  any from in 0..at + 1 {
-    starts(target, written, items, from) and has_no_bar(items, from, at)
-  }
+spec fn is_named_before(
+  target: Target,
+  written: Written?,
+  items: [Item],
+  start: Int,
+  at: Int,
+) -> Bool {
+  start <= at and starts(target, written, items, start) and has_no_bar(items, start, at)
 }
 
-spec fn has_no_bar(items: [Item], from: Int, to: Int) -> Bool {
+pub spec fn has_no_bar(items: [Item], from: Int, to: Int) -> Bool {
   every at in from..to { items.get(at) is some(:mark(_)) }
 }
 
@@ -46,25 +51,25 @@ pub fn find(items: [Item]) -> Map<Target, List<Label>> {
   }
 
   var labels = Map<Target, List<Label>>()
-  var waiting: List<(Target, Written?)> = [(:top, none)]
+  var waiting: List<(Target, Written?, Size)> = [(:top, none, 0)]
   for at, item in items {
     invariant are_first_bars(labels, items)
-    invariant every pair in waiting { is_named_before(pair.0, pair.1, items, at) }
+    invariant every pair in waiting { is_named_before(pair.0, pair.1, items, pair.2, at) }
 
     match item {
       :mark(Mark { meaning: :section(name), written }) =>
-        waiting.push((marks.parse_target(name), written))
-      :mark(Mark { meaning: :segno, written }) => waiting.push((:segno, written))
+        waiting.push((marks.parse_target(name), written, at))
+      :mark(Mark { meaning: :segno, written }) => waiting.push((:segno, written, at))
       :mark(_) => {}
-      :bar(_) => for (target, written) in replace(edit waiting, []) {
+      :bar(_) => for (target, written, start) in replace(edit waiting, []) {
         invariant are_first_bars(labels, items)
 
-        labels.get_or_insert(target, []).push(Label { at, written })
+        labels.get_or_insert(target, []).push(Label { start, at, written })
       }
     }
   }
 
-  if waiting.first() is some((_, some(written))) { fail written.problem("has no bars after it") }
-  labels[:fine] = [Label { at: items.size, written: none }]
+  if waiting.first() is some((_, some(written), _)) { fail written.problem("has no bars after it") }
+  labels[:fine] = [Label { start: items.size, at: items.size, written: none }]
   labels
 }

@@ -1,4 +1,5 @@
 // Places in a song with its repeats unfolded: where a direction is heeded, and where a jump lands.
+import ./labels { Label }
 import ./marks { Kind }
 import ./repeats { Pass, Repeat }
 import ./sheet
@@ -170,6 +171,19 @@ pub fn last_time(song: Song, at: Size) -> Place {
   }
 
   place
+}
+
+// It's at the label's bar, on a pass that plays it, unless the label's mark is ahead of all of a
+// repeat's bars and endings. Then that repeat starts from its first pass.
+pub spec fn Place.reaches(self, label: Label, song: Song) -> Bool {
+  @at == label.at and every id, repeat in song.repeats {
+    repeat.plays(@at, @pass(id)) or (@pass(id) == 1 and is_ahead_of(label, repeat, song))
+  }
+}
+
+spec fn is_ahead_of(label: Label, repeat: Repeat, song: Song) -> Bool {
+  labels.has_no_bar(song.items, repeat.start, label.at)
+    and every ending in repeat.endings { label.start <= ending.start }
 }
 
 // Where a jump from `origin` to `at` lands. That's a bar, or the end of the song.
