@@ -29,9 +29,10 @@ to make differently.
 - A meter or a tempo holds down the page, so a coda or a second ending that has none of its own takes
   the one written above it, and not the one that was just played.
 - A direction inside a repeat waits for the last pass that reaches it.
-- A jump to a repeat's first bar plays the whole repeat. A jump within a repeat stays on its pass if
-  that pass plays the bar. Any other jump into a repeat joins the last pass that does, which for a
-  return is the last so far. A return to an ending whose pass hasn't come yet is refused.
+- A jump to a repeat's first bar plays the whole repeat, unless the mark that it names is inside a
+  later ending. A jump within a repeat stays on its pass if that pass plays the bar. Any other jump
+  into a repeat joins the last pass that does, which for a return is the last so far. A return to an
+  ending whose pass hasn't come yet is refused.
 - `[to coda]` doesn't wait for a plain return that's in or after the coda. If it has no jump to wait
   for, or it points back, it's taken every time. A `[fine]` with no jump to wait for stops the song.
 - Of several sections with one name, a return picks the last before it. Other jumps pick the next,

@@ -152,7 +152,7 @@ fn find_links(song: Song) -> List<Link> {
     nearest = if direction.kind == :return_once { before } else { after else before }
     label = nearest else fail too_early(written)
     from = places.last_time(song, at)
-    to = places.landing(song, from, label.at, direction.kind)
+    to = places.landing(song, from, label, direction.kind)
     proof places.keys_are_in_order(song, to, from)
     if direction.kind == :return_once and not (to.order_key(song) < from.order_key(song)) {
       fail too_early(written)

@@ -173,8 +173,8 @@ pub fn last_time(song: Song, at: Size) -> Place {
   place
 }
 
-// It's at the label's bar, on a pass that plays it, unless the label's mark is ahead of all of a
-// repeat's bars and endings. Then that repeat starts from its first pass.
+// It's at the label's bar, on a pass that plays it, unless the label's mark is ahead of an ending
+// that opens a repeat. Then that repeat starts from its first pass.
 pub spec fn Place.reaches(self, label: Label, song: Song) -> Bool {
   @at == label.at and every id, repeat in song.repeats {
     repeat.plays(@at, @pass(id)) or (@pass(id) == 1 and is_ahead_of(label, repeat, song))
@@ -183,30 +183,39 @@ pub spec fn Place.reaches(self, label: Label, song: Song) -> Bool {
 
 spec fn is_ahead_of(label: Label, repeat: Repeat, song: Song) -> Bool {
   labels.has_no_bar(song.items, repeat.start, label.at)
-    and every ending in repeat.endings { label.start <= ending.start }
+    and every ending in repeat.endings { not ending.holds(label.at) or label.start <= ending.start }
 }
 
-// Where a jump from `origin` to `at` lands. That's a bar, or the end of the song.
-pub fn landing(song: Song, origin: Place, at: Size, kind: Kind) -> Place {
-  claim if origin.is_in(song) { result.at == at and result.is_in(song) }
+// Where a jump from `origin` lands. That's a bar, or the end of the song.
+pub fn landing(song: Song, origin: Place, label: Label, kind: Kind) -> Place {
+  claim if origin.is_in(song) { result.reaches(label, song) and result.is_in(song) }
 
-  if at == song.items.size { return Place { at, passes: [] } }
-  passes = song.around[at].map(id => {
+  if label.at == song.items.size { return Place { at: label.at, passes: [] } }
+  passes = song.around[label.at].map(id => {
     current = origin.passes.first_where(pass => pass.repeat == id)?.number
-    Pass { repeat: id, number: landing_pass(song, song.repeats[id], at, current, kind) }
+    Pass { repeat: id, number: landing_pass(song, song.repeats[id], label, current, kind) }
   })
 
-  Place { at, passes }
+  place = Place { at: label.at, passes }
+  prove if origin.is_in(song) { place.reaches(label, song) } by { passes_are_in_range(song, place) }
+  place
 }
 
-// A jump to a repeat's first bar plays it all again. A jump within a repeat stays on the `current`
-// pass if that plays the bar. Any other joins the last pass that does, so that a return to a chorus
-// doesn't bring back the verse that shares its repeat. A return picks from the passes so far.
-fn landing_pass(song: Song, repeat: Repeat, at: Size, current: Count?, kind: Kind) -> Count {
-  if not sheet.has_bar(song.items[repeat.start..at]) { return 1 }
-  pass = current else return repeat.last_pass_at(at)
-  ending = repeat.ending_at(at) else return pass
-  if ending.is_for(pass) { return pass }
-  if kind == :return_once and ending.last_pass_up_to(pass) is some(earlier) { return earlier }
-  repeat.last_pass_at(at)
+// A jump to a repeat's first bar plays it all again, unless its mark is in a later ending. A jump
+// within a repeat stays on the `current` pass if that plays the bar. Any other joins the last pass
+// that does, so that a return to a chorus doesn't bring back the verse that shares its repeat. A
+// return picks from the passes so far.
+fn landing_pass(song: Song, repeat: Repeat, label: Label, current: Count?, kind: Kind) -> Count {
+  is_first_bar = not sheet.has_bar(song.items[repeat.start..label.at])
+  ending = repeat.ending_at(label.at) else {
+    return if is_first_bar { 1 } else { current else repeat.times }
+  }
+
+  if is_first_bar and (label.start <= ending.start or ending.is_for(1)) { return 1 }
+  if current is some(pass) {
+    if ending.is_for(pass) { return pass }
+    if kind == :return_once and ending.last_pass_up_to(pass) is some(earlier) { return earlier }
+  }
+
+  repeat.last_pass_at(label.at)
 }
