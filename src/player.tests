@@ -140,6 +140,20 @@ test "a way out waits for any return that names it, and for none that names anot
   expect order("a [to coda] | b [fine] | c [D.C.] | d [D.C. al fine] | [Coda] e") == "abcae"
 }
 
+test "a way out is still taken if another jump back comes between it and its return" {
+  expect order("[Intro] i [to verse] | j [go to intro] | [Verse] v [fine] | w [D.C. al fine]")
+    == "ijivwijiv"
+  expect order(
+    "i [go to verse] | [Solo] s [return to solo] | [Verse] v [fine] | w [return to solo al fine]"
+  ) == "ivwssv"
+}
+
+test "a song that reaches its coda by way of another jump back isn't called a loop" {
+  expect order(
+    "i [go to solo] | [Verse] v [to coda] | w [D.C. al coda] | [Solo] s [go to verse] | [Coda] c"
+  ) == "isvwisvc"
+}
+
 test "a direction between two endings belongs to the first" {
   expect order("i |: a | [1.] b :| [D.C.] [2.] c") == "iabiabac"
 }
