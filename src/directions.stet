@@ -114,6 +114,17 @@ fn find_forks(links: [Link], song: Song) -> List<Fork> {
     }
   }
 
+  // One that leads on waits for every jump that goes back over it and names it with "al".
+  claim every id, fork in result {
+    every back in id + 1..links.size {
+      if links[id].direction.kind == :way_out
+          and result[back].resume <= id < fork.resume
+          and links[back].direction.until == links[id].direction.target {
+        fork.awaits(back)
+      }
+    }
+  }
+
   resumes = links.map(link => count_before(links, link.jump.to, song))
   List.filled_by(links.size, id => Fork {
     when: when_taken(links, resumes, id),
@@ -183,7 +194,14 @@ fn when_taken(links: [Link], resumes: [Size], id: Size) -> When {
 // A way out, such as [to coda], waits for a jump back over it. Those that name it with "al" count.
 // If none does, the last plain one before its destination counts, which makes it the final jump.
 fn awaited_returns(links: [Link], resumes: [Size], way_out: Size) -> List<Size> {
+  require way_out < links.size and links.size == resumes.size
   claim every back in result { way_out < back < resumes.size and resumes[back] <= way_out }
+  claim every back in way_out + 1..links.size {
+    if resumes[back] <= way_out < resumes[way_out]
+        and links[back].direction.until == links[way_out].direction.target {
+      result.has(back)
+    }
+  }
 
   if resumes[way_out] <= way_out { return [] }  // It points back, so it's no way out at all.
   var naming = List<Size>(), last_plain: Size? = none

@@ -10,6 +10,8 @@ pub type When =
   | always
   | after(List<Size>)  // when the latest jump back was from one of these forks
 
+pub fn Fork.awaits(self, jump: Size) -> Bool { @when is :after(jumps) and jumps.has(jump) }
+
 pub type Route =
   | ends(List<Size>)   // the forks that are taken, in order
   | loops(List<Size>)  // the forks that are taken over and over
@@ -79,13 +81,31 @@ pub spec fn are_chained(forks: [Fork], jumps: [Size]) -> Bool {
     and every next in 1..jumps.size { forks[jumps[next - 1]].resume <= jumps[next] }
 }
 
+// A jump that the fork `id` waits for is among the first `count` jumps, and it's not taken since.
+spec fn is_owed(forks: [Fork], id: Int, jumps: [Size], count: Int) -> Bool {
+  forks.get(id) is some(fork) and any back in 0..min(count, jumps.size) {
+    fork.awaits(jumps[back]) and every later in back + 1..count { jumps.get(later) != id }
+  }
+}
+
+// No fork is passed by while it's owed, from one jump to the next, or from the last up to `end`.
+spec fn miss_none(forks: [Fork], jumps: [Size], end: Int) -> Bool {
+  every at, jump in jumps {
+    forks.get(jump) is some(fork) and every id in fork.resume..(jumps.get(at + 1) else end) {
+      not is_owed(forks, id, jumps, at + 1)
+    }
+  }
+}
+
 pub fn find(forks: [Fork]) -> Route {
   claim terminates
   claim if result is :ends(jumps) {
     any steps: Steps { ends_with(forks, steps, jumps) }
   }
 
-  claim if result is :ends(jumps) { are_chained(forks, jumps) }
+  claim if result is :ends(jumps) {
+    are_chained(forks, jumps) and miss_none(forks, jumps, forks.size)
+  }
 
   claim if result is :loops(_) {
     every steps: Steps { not has_ended(forks, steps.count) }
