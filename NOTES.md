@@ -33,6 +33,8 @@ to make differently.
   later ending. A jump within a repeat stays on its pass if that pass plays the bar. Any other jump
   into a repeat joins the last pass that does, which for a return is the last so far. A return to an
   ending whose pass hasn't come yet is refused.
+- Once the jump that a `[to coda]` or a `[fine]` waits for is taken, it acts the next time that it's
+  reached, whatever other jumps come between. Then it waits again.
 - `[to coda]` doesn't wait for a plain return that's in or after the coda. If it has no jump to wait
   for, or it points back, it's taken every time. A `[fine]` with no jump to wait for stops the song.
 - Of several sections with one name, a return picks the last before it. Other jumps pick the next,

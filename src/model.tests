@@ -34,7 +34,10 @@ pub fn perform(song: Composition) -> Outcome {
   while song.slots.get(at) is some(slot) {
     if jumps.first_where(jump => jump.from == at) is some(jump) and is_taken(jump, jumps, taken) {
       taken.push(jump)
-      if closed_loop(taken) is some(cycle) { return :endless(cycle.map(one => blame(song, one))) }
+      if closed_loop(jumps, taken) is some(cycle) {
+        return :endless(cycle.map(one => blame(song, one)))
+      }
+
       since_bar.push(song.lines[slot.line].text)
       at = jump.to
       continue
@@ -110,8 +113,13 @@ fn Jump.goes_back(self) -> Bool { @to <= @from }
 
 fn is_taken(jump: Jump, all: [Jump], taken: [Jump]) -> Bool {
   if jump.direction.kind == :return_to { return not taken.has(jump) }
-  returns = awaited(jump, all)
-  returns.is_empty() or returns.any(one => one == taken.last_where(other => other.goes_back()))
+  awaited(jump, all).is_empty() or is_owed(jump, all, taken)
+}
+
+// A jump that this way out waits for has been taken more lately than it has itself.
+fn is_owed(out: Jump, all: [Jump], taken: [Jump]) -> Bool {
+  returns = awaited(out, all)
+  taken.last_where(jump => jump == out or returns.has(jump)) is some(latest) and latest != out
 }
 
 // The jumps back that a way out waits for.
@@ -123,13 +131,20 @@ fn awaited(out: Jump, all: [Jump]) -> List<Jump> {
   if naming.is_empty() { plain.last_items(1) } else { naming }
 }
 
-// If a jump back comes round again and no return has been used up since, nothing has changed.
-fn closed_loop(taken: [Jump]) -> List<Jump>? {
+// If a jump back comes round again with the same ways out owed, and no return has been used up
+// since, nothing has changed.
+fn closed_loop(all: [Jump], taken: [Jump]) -> List<Jump>? {
   latest = taken[taken.size - 1]
-  before = try taken[..taken.size - 1].find_last_where(jump => jump == latest)
-  cycle = taken[before + 1..]
-  if not latest.goes_back() or cycle.any(jump => jump.direction.kind == :return_to) { return none }
-  cycle
+  if not latest.goes_back() { return none }
+  for before in reverse 1..taken.size {
+    if taken[before].direction.kind == :return_to { break }
+    if taken[before - 1] == latest
+        and all.all(out => is_owed(out, all, taken[..before]) == is_owed(out, all, taken)) {
+      return taken[before..]
+    }
+  }
+
+  none
 }
 
 fn mark(song: Composition, line: Int) -> Text {

@@ -8,7 +8,7 @@ pub data Fork { when: When, resume: Size }
 pub type When =
   | once
   | always
-  | after(List<Size>)  // when the latest jump back was from one of these forks
+  | after(List<Size>)  // the next time that it's reached, after one of these forks is taken
 
 pub fn Fork.awaits(self, jump: Size) -> Bool { @when is :after(jumps) and jumps.has(jump) }
 
@@ -16,7 +16,11 @@ pub type Route =
   | ends(List<Size>)   // the forks that are taken, in order
   | loops(List<Size>)  // the forks that are taken over and over
 
-data State { at: Size, is_spent: List<Bool>, latest_back: Size? }
+// `owed` lists the forks whose awaited jump has been taken, and which haven't been reached since.
+data State { at: Size, is_spent: List<Bool>, owed: List<Size> }
+
+// A jump back, and what it leaves owed.
+data Lap { jump: Size, owed: List<Size> }
 
 // The spec functions describe a drummer who just follows the directions, and never looks for a
 // loop.
@@ -24,7 +28,7 @@ spec fn is_taken(forks: [Fork], state: State) -> Bool {
   state.at < forks.size and match forks[state.at].when {
     :once => state.is_spent.get(state.at) == false
     :always => true
-    :after(returns) => state.latest_back is some(latest) and returns.has(latest)
+    :after(_) => state.owed.has(state.at)
   }
 }
 
@@ -34,16 +38,28 @@ spec fn stepped(forks: [Fork], state: State) -> State {
   fork = forks[state.at]
   var is_spent = state.is_spent
   if fork.when is :once { is_spent[state.at] = true }
-  State {
-    at: fork.resume,
-    is_spent,
-    latest_back: if fork.resume <= state.at { state.at } else { state.latest_back },
+  State { at: fork.resume, is_spent, owed: owed_after_jump(forks, state) }
+}
+
+spec fn owed_after_jump(forks: [Fork], state: State) -> [Size] {
+  claim result.size <= forks.size and every id in result { id < forks.size }
+  claim every id, fork in forks {
+    result.has(id) == (fork.awaits(state.at) or (id != state.at and state.owed.has(id)))
+  }
+
+  last = forks.last() else return []
+  id = forks.size - 1
+  earlier = owed_after_jump(forks[..id], state)
+  if last.awaits(state.at) or (id != state.at and state.owed.has(id)) {
+    earlier + [id]
+  } else {
+    earlier
   }
 }
 
 spec fn state_after(forks: [Fork], steps: Int) -> State {
   if steps <= 0 {
-    return State { at: 0, is_spent: List.filled(forks.size, false), latest_back: none }
+    return State { at: 0, is_spent: List.filled(forks.size, false), owed: [] }
   }
 
   stepped(forks, state_after(forks, steps - 1))
@@ -117,29 +133,33 @@ pub fn find(forks: [Fork]) -> Route {
     }
   }
 
-  var state = State { at: 0, is_spent: List.filled(forks.size, false), latest_back: none }
+  var state = State { at: 0, is_spent: List.filled(forks.size, false), owed: [] }
   var taken = List<Size>()
 
   // For each jump back since a fork was last spent, how many jumps had then been taken.
-  var seen: List<Size?> = List.filled(forks.size, none)
+  var seen = Map<Lap, Size>()
   spec var steps = 0
-  spec var seen_steps: List<Int> = List.filled(forks.size, 0)
   while state.at < forks.size {
     invariant steps >= 0 and state == state_after(forks, steps) and taken == jumps_in(forks, steps)
     invariant if taken.last() is some(latest) { forks[latest].resume <= state.at }
+    invariant miss_none(forks, taken, state.at)
     invariant every id in 0..forks.size {
-      if seen[id] is some(count) {
-        0 <= seen_steps[id] <= steps
-          and count <= taken.size
-          and taken[..count] == jumps_in(forks, seen_steps[id])
-          and state_after(forks, seen_steps[id])
-            == State { at: forks[id].resume, is_spent: state.is_spent, latest_back: id }
+      if is_owed(forks, id, taken, taken.size) { state.owed.has(id) }
+    }
+
+    invariant every lap, count in seen {
+      lap.fits(forks.size) and count <= taken.size and any then: Steps {
+        0 <= then.count <= steps
+          and taken[..count] == jumps_in(forks, then.count)
+          and state_after(forks, then.count)
+            == State { at: forks[lap.jump].resume, is_spent: state.is_spent, owed: lap.owed }
       }
     }
 
+    invariant seen.size <= lap_limit(forks.size)
     decreases (
       state.is_spent.count(spent => not spent),
-      seen.count(count => count is none),
+      lap_limit(forks.size) - seen.size,
       forks.size - state.at,
     )
 
@@ -152,35 +172,57 @@ pub fn find(forks: [Fork]) -> Route {
     }
 
     taken.push(at)
+    state.owed = state.still_owed(forks)
     state.at = fork.resume
     if fork.when is :once {
       state.is_spent[at] = true
-      seen = List.filled(forks.size, none)
+      seen = Map()
     }
 
     if fork.resume > at { continue }
-    state.latest_back = at
-    if seen[at] is some(count) {
-      prove is_cycle(forks, Steps { count: seen_steps[at] }, Steps { count: steps }, taken[count..])
-      prove every later: Steps { not has_ended(forks, later.count) } by {
-        never_ends(forks, seen_steps[at], steps, later.count)
+    lap = Lap { jump: at, owed: copy state.owed }
+    if seen.get(lap) is some(count) {
+      prove any first: Steps {
+        is_cycle(forks, first, Steps { count: steps }, taken[count..])
+      }
+
+      prove every first: Steps {
+        every later: Steps {
+          if is_cycle(forks, first, Steps { count: steps }, taken[count..]) {
+            not has_ended(forks, later.count)
+          }
+        }
+      } by {
+        never_ends(forks, first.count, steps, later.count)
       }
 
       return :loops(taken[count..])
     }
 
-    seen[at] = taken.size
-    spec seen_steps[at] = steps
+    seen[lap] = taken.size
+    proof laps_run_out(seen.keys(), forks.size)
   }
 
   :ends(taken)
+}
+
+// What's owed once the fork that it's at has been taken.
+fn State.still_owed(self, forks: [Fork]) -> List<Size> {
+  claim result == owed_after_jump(forks, self)
+
+  var owed = List<Size>()
+  for id, fork in forks {
+    if fork.awaits(@at) or (id != @at and @owed.has(id)) { owed.push(id) }
+  }
+
+  owed
 }
 
 fn State.takes(self, fork: Fork) -> Bool {
   match fork.when {
     :once => not @is_spent[@at]
     :always => true
-    :after(returns) => @latest_back is some(latest) and returns.has(latest)
+    :after(_) => @owed.has(@at)
   }
 }
 
@@ -211,4 +253,59 @@ proof fn goes_the_same_way(forks: [Fork], first: Int, again: Int, more: Int) {
   claim state_after(forks, first + more) == state_after(forks, again + more)
 
   if more > 0 { goes_the_same_way(forks, first, again, more - 1) }
+}
+
+// The search ends because the laps run out: each spells a different number below a limit.
+spec fn Lap.fits(self, fork_count: Int) -> Bool {
+  @jump < fork_count and @owed.size <= fork_count and every id in @owed { id < fork_count }
+}
+
+spec fn lap_limit(fork_count: Int) -> Int { power(fork_count + 1, fork_count + 1) }
+
+spec fn power(base: Int, exponent: Int) -> Int {
+  claim if base >= 1 { result >= 1 }
+
+  if exponent <= 0 { 1 } else { base * power(base, exponent - 1) }
+}
+
+spec fn spelled(ids: [Size], base: Int) -> Int {
+  claim if base >= 1 { result >= ids.size }
+
+  last = ids.last() else return 0
+  spelled(ids[..ids.size - 1], base) * base + last + 1
+}
+
+proof fn laps_run_out(laps: [Lap], fork_count: Int) {
+  require fork_count >= 0, laps.all_distinct(lap => lap), every lap in laps { lap.fits(fork_count) }
+  claim laps.size <= lap_limit(fork_count)
+
+  base = fork_count + 1
+  prove every lap in laps { spelled(lap.owed + [lap.jump], base) < power(base, base) } by {
+    spelling_is_short(lap.owed + [lap.jump], base, base)
+  }
+
+  prove every a in laps {
+    every b in laps {
+      if spelled(a.owed + [a.jump], base) == spelled(b.owed + [b.jump], base) { a == b }
+    }
+  } by {
+    spelling_is_unique(a.owed + [a.jump], b.owed + [b.jump], base)
+  }
+
+  pigeonhole_in_range(laps, lap => spelled(lap.owed + [lap.jump], base), 0, lap_limit(fork_count))
+}
+
+proof fn spelling_is_short(ids: [Size], base: Int, size: Int) {
+  require base >= 1, ids.size <= size, every id in ids { id + 1 < base }
+  claim spelled(ids, base) < power(base, size)
+
+  if ids.size > 0 { spelling_is_short(ids[..ids.size - 1], base, size - 1) }
+}
+
+proof fn spelling_is_unique(a: [Size], b: [Size], base: Int) {
+  require base >= 1, every id in a { id + 1 < base }, every id in b { id + 1 < base }
+  require spelled(a, base) == spelled(b, base)
+  claim a == b
+
+  if a.size > 0 and b.size > 0 { spelling_is_unique(a[..a.size - 1], b[..b.size - 1], base) }
 }
