@@ -93,6 +93,19 @@ test "an outer repeat's endings can come straight after an inner one's" {
   expect order("|: |: a | [1,3.] b :| [2,4.] c :|x4 [1.] d :| [2.] e") == "abacabacdabacabace"
 }
 
+test "after a double bar, an inner repeat doesn't take the outer one's next ending" {
+  expect order("|: a | [1.] b :| [2.] |: c | [1.] d :| [2.] e || :| [3.] f") == "abacdceaf"
+  expect order("|: a | [1,2.] |: b | [1.] c :| [2.] d || :| [3.] e") == "abcbdabcbdae"
+
+  // The outer repeat's next pass is 2, so this [3.] can only be the inner one's.
+  expect order("|: a | [1.] |: b | [1.] c :| [2.] d || e :| [3.] f || :| [2.] g") == "abcbdebfag"
+}
+
+test "an ending doesn't stop early if its repeat's count says that more passes follow" {
+  expect order("|: a | [1.] b :|x3 [2.] c | [Bridge] d :| e") == "abacdae"
+  expect order("|: a | [1.] b :|x3 [2.] c |: d | [1.] e :| [2.] f || :| [3.] g") == "abacdedfag"
+}
+
 test "an ending that has to go back doesn't stop at a section or a repeat" {
   expect order("|: a | [1,3.] b :| [2,4.] c | [Bridge] d :|x4") == "abacdabacd"
   expect order("|: a | [1,3.] b :| [2.] c |: d | [1.] e :| [2.] f :|x2 :| [4.] g") == "abacdedfabag"
