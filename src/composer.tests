@@ -74,6 +74,7 @@ type Composer {
   lines: List<Line> = [],
   is_section_empty: Bool = false,
   gaps: List<Size> = [],  // the lines that are kept for directions, until every label is known
+  kept_signs: List<Size> = [],  // the lines that keep a repeat from taking an outer one's ending
 }
 
 fn Composer.pick<T: Copy>(edit self, choices: [T]) -> T { choices[@rng.below(choices.size)] }
@@ -151,23 +152,29 @@ fn Composer.repeat(edit self, outside: Room) -> List<Slot> {
 
   body = @phrases(Room { ..room, next_ending: 1 })
   set = @pick(ending_sets)
+  highest = set.sum(passes => passes.size)
+  has_extra_pass = highest == 1 or @rng.chance(0.25)
+  times = if has_extra_pass { highest + 1 } else { highest }
+  is_counted_early = @rng.chance(0.3)
   var endings = List<Ending>(), covered = 0, could_be_last = false
   for index, passes in set {
-    if index > 0 { _ = @write(":|") }
+    if index > 0 {
+      _ = @write(if index == 1 and is_counted_early { ":|x{times}" } else { ":|" })
+    }
+
     _ = @write("[{passes.map(pass => "{pass}").join(",")}.]")
     covered += passes.size
-    could_be_last = index > 0 and passes == [covered]
+    could_be_last = index > 0 and passes == [covered] and (covered == times or not is_counted_early)
     is_last = index == set.size - 1
     inside = if is_last { room } else { Room { ..room, next_ending: set[index + 1][0] } }
     slots = if could_be_last { @short_ending(inside, is_last) } else { @phrases(inside) }
     endings.push(Ending { passes, slots })
   }
 
-  // If it ran on, a later ending for a pass that this repeat lacks would be read as its own.
-  runs_on = could_be_last and room.next_ending <= covered and @rng.chance(0.7)
-  has_extra_pass = not runs_on and (covered == 1 or @rng.chance(0.5))
-  _ = @write(if runs_on { "||" } else if has_extra_pass { ":|" } else { ":|x{covered}" })
-  written_out(start, if has_extra_pass { covered + 1 } else { covered }, body, endings)
+  runs_on = could_be_last and @rng.chance(0.8)
+  if room.next_ending > highest { @kept_signs.push(@lines.size) }
+  _ = @write(if has_extra_pass { ":|" } else if runs_on { "||" } else { ":|x{times}" })
+  written_out(start, times, body, endings)
 }
 
 // An ending that could be the last stops at a section or a |: after its first bar, unless the next
@@ -249,8 +256,8 @@ pub fn label(line: Line) -> Text? {
 // A last ending needs no || before a section, a repeat, an ending or the end of the sheet.
 fn Composer.drop_double_bars(edit self) {
   var is_needed = false
-  for edit line in reverse @lines {
-    if line.text == "||" and not is_needed and @rng.chance(0.8) {
+  for at, edit line in reverse @lines {
+    if line.text == "||" and not is_needed and not @kept_signs.has(at) and @rng.chance(0.8) {
       line.text = ""
     } else {
       is_start = line.content is :sign and (line.text == "|:" or line.text.starts_with("["))
