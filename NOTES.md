@@ -11,9 +11,9 @@ to make differently.
   do. Classical players would leave them out.
 - **What's a beat in 6/8?** An eighth note, so the bar counts six. A plain tempo counts quarter
   notes in every meter.
-- **Whose ending is it, when endings nest?** The innermost open repeat's that lacks its passes. So in
-  `|: a | [1,2.] |: b | [1.] c :| [2.] d || :| [3.] e`, the `[3.]` is the inner repeat's, and the sheet is
-  refused. Closing the inner one with `:|x2` in place of `||` settles it.
+- **Is a `|:` partway through a second ending inside it, or after it?** After it, if the new repeat
+  has endings of its own. So `|: a | [1.] b :| [2.] c |: d | [1.] e :| [2.] f || :| [3.] g` is two
+  repeats in a row. A count on the first ending, `:|x3`, nests them.
 
 ## Rules that must always hold
 1. I play each alternate ending only on its own pass.
@@ -41,9 +41,12 @@ to make differently.
   or else the last.
 - Each pass up to the highest needs exactly one ending. If the last ending has a `:|` too, there's
   one more pass with no ending, unless a count says otherwise.
-- An ending is taken for its repeat's last if it's for just the highest pass so far, and the next
-  ending on the page can't be that repeat's. Unless a `:|` comes first, it stops at the next `||`,
-  `|:`, section or ending. A `||` stops only the innermost such ending, and the others stop them all.
+- An ending is taken for its repeat's last if it's for just the highest pass so far, no count so far
+  asks for more, and the next ending on the page can't be that repeat's. Unless a `:|` comes first,
+  it stops at the next `||`, `|:`, section or ending. A `||` stops only the innermost such ending,
+  and the others stop them all.
+- An ending belongs to the innermost open repeat that lacks its passes. But if it could be an outer
+  repeat's next, a `||` before it closes the inner repeat.
 - A bare `:|` after another repeat in its section needs its own `|:`. A count is at least 2.
 - These are refused, with their line and column: an unknown mark, a mark between a bar's words, a
   section with no bars, and a blank between two bar lines on one line. A blank is allowed just

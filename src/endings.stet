@@ -29,10 +29,16 @@ pub fn Ending.shares_pass(self, others: [Passes]) -> Bool {
   @passes.any(own => others.any(other => own.first <= other.last and other.first <= own.last))
 }
 
+pub fn Ending.leads_on_to(self, others: [Passes]) -> Bool {
+  @passes.any(own => others.any(other => own.last == other.first - 1))
+}
+
 // True if the last of these endings could do without a :| since no pass comes after its own.
-pub fn may_run_on(endings: [Ending]) -> Bool {
+// `count` is any number of passes that's been written so far.
+pub fn may_run_on(endings: [Ending], count: Count?) -> Bool {
   if endings.size < 2 { return false }
   [only] = endings[endings.size - 1].passes else return false
+  if count is some(times) and times > only.first { return false }
   endings.all(ending => ending.passes.all(range => range.last <= only.first))
 }
 

@@ -97,7 +97,7 @@ test "after a double bar, an inner repeat doesn't take the outer one's next endi
   expect order("|: a | [1.] b :| [2.] |: c | [1.] d :| [2.] e || :| [3.] f") == "abacdceaf"
   expect order("|: a | [1,2.] |: b | [1.] c :| [2.] d || :| [3.] e") == "abcbdabcbdae"
 
-  // The outer repeat's next pass is 2, so this [3.] can only be the inner one's.
+  // The outer repeat's next pass is 2, so this [3.] stays the inner one's.
   expect order("|: a | [1.] |: b | [1.] c :| [2.] d || e :| [3.] f || :| [2.] g") == "abcbdebfag"
 }
 

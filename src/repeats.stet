@@ -80,8 +80,11 @@ pub fn find(items: [Item]) -> List<Repeat> {
 
   while finder.stage() == :last_ending { finder.leave_last_ending(items.size) }
   if finder.open.last() is some(open) {
-    if open.endings.last() is some(ending) { fail endings.needs_close(ending) }
-    fail open.written.problem("has no :| to close it")
+    ending = open.endings.last() else fail open.written.problem("has no :| to close it")
+
+    // If the count is why this ending was left open, the count is what's reported.
+    if open.times is not none { _ = endings.count_passes(open.endings, open.times) }
+    fail endings.needs_close(ending)
   }
 
   take finder.found
@@ -98,6 +101,11 @@ data Open {
 
 fn Open.has_any(self, passes: [Passes]) -> Bool {
   @endings.any(ending => ending.shares_pass(passes))
+}
+
+// True if `passes` go straight on from those of its endings so far.
+fn Open.is_continued_by(self, passes: [Passes]) -> Bool {
+  not @has_any(passes) and @endings.any(ending => ending.leads_on_to(passes))
 }
 
 // An early ending has to be closed by :| but the last one may just run on into the song.
@@ -175,13 +183,23 @@ fn Finder.read(edit self, at: Size, mark: Mark) {
 fn Finder.stops_last_ending(self, at: Size, meaning: Meaning) -> Bool {
   open = @open.last() else return false
   ending = open.endings.last() else return false
-  open.stage == :last_ending
-    and meaning is :double_bar | :section(_) | :repeat_start | :ending(_)
-    and sheet.has_bar(@items[ending.start..at])
+  can_stop = match (open.stage, meaning) {
+    (:last_ending, :double_bar | :section(_) | :repeat_start | :ending(_)) => true
+    (:early_ending, :double_bar) =>
+      endings.may_run_on(open.endings, open.times) and @could_outer_take_next_ending(at)
+    else => false
+  }
+
+  can_stop and sheet.has_bar(@items[ending.start..at])
+}
+
+fn Finder.could_outer_take_next_ending(self, at: Size) -> Bool {
+  @next_ending(at) is some(passes)
+    and @open[..@open.size - 1].any(outer => outer.is_continued_by(passes))
 }
 
 fn Finder.leave_last_ending(edit self, at: Size) {
-  proved require @is_sound(at) and @stage() == :last_ending
+  proved require @is_sound(at) and @stage() is some(:early_ending | :last_ending)
   claim if succeeds { @is_sound(at) }
 
   open = @open.pop() else panic("an ending is inside an open repeat")
@@ -199,18 +217,22 @@ fn Finder.begin_ending(edit self, at: Size, written: Written, passes: [Passes]) 
   }
 
   open.endings.push(Ending { start: at, end: at, passes, written })
-  is_early = not endings.may_run_on(open.endings) or @has_later_ending(open, at)
+  is_early = not endings.may_run_on(open.endings, open.times) or @has_later_ending(open, at)
   open.stage = if is_early { :early_ending } else { :last_ending }
   @open.push(open)
 }
 
 // The sheet's next ending belongs to another repeat if this one already has any of its passes.
 fn Finder.has_later_ending(self, open: Open, at: Size) -> Bool {
+  @next_ending(at) is some(passes) and not open.has_any(passes)
+}
+
+fn Finder.next_ending(self, at: Size) -> List<Passes>? {
   for item in @items[at + 1..] {
-    if item is :mark(Mark { meaning: :ending(passes), .. }) { return not open.has_any(passes) }
+    if item is :mark(Mark { meaning: :ending(passes), .. }) { return passes }
   }
 
-  false
+  none
 }
 
 fn Finder.close(edit self, at: Size, written: Written, times: Count?) {
