@@ -183,6 +183,11 @@ test "a direction inside a repeat waits for the last pass that reaches it" {
   expect order("i |: a | [1.] b :| [D.C.] c") == "iabaiabac"
 }
 
+test "a count doesn't move a direction out of its ending" {
+  expect order("|: a | [1-2.] b [repeat 3 times] [to coda] :| c [D.C. al coda] | [Coda] d")
+    == "ababacababd"
+}
+
 test "a jump to a repeat's first bar plays it all, and one into its middle joins the last pass" {
   repeat = "|: [Verse] v | [Chorus] c | [1.] a :| [2.] b | [Bridge] d"
   expect order("{repeat} [return to verse]") == "vcavcbdvcavcbd"
