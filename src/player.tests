@@ -188,6 +188,19 @@ test "a count doesn't move a direction out of its ending" {
     == "ababacababd"
 }
 
+test "a count means the same wherever it's written among the marks at its :|" {
+  others: List<Text> = ["", "[3/4]", "[segno]", "[to coda]", "[fine]", "[D.C.]", "||"]
+  written: List<Text> = [others[each(0..others.size)], ":|", others[each(0..others.size)]]
+  start = each("|: a | b", "|: a | [1-2.] b", "|: a | [1.] x :| [2.] b")
+  charts = List.filled_by(
+    written.size + 1,
+    at => order(
+      "{start} {written[..at].join(" ")} x3 {written[at..].join(" ")} c [D.C.] | [Coda] d"
+    ),
+  )
+  expect charts.all(chart => chart.starts_with("a") and chart == charts[0])
+}
+
 test "a jump to a repeat's first bar plays it all, and one into its middle joins the last pass" {
   repeat = "|: [Verse] v | [Chorus] c | [1.] a :| [2.] b | [Bridge] d"
   expect order("{repeat} [return to verse]") == "vcavcbdvcavcbd"
