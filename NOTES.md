@@ -47,6 +47,7 @@ to make differently.
   and the others stop them all.
 - An ending belongs to the innermost open repeat that lacks its passes. But if it could be an outer
   repeat's next, a `||` before it closes the inner repeat.
+- A count joins a `:|` at the same bar line, whatever meters, directions or `||` stand between them.
 - A bare `:|` after another repeat in its section needs its own `|:`. A count is at least 2.
 - These are refused, with their line and column: an unknown mark, a mark between a bar's words, a
   section with no bars, and a blank between two bar lines on one line. A blank is allowed just

@@ -61,15 +61,19 @@ fn Reader.add_mark(edit self, take mark: Mark) {
   }
 }
 
-// A :| and a count at the same bar line are one repeat, whichever is written first. Returns true if
-// `mark` was the second of such a pair, and has been joined to the first.
+// A :| and a count at the same bar line are one mark, which stands where the :| does. Returns true
+// if `mark` was the second of such a pair, and has been joined to the first.
 fn Reader.join_count(edit self, mark: Mark) -> Bool {
   if mark.meaning is not :repeat(_) | :repeat_end(_) { return false }
   at = @items.find_last_where(shapes_repeats) else return false
   :mark(first) = @items[at] else return false
-  @items[at] = match (first.meaning, mark.meaning) {
-    (:repeat(times), :repeat_end(none)) => :mark(Mark { ..first, meaning: :repeat_end(times) })
-    (:repeat_end(none), :repeat(times)) => :mark(Mark { ..mark, meaning: :repeat_end(times) })
+  match (first.meaning, mark.meaning) {
+    (:repeat(times), :repeat_end(none)) => {
+      @items.push(:mark(Mark { ..first, meaning: :repeat_end(times) }))
+      _ = @items.remove(at)
+    }
+    (:repeat_end(none), :repeat(times)) =>
+      @items[at] = :mark(Mark { ..mark, meaning: :repeat_end(times) })
     else => return false
   }
 
