@@ -21,6 +21,11 @@ test "comments, a byte-order mark and other kinds of space are skipped" {
   expect outline("\u{feff}# a | b\r\n|\ta\u{a0}b |\r\n  # [\r\n") == "(a b)"
 }
 
+test "an invisible character isn't a bar, and doesn't hide a count" {
+  expect outline("| a |\u{200b}\n\u{feff}| b |") == "(a) (b)"
+  expect outline("|: a :|x3\u{200b}") == "|: (a) x3"
+}
+
 test "a mark after a bar's words acts at its end, but a fill stays where it is" {
   expect outline("| [3/4] a b [fill] c [Chorus] | [fill] |") == "[3/4] (a b * c) [Chorus] (*)"
 }
