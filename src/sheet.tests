@@ -26,6 +26,20 @@ test "an invisible character isn't a bar, and doesn't hide a count" {
   expect outline("|: a :|x3\u{200b}") == "|: (a) x3"
 }
 
+test "a sheet that looks the same is read the same" {
+  text = "# a |\n[Verse] |: ab [fill] :|x3\n| c |"
+  unseen = each('\u{ad}', '\u{200b}', '\u{200d}', '\u{200e}', '\u{2060}', '\u{fe0f}', '\u{feff}')
+  for at in 0..=text.size {
+    expect outline("{text.first_bytes(at)}{unseen}{text.last_bytes(text.size - at)}")
+      == "[Verse] |: (ab *) x3 (c)"
+  }
+}
+
+test "a word keeps the invisible characters that shape its letters" {
+  word = each("می\u{200c}خوانم", "❤\u{fe0f}")
+  expect outline("| {word} |") == "({word})"
+}
+
 test "a mark after a bar's words acts at its end, but a fill stays where it is" {
   expect outline("| [3/4] a b [fill] c [Chorus] | [fill] |") == "[3/4] (a b * c) [Chorus] (*)"
 }
