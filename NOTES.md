@@ -52,6 +52,7 @@ to make differently.
 - These are refused, with their line and column: an unknown mark, a mark between a bar's words, a
   section with no bars, and a blank between two bar lines on one line. A blank is allowed just
   outside a repeat, or where neither bar line is a plain `|`, and it isn't a bar.
+- An invisible character, such as a zero-width space, never makes a bar.
 - Bars that are never played get a warning on standard error. The chart is still printed.
 - A cue is the last five words sung, and doesn't join words across a bar that has none. Dashes,
   slashes, dots and `%` aren't words.

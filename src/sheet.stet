@@ -12,7 +12,8 @@ pub type Piece = word(Text) | fill(Text)
 
 pub fn parse(text: Str) -> List<Item> {
   var reader = Reader {}
-  for index, line in text.trim_prefix("\u{feff}").lines() {
+  for index, typed in text.lines() {
+    line = as_seen(typed)
     if unicode.trim(line).starts_with("#") { continue }
     for token in tokens.split(line, index + 1) {
       match token {
@@ -32,6 +33,19 @@ pub fn parse(text: Str) -> List<Item> {
   }
 
   take reader.items
+}
+
+// Drops invisible characters, such as a byte-order mark, which would make bars that nobody wrote.
+// Those that may shape an emoji or another script's letters are kept.
+fn as_seen(line: Str) -> Text {
+  var seen = "", may_be_shaped = false
+  for c in line.chars {
+    if unicode.is_default_ignorable(c) and not may_be_shaped { continue }
+    seen.push_char(c)
+    may_be_shaped = c.utf8_size() > 1 and not c.is_space()
+  }
+
+  seen
 }
 
 pub fn has_bar(items: [Item]) -> Bool { items.any(item => item is :bar(_)) }
