@@ -25,3 +25,7 @@ test "dashes, slashes, dots and % aren't words, unless there's more to them" {
   expect cues_in("| a {each("-", "–", "—", "/", "...", "%", "-/-")} [fill] |") == ["a:0"]
   expect cues_in("| oh... 100% —é [fill] |") == ["oh... 100% —é:0"]
 }
+
+test "three dots that an editor turned into an ellipsis still aren't a word" {
+  expect cues_in("| a | … | [fill] |") == ["a:2"]
+}
