@@ -1,3 +1,4 @@
+import unicode
 import ./sheet
 
 // Each cue's words, and how many bars ago they ended.
@@ -28,4 +29,15 @@ test "dashes, slashes, dots and % aren't words, unless there's more to them" {
 
 test "three dots that an editor turned into an ellipsis still aren't a word" {
   expect cues_in("| a | … | [fill] |") == ["a:2"]
+}
+
+test "nothing that Unicode calls a dash is a word, nor any other form of a slash, a dot or %" {
+  dashes = unicode.property_ranges("Dash") else panic("it's a property")
+  for code in u32(0x21)..0x10000 {
+    c = Char.of(code) else continue
+    is_dash = dashes.chunks(2).any(range => range[0] <= code <= range[1])
+    if is_dash or unicode.nfkc("{c}").bytes.all(byte => "/.%".has(byte)) {
+      expect cues_in("| a {c} {c}\u{200b} [fill] |") == ["a:0"]
+    }
+  }
 }
