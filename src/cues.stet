@@ -1,4 +1,5 @@
 // Finds the words that are sung just before each fill, by listening to the bars as they're played.
+import unicode
 import ./sheet { Piece }
 
 const cue_length = 5
@@ -93,7 +94,10 @@ fn Phrase.add(edit self, word: Str) {
   @bars_ago = 0
 }
 
-// Dashes, slashes, dots and % only hold a place.
-fn is_sung(word: Str) -> Bool {
-  word.chars.any(c => c is not '-' | '–' | '—' | '/' | '.' | '%')
+// Dashes, slashes, dots and % only hold a place, in any of their forms, such as an ellipsis.
+fn is_sung(word: Str) -> Bool { unicode.nfkc(word).chars.any(c => not holds_place(c)) }
+
+fn holds_place(c: Char) -> Bool {
+  is_dash = unicode.category(c) == :dash_punctuation or c is '−' | '⁓'
+  is_dash or c is '/' | '.' | '%' or unicode.is_default_ignorable(c)
 }
