@@ -224,6 +224,13 @@ test "bars that are never played get a warning" with scenarios {
   })
 }
 
+test "a stretch doesn't wait for the rest of the song to be played" with scenarios {
+  with_tool(() => {
+    expect run_command("- --to 2", input: "|: a :|x1000000000000").stdout
+      .ends_with("Total: 2 bars, 8 beats, 0:04.0\n")
+  })
+}
+
 test "a generated song's chart or refusal is just what the model gives" (seed: u64, length: Length)
     with scenarios {
   composed = composer.compose(seed, length)
