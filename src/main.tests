@@ -267,6 +267,28 @@ test "any run of a generated song's bars is printed as it is in the model's whol
   })
 }
 
+test "a generated song's first bar and warning don't wait for a huge repeat" (
+  seed: u64,
+  length: Length,
+) with scenarios {
+  vamp: Text = each(
+    "|: a :|x1000000000000",
+    "|: a | [1-1000000000000.] b :| [1000000000001.] c :|",
+    "{"|: ".repeat(40)} a {":| ".repeat(40)}",
+  )
+
+  // The model takes the whole vamp for one last bar.
+  var composed = composer.compose(seed, length)
+  composed.slots.push(composer.Slot { line: composed.lines.size, passes: [] })
+  composed.lines.push(composer.Line { text: vamp, content: :bar(["a"]) })
+  :rows(rows) = model.perform(composed) else return
+  if rows.is_empty() { return }
+  with_tool(() => {
+    ran = run_command("- --only 1", input: composed.sheet())
+    expect (ran.exit_code, ran.stderr) == (0, model.warning(composed, rows))
+  })
+}
+
 // Mostly a place that's in the song, and now and then one that's just past it.
 fn pick_point(rows: [model.Row], edit rng: random.Rng) -> model.Point {
   row = rng.choice(rows) else return :bar(1)
