@@ -3,9 +3,9 @@ import cli
 import io
 import ./chart
 import ./directions
-import ./player
 import ./song
 import ./stretch { Point }
+import ./unplayed
 
 // Unfolds the repeats, endings and jumps in a lyric sheet into a bar-by-bar practice chart.
 data Options {
@@ -45,7 +45,7 @@ fn main() -> u8 {
     return report(lost_output, "the chart is incomplete: {e}")
   }
 
-  warn_of_unplayed(player.unplayed_lines(plan))
+  warn_of_unplayed(unplayed.lines(plan))
   0
 }
 

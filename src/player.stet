@@ -102,17 +102,3 @@ pub fn Player.next_bar(edit self) -> Played? {
 
   none
 }
-
-// The lines with bars that the directions skip. That may be a cut, or a mark in the wrong place.
-pub fn unplayed_lines(plan: Plan) -> List<Int> {
-  var player = Player(plan), is_played = List.filled(plan.song.items.size, false)
-  while player.next_bar() is some(played) { is_played[played.turn.place.at] = true }
-
-  var lines = List<Int>()
-  for at, item in plan.song.items {
-    if item is :bar(bar) and not is_played[at] { lines.push(bar.line) }
-  }
-
-  lines.dedup()
-  lines
-}

@@ -64,6 +64,13 @@ pub fn Repeat.last_pass_at(self, at: Size) -> Count {
   ending.passes.map(range => range.last).max() else panic("an ending lists at least one pass")
 }
 
+// The first pass after `pass` that plays the item `at`.
+pub fn Repeat.next_pass_at(self, at: Size, pass: Int) -> Count? {
+  if pass >= @times { return none }
+  ending = @ending_at(at) else return pass + 1
+  ending.passes.filter(range => range.last > pass).map(range => max(range.first, pass + 1)).min()
+}
+
 // Returns the repeats in the order that they end, so an inner one comes before those around it.
 pub fn find(items: [Item]) -> List<Repeat> {
   claim if succeeds {
