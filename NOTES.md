@@ -11,6 +11,15 @@ to make differently.
   do. Classical players would leave them out.
 - **What's a beat in 6/8?** An eighth note, so the bar counts six. A plain tempo counts quarter
   notes in every meter.
+- **Does a count with no `:|` close the `|:` before it?** Yes, even one in an earlier section. So
+  `|: [Verse] a | [Chorus] b | [repeat twice] [Bridge] c :|` plays a b a b c c, with no warning. It
+  could repeat just the chorus, giving a b b c a b b c, or be refused. Today that takes `|: b :|`.
+- **Does `x2` at the end of a line repeat the line, or the section so far?** The section so far. So
+  `a | x2` and then `b | x2` play a a b a a b, where many lyric sheets mean a a b b.
+- **Should `[go to]` inside a repeat act on every pass?** It waits for the last, so
+  `|: a [go to tag] | b | [Tag] c :|` plays a b c a c.
+- **Should text that looks like a mark be refused?** `×3`, `x 3`, `(repeat twice)` and a `D.C.` with
+  no brackets are lyrics, and can make a bar. A lyric line that starts with `#` is a comment.
 - **Is a `|:` partway through a second ending inside it, or after it?** After it, if the new repeat
   has endings of its own. So `|: a | [1.] b :| [2.] c |: d | [1.] e :| [2.] f || :| [3.] g` is two
   repeats in a row. A count on the first ending, `:|x3`, nests them.
@@ -27,8 +36,8 @@ to make differently.
 
 ## Other rules
 - A meter or a tempo holds down the page, so a coda or a second ending that has none of its own takes
-  the one written above it, and not the one that was just played.
-- A direction inside a repeat waits for the last pass that reaches it.
+  the one written above it, and not the one that was just played. So does a section.
+- A jump lands on a bar, so it passes over any direction between that bar and the mark that names it.
 - A jump to a repeat's first bar plays the whole repeat, unless the mark that it names is inside a
   later ending. A jump within a repeat stays on its pass if that pass plays the bar. Any other jump
   into a repeat joins the last pass that does, which for a return is the last so far. A return to an
@@ -60,5 +69,6 @@ to make differently.
 - A section is counted again, as in `Chorus:2`, when it's entered from another or by a jump. A repeat
   within it doesn't count.
 - `--to Chorus` means the first chorus that ends at or after the stretch's start. A stretch that goes
-  past the end of the song is refused.
+  past the end of the song is refused. A section whose name is a number, or has a colon, needs its
+  count too, as in `--only 2:1`.
 - If there are several titles, the first is printed.

@@ -67,6 +67,8 @@ every other mark beside a bar line. Case doesn't matter, and a line that starts 
 | `[to coda]` `[to Outro]` `[fine]` | Leave for the closing section, or stop, after the last jump back over this mark. |
 | `[D.S. al coda]` `[return to Verse al fine]` | Make this the jump that `[to coda]` or `[fine]` waits for. |
 
+Inside a repeat, every direction, even `[go to]`, waits for the last pass that reaches it.
+
 Directions that never end are reported in place of the chart:
 
     $ echo '[Verse] one | two | [go to Verse]' | out/roadmap -
@@ -74,18 +76,20 @@ Directions that never end are reported in place of the chart:
       [go to Verse] (line 1, column 21) leads to [Verse] (line 1, column 1)
     Use [return to NAME] to go back just once, or leave the loop by [fine] or [to coda].
 
-The exit code is 1 for a mistake on the sheet, and 2 for a bad option, stretch or file.
+The exit code is 1 for a mistake on the sheet, 2 for a bad option, stretch or file, and 3 if the
+chart couldn't be written.
 
 ## What's proved, and what's tested
 The proofs cover every sheet, from its bars and marks once they've been read, up to the values that
 go into the chart. Reading the sheet and the options, and turning those values into text, is only
-tested.
+tested. So is that a valid sheet isn't refused.
 
 | Rule | Proved | Only tested |
 |-|-|-|
 | Endings | A bar in an ending is played on every pass that the ending lists, unless a jump skips it, and on no other. A repeat has all the passes that its endings list, and only its last can be without one. | Which signs pair up, where an ending stops, that a repeat has its written count, and that no pass has two endings. |
 | Order | From the start, and from each jump to the next, every bar of the written-out song is played once, in order, and no other bar is. No jump of the route is missed. | The Pass column, the section headings, and the warning of unplayed bars. |
-| Jumps | A direction is heeded on the last pass that reaches it. It leads to the first bar of what it names, or for `[fine]`, to the end. A return always leads back in playing order. A way out waits for nothing but a jump back over it. | Which of several marks with one name it picks, which pass it lands on, and which jumps a way out waits for, if any. |
+| Jumps | A direction is heeded on the last pass that reaches it. It leads to the first bar of what it names, or for `[fine]`, to the end. It lands on a pass that plays that bar, or on pass 1 if the mark is ahead of an ending that opens a repeat. A return always leads back in playing order. | Which of several marks with one name it picks, and which of the passes that play the bar. |
+| Ways out | A way out waits for nothing but a jump back over it. One that leads ahead waits for each such jump that names it with "al". Once a jump that it waits for is taken, it acts the next time that it's reached. | Which jump it waits for when none names it. |
 | Meter | Each bar has the meter and the tempo last written before it, however it was reached. | |
 | Loops | The search covers every direction on the sheet, and always finishes. It finds a loop exactly when those jumps never end, and blames just the jumps of that loop. | What's only tested of jumps, above. |
 | Totals | A bar's length follows exactly from its meter and tempo. Its number and start count all the bars played before it, and the total adds up just the stretch's bars. A time is rounded only to show it, by at most 0.05 s. | |
