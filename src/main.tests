@@ -271,6 +271,7 @@ test "a generated song's first bar and warning don't wait for a huge repeat" (
   seed: u64,
   length: Length,
 ) with scenarios {
+  set_time_limit(120s)
   vamp: Text = each(
     "|: a :|x1000000000000",
     "|: a | [1-1000000000000.] b :| [1000000000001.] c :|",
