@@ -4,25 +4,13 @@
 SPEC.md gives no notation, so README.md defines one. These are the choices that the owner may want
 to make differently.
 
-- **Is "repeat twice" two plays or three?** Two, like `x2`.
-- **Is "return to the chorus" a jump, or a chorus that's played in place?** A jump, like D.S. It's
-  taken once, and the song goes on from the chorus through whatever is written after it.
-- **Are repeats played again after a jump?** Yes, in full and with all their endings, as most bands
-  do. Classical players would leave them out.
-- **What's a beat in 6/8?** An eighth note, so the bar counts six. A plain tempo counts quarter
-  notes in every meter.
 - **Does a count with no `:|` close the `|:` before it?** Yes, even one in an earlier section. So
   `|: [Verse] a | [Chorus] b | [repeat twice] [Bridge] c :|` plays a b a b c c, with no warning. It
   could repeat just the chorus, giving a b b c a b b c, or be refused. Today that takes `|: b :|`.
 - **Does `x2` at the end of a line repeat the line, or the section so far?** The section so far. So
   `a | x2` and then `b | x2` play a a b a a b, where many lyric sheets mean a a b b.
-- **Should `[go to]` inside a repeat act on every pass?** It waits for the last, so
-  `|: a [go to tag] | b | [Tag] c :|` plays a b c a c.
 - **Should text that looks like a mark be refused?** `×3`, `x 3`, `(repeat twice)` and a `D.C.` with
-  no brackets are lyrics, and can make a bar. A lyric line that starts with `#` is a comment.
-- **Is a `|:` partway through a second ending inside it, or after it?** After it, if the new repeat
-  has endings of its own. So `|: a | [1.] b :| [2.] c |: d | [1.] e :| [2.] f || :| [3.] g` is two
-  repeats in a row. A count on the first ending, `:|x3`, nests them.
+  no brackets are lyrics, and can make a bar.
 
 ## Rules that must always hold
 1. I play each alternate ending only on its own pass.
@@ -35,6 +23,15 @@ to make differently.
 7. A stretch has the same bar numbers, times and cues as it has in the whole chart.
 
 ## Other rules
+- "Repeat twice" is two plays, like `x2`.
+- "Return to" is a jump that's taken once, like D.S. The song goes on from where it lands.
+- Repeats are played in full after a jump, with all their endings.
+- A bar of 6/8 has six beats. A plain tempo counts quarter notes in every meter.
+- `[go to]` inside a repeat waits for the last pass, so `|: a [go to tag] | b | [Tag] c :|` plays
+  a b c a c.
+- A line that starts with `#` is a comment, even if it's a lyric.
+- A repeat with endings that starts partway through a middle ending is a second repeat, unless a
+  count on the first ending nests it.
 - A meter or a tempo holds down the page, so a coda or a second ending that has none of its own takes
   the one written above it, and not the one that was just played. So does a section.
 - A jump lands on a bar, so it passes over any direction between that bar and the mark that names it.

@@ -69,6 +69,10 @@ every other mark beside a bar line. Case doesn't matter, and a line that starts 
 
 Inside a repeat, every direction, even `[go to]`, waits for the last pass that reaches it.
 
+A repeat with endings that starts partway through a middle ending is read as a second repeat. So
+`|: a | [1.] b :| [2.] c |: d | [1.] e :| [2.] f || :| [3.] g` is two repeats in a row. To nest them,
+put a count on the first ending: `[1.] b :|x3`.
+
 Directions that never end are reported in place of the chart:
 
     $ echo '[Verse] one | two | [go to Verse]' | out/roadmap -
