@@ -363,3 +363,10 @@ test "of several titles, the first is printed" with scenarios {
     expect run_command("-", input: "[title One] a | [title Two]").stdout.starts_with("One\n\nBar")
   })
 }
+
+test "a count on each line of a section is refused" with scenarios {
+  with_tool(() => {
+    expect run_command("-", input: "[Chorus]\n| a | x2\n| b | x2\n")
+      == refused(1, "x2 (line 3, column 7) needs a |: to show where its repeat starts")
+  })
+}

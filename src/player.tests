@@ -40,6 +40,10 @@ test "with no start sign, a repeat goes back to the start of its section" {
   expect order("a | [Chorus] |: b :| c | [repeat twice]") == "abbcbbc"
 }
 
+test "a single count repeats the section so far, even beside a repeat that has its own start sign" {
+  expect order("[Verse]\n| a | x2\n|: b | x2\n[Chorus] |: c :| d | [repeat twice]") == "aabbccdccd"
+}
+
 test "a repeat restores the meter and tempo at its start" {
   expect meters_and_tempos("[3/4] |: a | [7/8] [tempo 90] b :| c")
     == "3/4@120 7/8@90 3/4@120 7/8@90 7/8@90"
