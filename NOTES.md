@@ -7,8 +7,6 @@ to make differently.
 - **Does a count with no `:|` close the `|:` before it?** Yes, even one in an earlier section. So
   `|: [Verse] a | [Chorus] b | [repeat twice] [Bridge] c :|` plays a b a b c c, with no warning. It
   could repeat just the chorus, giving a b b c a b b c, or be refused. Today that takes `|: b :|`.
-- **Does `x2` at the end of a line repeat the line, or the section so far?** The section so far. So
-  `a | x2` and then `b | x2` play a a b a a b, where many lyric sheets mean a a b b.
 - **Should text that looks like a mark be refused?** `×3`, `x 3`, `(repeat twice)` and a `D.C.` with
   no brackets are lyrics, and can make a bar.
 
@@ -55,6 +53,8 @@ to make differently.
   repeat's next, a `||` before it closes the inner repeat.
 - A count joins a `:|` at the same bar line, whatever meters, directions or `||` stand between them.
 - A bare `:|` after another repeat in its section needs its own `|:`. A count is at least 2.
+- A section can't have two repeats that each have a count and no `|:`, even if a count stands beside
+  a `:|` or closes an ending.
 - These are refused, with their line and column: an unknown mark, a mark between a bar's words, a
   section with no bars, and a blank between two bar lines on one line. A blank is allowed just
   outside a repeat, or where neither bar line is a plain `|`, and it isn't a bar.

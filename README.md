@@ -69,6 +69,10 @@ every other mark beside a bar line. Case doesn't matter, and a line that starts 
 
 Inside a repeat, every direction, even `[go to]`, waits for the last pass that reaches it.
 
+A count at a line's end repeats the section so far, and not just that line. To repeat just the line,
+give it its own signs, as in `|: home to me :| x2`. A second count with no `|:` in one section could
+be read both ways, so it's refused.
+
 A repeat with endings that starts partway through a middle ending is read as a second repeat. So
 `|: a | [1.] b :| [2.] c |: d | [1.] e :| [2.] f || :| [3.] g` is two repeats in a row. To nest them,
 put a count on the first ending: `[1.] b :|x3`.

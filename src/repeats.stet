@@ -101,6 +101,7 @@ pub fn find(items: [Item]) -> List<Repeat> {
 data Open {
   start: Size,
   written: Written,
+  has_start_sign: Bool,
   times: Count? = none,
   endings: List<Ending> = [],
   stage: Stage = :body,
@@ -123,6 +124,7 @@ type Finder {
   found: List<Repeat> = [],
   open: List<Open> = [],
   section_start: Size = 0,
+  counted_section: Size? = none,  // the start of the latest repeat with a count and no |:
 }
 
 // What holds of the repeats that are found and open, when the items before `at` have been read.
@@ -177,7 +179,7 @@ fn Finder.read(edit self, at: Size, mark: Mark) {
 
   match mark.meaning {
     :section(_) => @section_start = at
-    :repeat_start => @open.push(Open { start: at, written: mark.written })
+    :repeat_start => @open.push(Open { start: at, written: mark.written, has_start_sign: true })
     :repeat_end(times) => @close(at, mark.written, times)
     :repeat(_) if @stage() == :last_ending =>
       fail mark.written.problem("is inside a last ending. Close that with :| or || first")
@@ -281,15 +283,17 @@ fn Finder.is_own_ending_next(self, open: Open, at: Size) -> Bool {
 }
 
 // With no |: a repeat goes back to the start of its section. That's refused if it would land inside
-// another repeat, and for a bare :| after another repeat, which musicians read in two ways.
+// another repeat, and where musicians read it in two ways: for a bare :| after another repeat, and
+// for a count after another that went back there.
 fn Finder.open_at_section(self, written: Written, is_counted: Bool) -> Open {
   if @found.last() is some(last) and last.end > @section_start {
-    if not is_counted or @found.any(other => other.start < @section_start < other.end) {
+    is_ambiguous = not is_counted or @counted_section == @section_start
+    if is_ambiguous or @found.any(other => other.start < @section_start < other.end) {
       fail written.problem("needs a |: to show where its repeat starts")
     }
   }
 
-  Open { start: @section_start, written }
+  Open { start: @section_start, written, has_start_sign: false }
 }
 
 fn Finder.finish(edit self, take open: Open, end: Size) {
@@ -309,6 +313,7 @@ fn Finder.finish(edit self, take open: Open, end: Size) {
     endings.count_passes(open.endings, open.times)
   }
 
+  if open.times is not none and not open.has_start_sign { @counted_section = open.start }
   @found.push(Repeat { start: open.start, end, times, endings: open.endings })
 }
 
