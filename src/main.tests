@@ -370,3 +370,10 @@ test "a count on each line of a section is refused" with scenarios {
       == refused(1, "x2 (line 3, column 7) needs a |: to show where its repeat starts")
   })
 }
+
+test "a count that may have taken another repeat's start sign is refused" with scenarios {
+  with_tool(() => {
+    expect run_command("-", input: "|: [Verse] a | [Chorus] b | [repeat twice] [Bridge] c :|\n")
+      == refused(1, "[repeat twice] (line 1, column 29) needs its own |: and :|")
+  })
+}

@@ -44,6 +44,10 @@ test "a single count repeats the section so far, even beside a repeat that has i
   expect order("[Verse]\n| a | x2\n|: b | x2\n[Chorus] |: c :| d | [repeat twice]") == "aabbccdccd"
 }
 
+test "a count closes a start sign in an earlier section, if no later :| is left without one" {
+  expect order("|: [Verse] a | [Chorus] b | [repeat twice] [Bridge] c | x2") == "ababcc"
+}
+
 test "a repeat restores the meter and tempo at its start" {
   expect meters_and_tempos("[3/4] |: a | [7/8] [tempo 90] b :| c")
     == "3/4@120 7/8@90 3/4@120 7/8@90 7/8@90"
