@@ -326,6 +326,7 @@ fn SignedLine.place_of(self, mark: Str, number: Int) -> Text {
 // What `order` should give, by the rules in README.md and NOTES.md.
 fn expected_order(lines: [SignedLine]) -> Text {
   var above = "", section = "", repeats_in_section = List<Signs>()
+  var closing_count: Text? = none
   for index, line in lines {
     number = index + 1
     if line.starts_section {
@@ -353,6 +354,14 @@ fn expected_order(lines: [SignedLine]) -> Text {
       }
     }
 
+    if signs.close.has_end_sign and not signs.has_start_sign and closing_count is some(count) {
+      return "{count} needs its own |: and :|"
+    }
+
+    if signs.has_start_sign and not signs.close.has_end_sign and not signs.has_endings {
+      closing_count = line.place_of("x2", number)
+    }
+
     body = if signs.has_start_sign { "{number}" } else { "{replace(edit section, "")}{number}" }
     section += if signs.has_endings { "{body}a{body}b" } else { "{body}{body}" }
     repeats_in_section.push(signs)
@@ -371,4 +380,28 @@ test "any three lines with their own signs are played as marked, or refused at t
       expect (text, order(text)) == (text, expected_order([first, second, third]))
     }
   }
+}
+
+test "a repeat around whole sections plays them all twice, or else blames a count inside it" {
+  sections: List<Text> = [
+    "[Tag] a |",
+    "[Tag] b | x2",
+    "[Tag] |: c | [repeat 3 times]",
+    "[Tag] |: d :|",
+    "[Tag] |: e :|x3 f | (2x)",
+    "[Tag] |: g | [1.] h :| [2.] i ||",
+  ]
+  inside = "{sections[each(0..sections.size)]} {sections[each(0..sections.size)]} [Outro] z"
+  played = order("|: {inside} {each(":|", ":|x2")}")
+  expect played == order(inside).repeat(2) or played.ends_with("needs its own |: and :|")
+}
+
+test "the count that's blamed is the latest to close a start sign before the repeat that lacks one" {
+  later = each("d :|", "d | [1.] e x3 | [2.] f :| [3.] g", "d | [1.] |: e x4 | f :| [2.] g")
+  expect order("|: a x2 |: b x3 | [Tag] c x2 | [Outro] {later}")
+    == "x3 (line 1, column 14) needs its own |: and :|"
+}
+
+test "a start sign inside an ending can't have been meant for that ending's repeat" {
+  expect order("a | [1.] |: b x2 | c :| [2.] d") == "abbcad"
 }
