@@ -4,9 +4,6 @@
 SPEC.md gives no notation, so README.md defines one. These are the choices that the owner may want
 to make differently.
 
-- **Does a count with no `:|` close the `|:` before it?** Yes, even one in an earlier section. So
-  `|: [Verse] a | [Chorus] b | [repeat twice] [Bridge] c :|` plays a b a b c c, with no warning. It
-  could repeat just the chorus, giving a b b c a b b c, or be refused. Today that takes `|: b :|`.
 - **Should text that looks like a mark be refused?** `×3`, `x 3`, `(repeat twice)` and a `D.C.` with
   no brackets are lyrics, and can make a bar.
 
@@ -55,6 +52,10 @@ to make differently.
 - A bare `:|` after another repeat in its section needs its own `|:`. A count is at least 2.
 - A section can't have two repeats that each have a count and no `|:`, even if a count stands beside
   a `:|` or closes an ending.
+- A count with no `:|` closes an open `|:`, even one in an earlier section. If a later repeat then has
+  a `:|` but no `|:`, the sheet is refused at the latest such count before that repeat. That leaves
+  out a count that closes an ending, and one inside that repeat's own endings. If the later repeat
+  would need a `|:` anyway, it's refused for that.
 - These are refused, with their line and column: an unknown mark, a mark between a bar's words, a
   section with no bars, and a blank between two bar lines on one line. A blank is allowed just
   outside a repeat, or where neither bar line is a plain `|`, and it isn't a bar.

@@ -73,6 +73,9 @@ A count at a line's end repeats the section so far, and not just that line. To r
 give it its own signs, as in `|: home to me :| x2`. A second count with no `|:` in one section could
 be read both ways, so it's refused.
 
+A count with no `:|` closes the `|:` before it. If a later repeat is then left with a `:|` and no `|:`,
+the sheet is refused, and that count needs its own `|:` and `:|`.
+
 A repeat with endings that starts partway through a middle ending is read as a second repeat. So
 `|: a | [1.] b :| [2.] c |: d | [1.] e :| [2.] f || :| [3.] g` is two repeats in a row. To nest them,
 put a count on the first ending: `[1.] b :|x3`.

@@ -102,6 +102,7 @@ data Open {
   start: Size,
   written: Written,
   has_start_sign: Bool,
+  sign_taken_by: Written? = none,  // if it has no |:, an earlier count that may have taken it
   times: Count? = none,
   endings: List<Ending> = [],
   stage: Stage = :body,
@@ -124,7 +125,8 @@ type Finder {
   found: List<Repeat> = [],
   open: List<Open> = [],
   section_start: Size = 0,
-  counted_section: Size? = none,  // the start of the latest repeat with a count and no |:
+  counted_section: Size? = none,   // the start of the latest repeat with a count and no |:
+  closing_count: Written? = none,  // the latest count with no :| that closed a |:
 }
 
 // What holds of the repeats that are found and open, when the items before `at` have been read.
@@ -180,10 +182,10 @@ fn Finder.read(edit self, at: Size, mark: Mark) {
   match mark.meaning {
     :section(_) => @section_start = at
     :repeat_start => @open.push(Open { start: at, written: mark.written, has_start_sign: true })
-    :repeat_end(times) => @close(at, mark.written, times)
+    :repeat_end(times) => @close(at, mark.written, times, has_end_sign: true)
     :repeat(_) if @stage() == :last_ending =>
       fail mark.written.problem("is inside a last ending. Close that with :| or || first")
-    :repeat(times) => @close(at, mark.written, times)
+    :repeat(times) => @close(at, mark.written, times, has_end_sign: false)
     :ending(passes) => @begin_ending(at, mark.written, passes)
     else => {}
   }
@@ -244,13 +246,19 @@ fn Finder.next_ending(self, at: Size) -> List<Passes>? {
   none
 }
 
-fn Finder.close(edit self, at: Size, written: Written, times: Count?) {
+fn Finder.close(edit self, at: Size, written: Written, times: Count?, has_end_sign: Bool) {
   proved require @is_sound(at)
   claim if succeeds { @is_sound(at + 1) }
 
   var open = @open.pop() else @open_at_section(written, is_counted: times is not none)
   if not sheet.has_bar(@items[open.start..at]) {
     fail written.problem("has no bars to repeat. It goes after them")
+  }
+
+  if has_end_sign {
+    if open.sign_taken_by is some(count) { fail count.problem("needs its own |: and :|") }
+  } else if open.has_start_sign and open.stage == :body {
+    @closing_count = written
   }
 
   if times is some(count) {
@@ -293,7 +301,7 @@ fn Finder.open_at_section(self, written: Written, is_counted: Bool) -> Open {
     }
   }
 
-  Open { start: @section_start, written, has_start_sign: false }
+  Open { start: @section_start, written, has_start_sign: false, sign_taken_by: @closing_count }
 }
 
 fn Finder.finish(edit self, take open: Open, end: Size) {
