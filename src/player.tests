@@ -28,6 +28,11 @@ test "a repeat is played twice unless it has a count" {
     == "aaab"
 }
 
+test "a count can have a times sign" {
+  expect order("| a | b | ×3") == "ababab"
+  expect order("[Verse] | a | b | ×3\n[Chorus] | c | (2×)\n[Outro] | d | [x 2]\n") == "abababccdd"
+}
+
 test "repeats can follow each other and nest" {
   expect order("|: a {each(":|:", ":||:", ":| |:", ":|\n|:")} b :|") == "aabb"
   expect order("|: a |: b :| x3 c :|") == "abbbcabbbc"
