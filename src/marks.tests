@@ -26,7 +26,17 @@ test "a count is the number of plays in all" {
   expect parse_meaning(each("repeat", "Repeat Twice", "repeat 2 times", "repeat x2", "X2", "2x"))
     == :repeat(2)
   expect parse_meaning(
-    each("repeat once", "x1", "x0", "repeat Chorus", "x99999999999999999999")
+    each(
+      "repeat once",
+      "x1",
+      "x0",
+      "×1",
+      "x 1",
+      "x 1 2",
+      "×",
+      "repeat Chorus",
+      "x99999999999999999999",
+    )
   ) fails Unreadable { .. }
 }
 

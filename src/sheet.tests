@@ -74,3 +74,35 @@ test "a forgotten bar line between sections doesn't merge two bars" {
     message: "[Chorus] (line 2, column 1) is in the middle of a bar. Put it beside a bar line",
   }
 }
+
+fn counts_in(text: Str) -> List<Int> {
+  parse(text).filter_map(item => match item {
+    :mark(Mark { meaning: :repeat(times) | :repeat_end(some(times)), .. }) => some(Int(times))
+    else => none
+  })
+}
+
+const count_forms: List<Text> = [
+  "x12", "12x", "(x12)", "(12x)", "[x12]", "[12x]", "[x 12]", "[12 x]", "[ x\t12 ]", "[repeat x12]",
+  "[repeat 12x]", "[repeat x 12]", "[Repeat: 12 x]", "[repeat x12 times]",
+]
+
+test "every form of a count is read with either sign, with or without a :|" {
+  for form in count_forms {
+    for sign in ["x", "X", "×"] {
+      count = form.replace("x", sign)
+      expect counts_in("| a | {count} |: b :|{count} |: c {count} :|") == [12, 12, 12]
+    }
+  }
+}
+
+test "an invisible character after a times sign doesn't hide a count" {
+  sign = each("×\u{200b}", "×\u{200e}", "×\u{fe0f}")
+  for form in count_forms { expect counts_in("| a | {form.replace("x", sign)}") == [12] }
+}
+
+test "a times sign that isn't in a count stays as it was typed" {
+  words = each("×", "4×4", "× 3", "x 3", "×3×", "×\u{fe0f}")
+  expect outline("| {words} |") == "({words})"
+  expect parse("[title {words}] a |")[0] is :mark(mark) and mark.meaning == :title(words)
+}
