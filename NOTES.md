@@ -4,7 +4,7 @@
 SPEC.md gives no notation, so README.md defines one. These are the choices that the owner may want
 to make differently.
 
-- **Should text that looks like a mark be refused?** `×3`, `x 3`, `(repeat twice)` and a `D.C.` with
+- **Should text that looks like a mark be refused?** `x 3`, `(repeat twice)` and a `D.C.` with
   no brackets are lyrics, and can make a bar.
 
 ## Rules that must always hold

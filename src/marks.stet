@@ -59,6 +59,11 @@ pub fn parse(inside: Str, take written: Written) -> Mark {
   Mark { meaning, written }
 }
 
+// What `text` would mean in square brackets, if anything.
+pub fn meaning_of(text: Str) -> Meaning? {
+  parse_meaning(unicode.words(text).join(" ")) catch Unreadable { .. } { return none }
+}
+
 data Unreadable { hint: Text }
 
 fn parse_meaning(text: Str) -> Meaning {
@@ -134,15 +139,16 @@ fn parse_tempo(text: Str) -> Tempo {
   }
 }
 
-// Such as x3 or 3x.
+// Such as x3, 3x or × 3.
 pub fn is_multiplier(text: Str) -> Bool {
-  lower = text.lower_ascii()
-  digits = lower.strip_prefix("x") else lower.strip_suffix("x") else return false
-  not digits.is_empty() and digits.bytes.all(byte => byte.is_digit())
+  ["x", "X", "×"].any(sign => {
+    number = text.strip_prefix(sign) else text.strip_suffix(sign) else return false
+    not number.is_blank() and number.trim().bytes.all(byte => byte.is_digit())
+  })
 }
 
 fn parse_times(text: Str) -> Count {
-  lower = text.lower_ascii()
+  lower = text.lower_ascii().replace("×", "x")
   if lower is "" | "twice" { return 2 }
   if parse_count(lower.trim_suffix("times").trim_chars("x")) is some(times) and times >= 2 {
     return times

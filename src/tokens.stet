@@ -1,6 +1,7 @@
 // Splits a line of a sheet into bar lines, marks and words.
 import printf
 import scan { Scanner }
+import unicode
 import ./marks { Mark, Written }
 
 pub type Token = bar_line(BarLine) | mark(Mark) | word(Text)
@@ -20,7 +21,7 @@ pub fn split(text: Str, line: Int) -> List<Token> {
     if scanner.is_at_end() { return tokens }
     start = scanner.offset()
     skip_token(edit scanner)
-    typed = scanner.text_since(start)
+    typed = uncover_count(scanner.text_since(start))
 
     // The sheet's text ends up on a terminal, so it's made safe to print here, once.
     safe = printf.replace_control_chars(typed.replace("\t", " "))
@@ -43,6 +44,15 @@ fn skip_token(edit scanner: Scanner) {
     // A colon that touches a bar line is part of a repeat sign.
     _ = scanner.eat(if ahead.peek() == '|' { word.trim_suffix(":") } else { word })
   }
+}
+
+const brackets = ascii_set("[]()")
+
+// A word keeps an invisible character that follows its ×, but one mustn't hide a count.
+fn uncover_count(token: Str) -> Text {
+  if not token.contains("×") { return token }
+  visible = Text.from_chars(token.char_list().filter(c => not unicode.is_default_ignorable(c)))
+  if marks.meaning_of(visible.trim_chars(brackets)) is some(:repeat(_)) { visible } else { token }
 }
 
 fn classify(written: Written) -> Token {
