@@ -377,3 +377,54 @@ test "a count that may have taken another repeat's start sign is refused" with s
       == refused(1, "[repeat twice] (line 1, column 29) needs its own |: and :|")
   })
 }
+
+fn read_as_words(text: Str, line: Int, column: Int) -> Text {
+  "roadmap: warning: {text} (line {line}, column {column}) is read as words. "
+    + "If it's a mark, put it in square brackets\n"
+}
+
+test "a count with no square brackets stays as words, and gets a warning" with scenarios {
+  chart = """
+    Bar    Time  Meter  Tempo  Pass  Words
+      1  0:00.0    4/4    120        a
+      2  0:02.0    4/4    120        b
+      3  0:04.0    4/4    120        (repeat twice)
+
+    Total: 3 bars, 12 beats, 0:06.0
+    """
+  with_tool(() => {
+    expect run_command("-", input: "| a | b | (repeat twice)\n")
+      == CommandResult { ..printed(chart), stderr: read_as_words("(repeat twice)", 1, 11) }
+  })
+}
+
+test "a section with no square brackets gets a warning, even outside the stretch" with scenarios {
+  chart = """
+    Bar    Time  Meter  Tempo  Pass  Words
+      1  0:00.0    4/4    120        return to sender
+
+    Total: 1 bar, 4 beats, 0:02.0
+    """
+  with_tool(() => {
+    expect run_command("- --only 1", input: "| return to sender |\nChorus:\n| come on home |\n")
+      == CommandResult { ..printed(chart), stderr: read_as_words("Chorus:", 2, 1) }
+  })
+}
+
+test "a direction in round brackets among a bar's words gets a warning" with scenarios {
+  chart = """
+    Bar    Time  Meter  Tempo  Pass  Words
+
+    Chorus
+      1  0:00.0    4/4    120        home
+
+    Bridge
+      2  0:02.0    4/4    120        rain (return to the chorus)
+
+    Total: 2 bars, 8 beats, 0:04.0
+    """
+  with_tool(() => {
+    expect run_command("-", input: "[Chorus] | home |\n[Bridge] | rain (return to the chorus) |\n")
+      == CommandResult { ..printed(chart), stderr: read_as_words("(return to the chorus)", 2, 17) }
+  })
+}
