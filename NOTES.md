@@ -1,11 +1,8 @@
 # Notes
 
 ## Open questions
-SPEC.md gives no notation, so README.md defines one. These are the choices that the owner may want
-to make differently.
-
-- **Should text that looks like a mark be refused?** `x 3`, `(repeat twice)` and a `D.C.` with
-  no brackets are lyrics, and can make a bar.
+- **Should `(Chorus x2)` get a warning?** It's read as the word "(Chorus" and then a count, so it can
+  add a bar. It gets none, since `[Chorus x2]` isn't a mark.
 
 ## Rules that must always hold
 1. I play each alternate ending only on its own pass.
@@ -16,6 +13,7 @@ to make differently.
    never called a loop.
 6. A fill's cue is what I've just heard sung, even if I got there by a jump.
 7. A stretch has the same bar numbers, times and cues as it has in the whole chart.
+8. A warning never changes the chart or the exit code.
 
 ## Other rules
 - "Repeat twice" is two plays, like `x2`.
@@ -61,6 +59,10 @@ to make differently.
   outside a repeat, or where neither bar line is a plain `|`, and it isn't a bar.
 - An invisible character, such as a zero-width space, never makes a bar.
 - Bars that are never played get a warning on standard error. The chart is still printed.
+- Words that look like a mark get one warning for each place, in page order, after any other message.
+  That's so whatever the stretch, even one that's refused. A sheet that's refused gets none.
+- For that warning, "return to the top" is a D.C., and a fill doesn't divide a bar's words.
+  `(repeat x2)` gets one too, though its `x2)` is read as a count.
 - A cue is the last five words sung, and doesn't join words across a bar that has none. Dashes,
   slashes, dots and `%` aren't words.
 - A bar's time is when it starts, to the nearest tenth of a second.

@@ -80,6 +80,15 @@ A repeat with endings that starts partway through a middle ending is read as a s
 `|: a | [1.] b :| [2.] c |: d | [1.] e :| [2.] f || :| [3.] g` is two repeats in a row. To nest them,
 put a count on the first ending: `[1.] b :|x3`.
 
+Words that look like a mark are kept as words, with a warning on standard error:
+
+    $ echo '| a | b | (repeat twice)' | out/roadmap - > chart.txt
+    roadmap: warning: (repeat twice) (line 1, column 11) is read as words. If it's a mark, put it in square brackets
+
+The command looks at words in round brackets, and at all that a bar has on one line, as in `Chorus:`.
+It warns of a count, a meter, a plain fill, a section with a usual name, a D.C. or D.S., and a
+direction to a section that the sheet has. So "fine" and "return to sender" get no warning.
+
 Directions that never end are reported in place of the chart:
 
     $ echo '[Verse] one | two | [go to Verse]' | out/roadmap -
@@ -97,7 +106,7 @@ tested. So is that a valid sheet isn't refused.
 
 | Rule | Proved | Only tested |
 |-|-|-|
-| Endings | A bar in an ending is played on every pass that the ending lists, unless a jump skips it, and on no other. A repeat has all the passes that its endings list, and only its last can be without one. | Which signs pair up, where an ending stops, that a repeat has its written count, and that no pass has two endings. |
+| Endings | A bar in an ending is played on every pass that the ending lists, unless a jump skips it, and on no other. A repeat has all the passes that its endings list, and only its last can be without one. | Which signs pair up, which counts are refused as unclear, where an ending stops, that a repeat has its written count, and that no pass has two endings. |
 | Order | From the start, and from each jump to the next, every bar of the written-out song is played once, in order, and no other bar is. No jump of the route is missed. | The Pass column, the section headings, and the warning of unplayed bars. |
 | Jumps | A direction is heeded on the last pass that reaches it. It leads to the first bar of what it names, or for `[fine]`, to the end. It lands on a pass that plays that bar, or on pass 1 if the mark is ahead of an ending that opens a repeat. A return always leads back in playing order. | Which of several marks with one name it picks, and which of the passes that play the bar. |
 | Ways out | A way out waits for nothing but a jump back over it. One that leads ahead waits for each such jump that names it with "al". Once a jump that it waits for is taken, it acts the next time that it's reached. | Which jump it waits for when none names it. |
@@ -106,6 +115,7 @@ tested. So is that a valid sheet isn't refused.
 | Totals | A bar's length follows exactly from its meter and tempo. Its number and start count all the bars played before it, and the total adds up just the stretch's bars. A time is rounded only to show it, by at most 0.05 s. | |
 | Cues | Each fill has one cue. It's the last five words, or fewer, of the latest phrase in playing order, with how many bars ago they ended. | What counts as a word. |
 | Stretches | A stretch has a row for each of its bars, with the number, time and cues that the bar has in the whole chart. An end that's given as a number is that bar. | Finding a section's bars, and which stretches are refused. |
+| Words like marks | Their warnings come only after the chart is written or its stretch is refused, and leave the exit code as it was. | Which words get a warning, and that looking for them leaves the chart as it was. |
 
 src/places.stet defines the written-out song, and src/performance.stet the bars that it asks for.
 That the player itself finishes is only tested. Indexes and arithmetic that aren't proved safe are
@@ -114,3 +124,5 @@ checked at run time.
 The tests have worked examples and a song of nearly a million bars. They also compare all that the
 command prints with a slow model, for generated songs and stretches of them. Those songs nest up to
 three deep, with their endings in order and spelled so that they can be read in only one way.
+Another model gives the order or the refusal for every sheet of three lines, each with or without a
+section, a `|:`, a `:|`, a count and a pair of endings.

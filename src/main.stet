@@ -2,7 +2,8 @@
 import cli
 import io
 import ./chart
-import ./directions
+import ./directions { Plan }
+import ./marks { Written }
 import ./song
 import ./stretch { Point }
 import ./unplayed
@@ -25,6 +26,10 @@ const bad_request: u8 = 2
 const lost_output: u8 = 3
 
 fn main() -> u8 {
+  // Words that look like marks are only reported once the chart and the exit code are settled.
+  claim before warn_of_lookalikes(_) { print_chart returned _ }
+  claim if last print_chart returned code { result == code }
+
   options = cli.read<Options>("roadmap") catch e { return cli.report(e) }
   bytes = io.reader_or_stdin(options.sheet.path()).read_all() catch e {
     return report(bad_request, "{e}")
@@ -33,6 +38,12 @@ fn main() -> u8 {
   text = bytes.utf8() else return report(bad_sheet, "the sheet isn't UTF-8 text")
   parsed = song.parse(text) catch problem { return report(bad_sheet, problem.message) }
   plan = directions.follow(parsed) catch problem { return report(bad_sheet, problem.message) }
+  exit_code = print_chart(plan, options)
+  warn_of_lookalikes(parsed.lookalikes)
+  exit_code
+}
+
+fn print_chart(plan: Plan, options: Options) -> u8 {
   chosen = stretch.find(
     plan,
     options.only else options.from,
@@ -54,6 +65,14 @@ fn warn_of_unplayed(lines: [Int]) {
   noun = if lines.size == 1 { "line" } else { "lines" }
   numbers = lines.map(line => "{line}").join(", ")
   io.print_error("roadmap: warning: bars on {noun} {numbers} are never played")
+}
+
+fn warn_of_lookalikes(lookalikes: [Written]) {
+  for words in lookalikes {
+    io.print_error(
+      "roadmap: warning: {words} is read as words. If it's a mark, put it in square brackets"
+    )
+  }
 }
 
 fn report(exit_code: u8, message: Str) -> u8 {

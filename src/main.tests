@@ -474,7 +474,7 @@ const like_lyrics: List<Text> = [
 // Some words go in place of the @. Any warning is for what's between < and >.
 const surroundings: List<Text> = [
   "<@>", "<@:>", "<@ :>", "[fill] <@> [fill]", "<(@)>", "<( @ )>:", "é <(@)>, oh", "oh<(@)><(@)>",
-  ":) (oh <(@)>", "(oh <(@)> yes)", "oh @", "(oh @)", "(@", "oh (\n@)", "oh ( | @)",
+  ":) (oh <(@)>", "(oh <(@)> yes)", "oh @", "(oh @)", "(@", "oh (@\n)", "oh (@ | )",
   "oh [fill: (@)] oh",
 ]
 

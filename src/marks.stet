@@ -107,7 +107,7 @@ fn section_name(name: Str) -> Text {
 }
 
 // A usual name, and perhaps a number, as in "Verse 2".
-fn is_usual_section(text: Str) -> Bool {
+pub fn is_usual_section(text: Str) -> Bool {
   (name, number) = text.cut(' ')
   if number is some(digits) and parse_count(digits) is none { return false }
   section_names.has(name.lower_ascii())

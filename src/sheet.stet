@@ -1,7 +1,10 @@
 // Reads a sheet into its bars and the marks between them, in the order that they're written.
 import unicode
+import ./lookalikes { Lyric }
 import ./marks { Mark, Problem }
 import ./tokens { BarLine }
+
+pub data Sheet { items: List<Item>, lyrics: List<Lyric> }
 
 pub type Item = bar(Bar) | mark(Mark)
 
@@ -10,17 +13,19 @@ pub data Bar { pieces: List<Piece>, line: Int }
 
 pub type Piece = word(Text) | fill(Text)
 
-pub fn parse(text: Str) -> List<Item> {
-  var reader = Reader {}
+pub fn parse(text: Str) -> Sheet {
+  var reader = Reader {}, lyrics = List<Lyric>()
   for index, typed in text.lines() {
     line = as_seen(typed)
     if unicode.trim(line).starts_with("#") { continue }
-    for token in tokens.split(line, index + 1) {
+    line_tokens = tokens.split(line, index + 1)
+    lyrics.append(lookalikes.lyrics_in(line, line_tokens))
+    for token in take line_tokens {
       match token {
         :bar_line(bar_line) => reader.add_bar_line(bar_line)
         :mark(Mark { meaning: :fill(note), .. }) => reader.add_piece(:fill(note), index + 1)
         :mark(mark) => reader.add_mark(mark)
-        :word(word) => reader.add_piece(:word(word), index + 1)
+        :word(word) => reader.add_piece(:word(word.text), index + 1)
       }
     }
   }
@@ -32,7 +37,7 @@ pub fn parse(text: Str) -> List<Item> {
     }
   }
 
-  take reader.items
+  Sheet { items: take reader.items, lyrics }
 }
 
 // Drops invisible characters, such as a byte-order mark, which would make bars that nobody wrote.

@@ -1,6 +1,6 @@
 // Shows each bar in parentheses, with a fill as *, and each mark as it was typed.
 fn outline(text: Str) -> Text {
-  parse(text)
+  parse(text).items
     .map(item => match item {
       :bar(bar) => "({bar.pieces.map(piece_outline).join(" ")})"
       :mark(mark) => mark.written.text
@@ -76,7 +76,7 @@ test "a forgotten bar line between sections doesn't merge two bars" {
 }
 
 fn counts_in(text: Str) -> List<Int> {
-  parse(text).filter_map(item => match item {
+  parse(text).items.filter_map(item => match item {
     :mark(Mark { meaning: :repeat(times) | :repeat_end(some(times)), .. }) => some(Int(times))
     else => none
   })
@@ -104,5 +104,5 @@ test "an invisible character after a times sign doesn't hide a count" {
 test "a times sign that isn't in a count stays as it was typed" {
   words = each("×", "4×4", "× 3", "x 3", "×3×", "×\u{fe0f}")
   expect outline("| {words} |") == "({words})"
-  expect parse("[title {words}] a |")[0] is :mark(mark) and mark.meaning == :title(words)
+  expect parse("[title {words}] a |").items[0] is :mark(mark) and mark.meaning == :title(words)
 }

@@ -1,5 +1,6 @@
 // A sheet whose marks have all been worked out, so that it's ready to play.
-import ./marks { Mark }
+import ./lookalikes
+import ./marks { Mark, Written }
 import ./repeats { Repeat }
 import ./settings { Setting }
 import ./sheet { Item }
@@ -8,7 +9,8 @@ pub type Song {
   pub readonly items: List<Item>,
   pub readonly settings: List<Setting>,  // one for each item
   pub readonly repeats: List<Repeat>,
-  pub readonly around: List<List<Size>>,  // the repeats that each item is in, from the inside out
+  pub readonly around: List<List<Size>>,   // the repeats that each item is in, from the inside out
+  pub readonly lookalikes: List<Written>,  // words that may have been meant as marks
 }
   claim @settings.size == @items.size
   claim every at in 0..@items.size { settings.is_as_written(@settings[at], @items[..at]) }
@@ -17,13 +19,16 @@ pub type Song {
   claim every at, ids in @around { repeats.are_around(ids, @repeats, at) }
 
 pub fn parse(text: Str) -> Song {
-  items = sheet.parse(text)
+  parsed = sheet.parse(text)
+  in_doubt = lookalikes.find(parsed)
+  items = take parsed.items
   check_sections(items)
   found = repeats.find(items)
   Song {
     settings: settings.find(items),
     around: repeats.around_each(found, items.size),
     repeats: found,
+    lookalikes: in_doubt,
     items,
   }
 }

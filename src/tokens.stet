@@ -4,7 +4,7 @@ import scan { Scanner }
 import unicode
 import ./marks { Mark, Written }
 
-pub type Token = bar_line(BarLine) | mark(Mark) | word(Text)
+pub type Token = bar_line(BarLine) | mark(Mark) | word(Written)
 
 // One of | || |: :| and :|: where a repeat sign's line may be doubled too.
 pub data BarLine { written: Written }
@@ -22,13 +22,13 @@ pub fn split(text: Str, line: Int) -> List<Token> {
     start = scanner.offset()
     skip_token(edit scanner)
     typed = uncover_count(scanner.text_since(start))
-
-    // The sheet's text ends up on a terminal, so it's made safe to print here, once.
-    safe = printf.replace_control_chars(typed.replace("\t", " "))
-    tokens.push(classify(Written { text: safe, line, column }))
+    tokens.push(classify(Written { text: printable(typed), line, column }))
     column += typed.char_count()
   }
 }
+
+// The sheet's text ends up on a terminal, so it's made safe to print as it's read.
+pub fn printable(typed: Str) -> Text { printf.replace_control_chars(typed.replace("\t", " ")) }
 
 fn skip_token(edit scanner: Scanner) {
   if scanner.eat("[") {
@@ -65,5 +65,5 @@ fn classify(written: Written) -> Token {
   if text.has(']') { fail written.problem("has no opening [") }
   if text.has('|') { return :bar_line(BarLine { written }) }
   bare = text.trim_prefix("(").trim_suffix(")")
-  if marks.is_multiplier(bare) { :mark(marks.parse(bare, written)) } else { :word(text) }
+  if marks.is_multiplier(bare) { :mark(marks.parse(bare, written)) } else { :word(written) }
 }

@@ -38,3 +38,18 @@ code=0
 [ "$code" = 1 ]
 [ ! -s chart ]
 grep -qF '[go to top] (line 10001, column 1) leads to the top' errors
+
+# Each lookalike gets its warning, even on one long line or deep in brackets.
+awk 'BEGIN {
+  for (i = 0; i < 50000; i++) printf "oh (fill) | "
+  for (i = 0; i < 100000; i++) printf "(to "
+  printf "(D.C.)"
+  for (i = 0; i < 100000; i++) printf ")"
+}' > sheet
+expect_total '50001 bars, 200004 beats, 1666:42.0' 2> errors
+[ "$(grep -c 'is read as words' errors)" = 50001 ]
+
+# A warning that can't be written changes neither the chart nor the exit code.
+if [ -w /dev/full ]; then
+  expect_total '50001 bars, 200004 beats, 1666:42.0' 2> /dev/full
+fi

@@ -1,0 +1,48 @@
+fn found_in(text: Str) -> List<Text> { find(sheet.parse(text)).map(written => "{written}") }
+
+test "a count that's read as a mark gets no warning, unless it leaves words behind" {
+  expect found_in("| (oh (x2) | b (×3) |") == []
+  expect found_in("| a | (repeat x2)") == ["(repeat x2) (line 1, column 7)"]
+  expect found_in("| Chorus {each("x2", "(x2)", "x2)")}") == ["Chorus (line 1, column 3)"]
+  expect found_in("| a(x2) (2×), | x3:")
+    == ["(x2) (line 1, column 4)", "(2×) (line 1, column 9)", "x3: (line 1, column 17)"]
+}
+
+test "a fill doesn't divide a bar's words" {
+  expect found_in("| fill [fill] my cup | repeat [fill] twice |")
+    == ["repeat [fill] twice (line 1, column 24)"]
+}
+
+test "a direction can name a section that has round brackets" {
+  expect found_in("| a (go to End (solo)) | [section End (solo)] b |")
+    == ["(go to End (solo)) (line 1, column 5)", "(solo) (line 1, column 16)"]
+}
+
+test "a D.C. or a D.S. gets a warning whatever way out it names" {
+  words = each("D.S. al coda)", "(D.C. al fine (very (very) slowly))")
+  expect found_in("| {words} |") == ["{words} (line 1, column 3)"]
+}
+
+test "a warning has no control characters" {
+  expect found_in("| D.C.\tal \u{1b}c |") == ["D.C. al \u{fffd}c (line 1, column 3)"]
+}
+
+table Scrap | text: Str {
+  open      | "("
+  close     | ")"
+  space     | " "
+  bar_line  | " | a |"
+  word      | "repeat"
+  count     | "×\u{200b}2"
+  fill      | "[fill]"
+}
+
+test "no jumble of brackets and other characters gets two warnings for one place" (
+  scraps: [Scrap?; 10],
+  other: Char,
+) {
+  text = scraps.map(scrap => if scrap is some(one) { "{one.text}" } else { "{other}" }).join("")
+  found = find(sheet.parse("a | {text}")) catch _ { return }
+  places = found.map(written => (written.line, written.column))
+  expect places.is_sorted() and Set.of(places).size == places.size
+}
