@@ -87,7 +87,7 @@ fn parse_meaning(text: Str) -> Meaning {
 
 // Returns what follows `keyword` and any colon, if the text begins with that word or phrase.
 fn after(text: Str, keyword: Str) -> Text? {
-  if not text.lower_ascii().starts_with(keyword) { return none }
+  if not text.first_bytes(keyword.size).equals_no_case_ascii(keyword) { return none }
   rest = try text.slice(keyword.size, text.size)
   if rest.get(0) is some(next) and next is not ' ' | ':' { return none }
   rest.trim_prefix(":").trim()
