@@ -1,8 +1,10 @@
 # Notes
 
 ## Open questions
-- **Should `(Chorus x2)` get a warning?** It's read as the word "(Chorus" and then a count, so it can
-  add a bar. It gets none, since `[Chorus x2]` isn't a mark.
+- **Should a recall take a count in other words?** Its count is one last word with an `x` or a `×`, so
+  `[repeat the chorus twice]`, `[repeat chorus 3 times]` and `[Chorus x 2]` are refused.
+- **Should `[section Big Finish x2]` be refused if bars follow it?** `[Chorus x2]` is. But this one has
+  always been a section named "Big Finish x2", played once, so it keeps that chart.
 
 ## Rules that must always hold
 1. I play each alternate ending only on its own pass.
@@ -14,6 +16,8 @@
 6. A fill's cue is what I've just heard sung, even if I got there by a jump.
 7. A stretch has the same bar numbers, times and cues as it has in the whole chart.
 8. A warning never changes the chart or the exit code.
+9. A recall plays exactly its section's bars, each in the meter and the tempo that it has where it's
+   written. All the rules above hold with recalls too.
 
 ## Other rules
 - "Repeat twice" is two plays, like `x2`.
@@ -54,15 +58,28 @@
   a `:|` but no `|:`, the sheet is refused at the latest such count before that repeat. That leaves
   out a count that closes an ending, and one inside that repeat's own endings. If the later repeat
   would need a `|:` anyway, it's refused for that.
-- These are refused, with their line and column: an unknown mark, a mark between a bar's words, a
-  section with no bars, and a blank between two bar lines on one line. A blank is allowed just
-  outside a repeat, or where neither bar line is a plain `|`, and it isn't a bar.
+- A recall counts as bars that stand right at its mark. So a count or a direction after it comes after
+  all its bars, and a `[segno]` before it names its first bar. It doesn't end a bar that's still open.
+- A repeat is a section's own if it holds no other section's bar and no recall, wherever its signs
+  stand. So a recall plays the repeat in `|: [Chorus] a :|`.
+- A recall's count is a repeat with its own `|:` and `:|`. So `[Chorus x2] x3` is six plays, and a bare
+  `:|` after `[Chorus x2]` needs a `|:`.
+- A recall's last word is part of the name, and not a count, if a section above has that whole name.
+  `[repeat twice]` and `[repeat 3]` are counts whatever the sections are called.
+- A recall that can't be played is refused even if it's never reached.
+- A recall's heading is spelled as the written section's. It adds no `->` line, and is one visit
+  whatever its count.
+- These are refused, with their line and column: an unknown mark, a mark between a bar's words, and a
+  blank between two bar lines on one line. A blank is allowed if it holds a recall, just outside a
+  repeat, or where neither bar line is a plain `|`, and it isn't a bar.
 - An invisible character, such as a zero-width space, never makes a bar.
-- Bars that are never played get a warning on standard error. The chart is still printed.
+- Bars that are never played get a warning on standard error. The chart is still printed. A bar that
+  only a recall plays gets none, and a recall that's never reached gets one for its own line.
 - Words that look like a mark get one warning for each place, in page order, after any other message.
   That's so whatever the stretch, even one that's refused. A sheet that's refused gets none.
 - For that warning, "return to the top" is a D.C., and a fill doesn't divide a bar's words.
-  `(repeat x2)` gets one too, though its `x2)` is read as a count.
+  `(repeat x2)` gets one too, though its `x2)` is read as a count. So do `(Chorus x2)` and
+  `(repeat chorus)`, if that section is anywhere on the sheet.
 - A cue is the last five words sung, and doesn't join words across a bar that has none. Dashes,
   slashes, dots and `%` aren't words.
 - A bar's time is when it starts, to the nearest tenth of a second.
