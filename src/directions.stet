@@ -3,6 +3,7 @@ import ./labels { Label }
 import ./marks { Direction, Mark, Problem, Written }
 import ./places { Place }
 import ./route { Fork, When }
+import ./settings { Setting }
 import ./sheet { Item }
 import ./song { Song }
 
@@ -11,8 +12,14 @@ pub data Jump { from: Place, to: Place, written: Written }
 // `key` sorts it by where its jump starts.
 data Link { jump: Jump, direction: Direction, label: Label, key: List<Int> }
 
-// A song, and its jumps in the order that they're taken.
-pub type Plan { pub readonly song: read Song, pub readonly jumps: List<Jump> }
+// A song that's ready to play.
+pub type Plan {
+  pub readonly song: read Song,
+  pub readonly settings: List<Setting>,  // one for each item
+  pub readonly jumps: List<Jump>,        // in the order that they're taken
+}
+  claim @settings.size == @song.items.size
+  claim every at in 0..@song.items.size { settings.is_as_written(@settings[at], @song.items[..at]) }
   claim every jump in @jumps { jump.from.is_due(@song) and jump.to.is_in(@song) }
   // Each jump is still ahead when the one before it has landed.
   claim every next in 1..@jumps.size { not @jumps[next].from.is_before(@jumps[next - 1].to, @song) }
@@ -45,7 +52,7 @@ pub fn follow(song: Song) -> Plan {
   }
 
   check_ways_out(links, forks)
-  Plan { song, jumps: taken.map(id => links[id].jump) }
+  Plan { song, settings: settings.find(song.items), jumps: taken.map(id => links[id].jump) }
 }
 
 // It starts on the last pass over a direction, and leads to the bar after a mark that it names.

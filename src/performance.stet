@@ -38,7 +38,7 @@ pub spec fn Played.is_next_after(self, earlier: [Played], plan: Plan) -> Bool {
   @turn.is_asked_for(plan)
     and plan.song.items[@turn.place.at] is :bar(bar)
     and @pieces == bar.pieces
-    and @setting == plan.song.settings[@turn.place.at]
+    and @setting == plan.settings[@turn.place.at]
     and @jumps == marks_of_jumps(plan, earlier.last()?.turn.leg else 0, @turn.leg)
     and every turn: Turn {
       if turn.is_asked_for(plan) {

@@ -92,7 +92,7 @@ pub fn Player.next_bar(edit self) -> Played? {
         places.are_ordered(song, place, @plan.jumps[@leg].from)
       }
 
-      setting = song.settings[place.at]
+      setting = @plan.settings[place.at]
       played = Played { turn: Turn { leg: @leg, place }, pieces: bar.pieces, setting, jumps }
       prove played.is_next_after(@so_far, @plan)
       @so_far = proof_only(@so_far + [played])

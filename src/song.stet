@@ -1,19 +1,15 @@
-// A sheet whose marks have all been worked out, so that it's ready to play.
+// A sheet's bars and marks, with its repeats worked out.
 import ./lookalikes
 import ./marks { Mark, Written }
 import ./repeats { Repeat }
-import ./settings { Setting }
 import ./sheet { Item }
 
 pub type Song {
   pub readonly items: List<Item>,
-  pub readonly settings: List<Setting>,  // one for each item
   pub readonly repeats: List<Repeat>,
   pub readonly around: List<List<Size>>,   // the repeats that each item is in, from the inside out
   pub readonly lookalikes: List<Written>,  // words that may have been meant as marks
 }
-  claim @settings.size == @items.size
-  claim every at in 0..@items.size { settings.is_as_written(@settings[at], @items[..at]) }
   claim repeats.are_nested(@repeats) and every repeat in @repeats { repeat.end <= @items.size }
   claim @around.size == @items.size
   claim every at, ids in @around { repeats.are_around(ids, @repeats, at) }
@@ -25,7 +21,6 @@ pub fn parse(text: Str) -> Song {
   check_sections(items)
   found = repeats.find(items)
   Song {
-    settings: settings.find(items),
     around: repeats.around_each(found, items.size),
     repeats: found,
     lookalikes: in_doubt,
