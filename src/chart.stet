@@ -1,7 +1,7 @@
 // Lays out the practice chart.
 import ./cues { Cue }
 import ./directions { Plan }
-import ./performance { Played }
+import ./performance { Played, Turn }
 import ./places { Place }
 import ./sheet { Piece }
 import ./song { Song }
@@ -48,7 +48,7 @@ pub fn write<E>(plan: Plan, chosen: Stretch, print_line: fn(Str) fails E) {
       visit = entry.visit
     }
 
-    print_line(bar_row(plan.song, entry, widths))
+    print_line(bar_row(plan, entry, widths))
     for cue in entry.cues { print_line(remark(widths, cue_text(cue))) }
     totals.add_bar(entry.played.setting.meter, entry.played.setting.tempo)
   }
@@ -59,25 +59,34 @@ pub fn write<E>(plan: Plan, chosen: Stretch, print_line: fn(Str) fails E) {
 // Any number of bars, where a List has a limit.
 spec data Bars { played: List<Played> }
 
-fn bar_row(song: Song, entry: Entry, widths: [Size]) -> Text {
-  row(widths, cells(song, entry), entry.played.pieces.map(piece_text).join(" "))
+fn bar_row(plan: Plan, entry: Entry, widths: [Size]) -> Text {
+  row(widths, cells(plan, entry), entry.played.pieces.map(piece_text).join(" "))
 }
 
 fn total_line(totals: Totals) -> Text { "\nTotal: {totals}" }
 
 // What goes under each heading. These are all ASCII, so their sizes are their widths.
-fn cells(song: Song, entry: Entry) -> List<Text> {
+fn cells(plan: Plan, entry: Entry) -> List<Text> {
   setting = entry.played.setting
   [
     "{entry.number}",
     "{entry.start}",
     "{setting.meter}",
     "{setting.tempo}",
-    passes_text(song, entry.played.turn.place),
+    passes_text(plan, entry.played.turn),
   ]
 }
 
-fn passes_text(song: Song, place: Place) -> Text {
+fn passes_text(plan: Plan, turn: Turn) -> Text {
+  var parts = passes_at(plan.song, turn.place)
+  if turn.recalled is some(inner) {
+    parts.append(passes_at(plan.passage_at(turn.place.at).song, inner))
+  }
+
+  parts.join(", ")
+}
+
+fn passes_at(song: Song, place: Place) -> List<Text> {
   var parts = List<Text>()
   for pass in reverse place.passes {
     repeat = song.repeats[pass.repeat]
@@ -85,14 +94,14 @@ fn passes_text(song: Song, place: Place) -> Text {
     parts.push("{prefix}{pass.number} of {repeat.times}")
   }
 
-  parts.join(", ")
+  parts
 }
 
 fn column_widths(plan: Plan, chosen: Stretch) -> List<Size> {
   var widths: List<Size> = headings.map(heading => heading.size)
   var excerpt = Excerpt(plan, chosen)
   while excerpt.next() is some(entry) {
-    for column, cell in cells(plan.song, entry) { widths[column] = max(widths[column], cell.size) }
+    for column, cell in cells(plan, entry) { widths[column] = max(widths[column], cell.size) }
   }
 
   widths

@@ -59,6 +59,15 @@ pub fn Cursor.next(edit self) -> Place? {
   none
 }
 
+// The same, but it goes straight through everything that isn't a bar.
+pub fn Cursor.next_bar(edit self) -> Place? {
+  while @next() is some(place) {
+    if @song.items[place.at] is :bar(_) { return place }
+  }
+
+  none
+}
+
 pub fn Cursor.jump_to(edit self, place: Place) {
   proved require place.is_in(@song)
   claim @song == old @song and @place() == place

@@ -1,6 +1,7 @@
 // Turns a song's directions into the list of jumps that are taken.
 import ./labels { Label }
 import ./marks { Direction, Mark, Problem, Written }
+import ./passages { Passage }
 import ./places { Place }
 import ./route { Fork, When }
 import ./settings { Setting }
@@ -15,14 +16,20 @@ data Link { jump: Jump, direction: Direction, label: Label, key: List<Int> }
 // A song that's ready to play.
 pub type Plan {
   pub readonly song: read Song,
-  pub readonly settings: List<Setting>,  // one for each item
-  pub readonly jumps: List<Jump>,        // in the order that they're taken
+  pub readonly settings: List<Setting>,           // one for each item
+  pub readonly passages: List<Frozen<Passage>?>,  // what each item plays, if it's a recall
+  pub readonly jumps: List<Jump>,                 // in the order that they're taken
 }
   claim @settings.size == @song.items.size
   claim every at in 0..@song.items.size { settings.is_as_written(@settings[at], @song.items[..at]) }
   claim every jump in @jumps { jump.from.is_due(@song) and jump.to.is_in(@song) }
   // Each jump is still ahead when the one before it has landed.
   claim every next in 1..@jumps.size { not @jumps[next].from.is_before(@jumps[next - 1].to, @song) }
+
+pub fn Plan.passage_at(self, recall: Size) -> read Passage {
+  passage = @passages[recall] else panic("every recall has a passage")
+  passage.value
+}
 
 pub fn follow(song: Song) -> Plan {
   claim if succeeds { result.song == song }
@@ -44,6 +51,7 @@ pub fn follow(song: Song) -> Plan {
       and every at, id in ids { found.get(id) == blamed[at] }
   }
 
+  recalled = passages.find(song)
   links = in_playing_order(find_links(song), song)
   forks = find_forks(links, song)
   taken = match route.find(forks) {
@@ -52,7 +60,12 @@ pub fn follow(song: Song) -> Plan {
   }
 
   check_ways_out(links, forks)
-  Plan { song, settings: settings.find(song.items), jumps: taken.map(id => links[id].jump) }
+  Plan {
+    song,
+    settings: settings.find(song.items),
+    passages: recalled,
+    jumps: taken.map(id => links[id].jump),
+  }
 }
 
 // It starts on the last pass over a direction, and leads to the bar after a mark that it names.

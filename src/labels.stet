@@ -2,8 +2,8 @@
 import ./marks { Mark, Target, Written }
 import ./sheet { Item }
 
-// A bar that a jump can land on, and the mark at `start` that names it. The top and the end have no
-// mark.
+// A bar or a recall that a jump can land on, and the mark at `start` that names it. The top and the
+// end have no mark.
 pub data Label { start: Size, at: Size, written: Written? }
 
 pub spec fn Label.is_for(self, target: Target, items: [Item]) -> Bool {
@@ -11,7 +11,8 @@ pub spec fn Label.is_for(self, target: Target, items: [Item]) -> Bool {
 }
 
 spec fn Label.is_first_bar(self, target: Target, items: [Item]) -> Bool {
-  items.get(@at) is some(:bar(_)) and is_named_before(target, @written, items, @start, @at)
+  items.get(@at) is some(:bar(_) | :recall(_))
+    and is_named_before(target, @written, items, @start, @at)
 }
 
 spec fn are_first_bars(labels: Map<Target, List<Label>>, items: [Item]) -> Bool {
@@ -61,7 +62,7 @@ pub fn find(items: [Item]) -> Map<Target, List<Label>> {
         waiting.push((marks.parse_target(name), written, at))
       :mark(Mark { meaning: :segno, written }) => waiting.push((:segno, written, at))
       :mark(_) => {}
-      :bar(_) => for (target, written, start) in replace(edit waiting, []) {
+      :bar(_) | :recall(_) => for (target, written, start) in replace(edit waiting, []) {
         invariant are_first_bars(labels, items)
 
         labels.get_or_insert(target, []).push(Label { start, at, written })

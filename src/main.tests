@@ -48,10 +48,8 @@ test "a sheet that can't be read prints no chart" with scenarios {
   with_tool(() => {
     expect run_command("x") == refused(2, "\"x\": no such file or folder")
     expect run_command("-", input: [0xff]) == refused(1, "the sheet isn't UTF-8 text")
-    expect run_command("-", input: "| a | [Chorus] [Bridge] b |") == refused(
-      1,
-      "[Chorus] (line 1, column 7) has no bars. Write them out, or return to where they're written",
-    )
+    expect run_command("-", input: "| a | [Chorus] [Bridge] b |")
+      == refused(1, "[Chorus] (line 1, column 7) names no section that has bars written above it")
   })
 }
 
@@ -545,5 +543,112 @@ test "words that are never played still get their warning" with scenarios {
   with_tool(() => {
     expect run_command("-", input: "a [fine] | D.C.").stderr
       == "roadmap: warning: bars on line 1 are never played\n" + read_as_words("D.C.", 1, 12)
+  })
+}
+
+test "a way out acts where it is written, and not in a recall" with scenarios {
+  input = """
+    [segno] [Chorus] | a | [to coda] b |
+    [Verse] | c |
+    [Chorus] [D.S. al coda]
+    [Coda] | d |
+    [Chorus]
+    """
+  chart = """
+    Bar    Time  Meter  Tempo  Pass  Words
+
+    Chorus
+      1  0:00.0    4/4    120        a
+      2  0:02.0    4/4    120        b
+
+    Verse
+      3  0:04.0    4/4    120        c
+
+    Chorus (2nd time)
+      4  0:06.0    4/4    120        a
+      5  0:08.0    4/4    120        b
+                                       -> [D.S. al coda]
+
+    Chorus (3rd time)
+      6  0:10.0    4/4    120        a
+                                       -> [to coda]
+
+    Coda
+      7  0:12.0    4/4    120        d
+
+    Chorus (4th time)
+      8  0:14.0    4/4    120        a
+      9  0:16.0    4/4    120        b
+
+    Total: 9 bars, 36 beats, 0:18.0
+    """
+  with_tool(() => { expect run_command("-", input: input) == printed(chart) })
+}
+
+test "a recalled bar shows the passes around the recall, and then its own" with scenarios {
+  input = """
+    [Chorus] | a | x2
+    |: [Verse] b | [1.] [Chorus] :| [2.] [Bridge] c |
+    [Chorus] x2
+    """
+  chart = """
+    Bar    Time  Meter  Tempo                   Pass  Words
+
+    Chorus
+      1  0:00.0    4/4    120                 1 of 2  a
+      2  0:02.0    4/4    120                 2 of 2  a
+
+    Verse
+      3  0:04.0    4/4    120                 1 of 2  b
+
+    Chorus (2nd time)
+      4  0:06.0    4/4    120  ending 1 of 2, 1 of 2  a
+      5  0:08.0    4/4    120  ending 1 of 2, 2 of 2  a
+
+    Verse (2nd time)
+      6  0:10.0    4/4    120                 2 of 2  b
+
+    Bridge
+      7  0:12.0    4/4    120          ending 2 of 2  c
+
+    Chorus (3rd time)
+      8  0:14.0    4/4    120         1 of 2, 1 of 2  a
+      9  0:16.0    4/4    120         1 of 2, 2 of 2  a
+     10  0:18.0    4/4    120         2 of 2, 1 of 2  a
+     11  0:20.0    4/4    120         2 of 2, 2 of 2  a
+
+    Total: 11 bars, 44 beats, 0:22.0
+    """
+  with_tool(() => { expect run_command("-", input: input) == printed(chart) })
+}
+
+test "a recall that's never reached gets a warning, and a bar that only a recall plays gets none"
+    with scenarios {
+  input = """
+    [Chorus] | old words | [go to Bridge]
+    |: [Chorus] new words |
+    [Verse] | a :|
+    [Verse]
+    [Bridge] | b |
+    | [Chorus] |
+    """
+  chart = """
+    Bar    Time  Meter  Tempo  Pass  Words
+
+    Chorus
+      1  0:00.0    4/4    120        old words
+                                       -> [go to Bridge]
+
+    Bridge
+      2  0:02.0    4/4    120        b
+
+    Chorus (2nd time)
+      3  0:04.0    4/4    120        new words
+
+    Total: 3 bars, 12 beats, 0:06.0
+    """
+  stderr = "roadmap: warning: bars on lines 3, 4 are never played\n"
+  with_tool(() => {
+    expect run_command("-", input: input) == CommandResult { ..printed(chart), stderr }
   })
 }

@@ -5,8 +5,14 @@ import ./places { Place }
 import ./settings { Setting }
 import ./sheet { Piece }
 
-// A place, on the leg of the song that comes after `leg` jumps.
-pub data Turn { leg: Size, place: Place }
+// A place, on the leg of the song that comes after `leg` jumps. If there's a recall at that place,
+// `recalled` is a place in its passage.
+pub data Turn { leg: Size, place: Place, recalled: Place? = none }
+
+// Where its bar is written on the sheet.
+pub fn Turn.written_at(self, plan: Plan) -> Size {
+  if @recalled is some(inner) { plan.passage_at(@place.at).start + inner.at } else { @place.at }
+}
 
 pub data Played {
   turn: Turn,

@@ -186,7 +186,7 @@ spec fn is_ahead_of(label: Label, repeat: Repeat, song: Song) -> Bool {
     and every ending in repeat.endings { not ending.holds(label.at) or label.start <= ending.start }
 }
 
-// Where a jump from `origin` lands. That's a bar, or the end of the song.
+// Where a jump from `origin` lands. That's a bar, a recall or the end of the song.
 pub fn landing(song: Song, origin: Place, label: Label, kind: Kind) -> Place {
   claim if origin.is_in(song) { result.reaches(label, song) and result.is_in(song) }
 

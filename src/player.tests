@@ -410,3 +410,80 @@ test "the count that's blamed is the latest to close a start sign before the rep
 test "a start sign inside an ending can't have been meant for that ending's repeat" {
   expect order("a | [1.] |: b x2 | c :| [2.] d") == "abbcad"
 }
+
+test "a section with no bars plays the last one of its name that has some" {
+  expect order("[Chorus] a | [fill] | [Verse] b | [chorus] [Outro] c | [Verse] [Chorus]")
+    == "a*ba*cba*"
+  expect order("[Tag] a | [Tag] [Tag] b | [Tag] [Tag] [Tag] c") == "aabbbc"
+  expect order("[section The End] a | [section END]") == "aa"
+}
+
+test "a recall needs a section above it" {
+  expect order("[Verse 1] a | [Verse] [Verse] b")
+    == "[Verse] (line 1, column 15) names no section that has bars written above it"
+}
+
+test "a recall plays a repeat that holds only its section's bars, wherever the signs stand" {
+  expect order(
+    "{each("[Tag] |: a :| [Verse]", "|: [Tag] a :| [Verse]", "|: [Tag] a [Verse] :|")} b | [Tag]"
+  ) == "aabaa"
+  expect order("|: i :| [Tag] |: |: a :| [1.] b :| [2.] c | [Tag]") == "iiaabaacaabaac"
+  expect order("[Tag] |: [2.] b :| [1.] a :|x2 [Tag]") == "abab"
+}
+
+test "a recall ignores a repeat that holds anything else" {
+  expect order("|: [Verse] a | [Chorus] |: b :| :| c | [Chorus] [Verse]") == "abbabbcbbca"
+  expect order("[Tag] |: a [Tag] :|") == "aaaa"
+  expect order("|: [Verse] a | [1.] [Tag] b | c :| [2.] [Coda] d | [Coda] [Tag] [Verse]")
+    == "abcaddbca"
+}
+
+test "a recall is refused if another repeat's ending holds just some of its bars" {
+  above = each(
+    "|: a | [Tag] b | [1.] c :| [2.] d |",
+    "[Tag] a | [1.] b :| [2.] [Verse] c |",
+    "|: a | [1.] [Tag] b :| [2.] c |",
+    "|: a | [1.] [Tag] b :| c [fine] |",
+  )
+  expect order("{above}\n[Tag]")
+    == "[Tag] (line 2, column 1) recalls a section that's partly in an ending of a longer repeat. Write it out"
+}
+
+test "a recall can be in a repeat or an ending, whose signs don't pair with its section's" {
+  expect order("[Tag] a | x2 [Tag] {each("x2", ":|")}") == "aaaaaa"
+  expect order("[Tag] a | [1.] b :| [2.] c || |: [Verse] d |\n[1.] [Tag] :| [2.] [Tag]")
+    == "abacdabacdabac"
+  expect order("[Tag] a | [Tag] |: [Verse] b :|") == "aabb"
+}
+
+test "a recall plays straight through its section's directions and segno" {
+  expect order("[Tag] a | [segno] b [D.S.] | c | [Tag] [Verse] d") == "abbcabcd"
+  expect order("[Tag] a | [segno] b | [Tag] [Verse] c [D.S.]") == "ababcbabc"
+}
+
+test "a jump can lead to a recall, and a direction after one waits for all its bars" {
+  above = "[Tag] a | b | [Verse] c |"
+  expect order("{above} {each("[Tag] [return to tag]", "[segno] [Tag] [D.S.]")}") == "abcabab"
+  expect order("{above} [Tag] [segno] [Coda] d [D.S.]") == "abcabdd"
+  expect order("{above} [go to tag] d | [Tag] [fine] [Coda] e") == "abcab"
+}
+
+test "a recall has its section's meters and tempos, and changes none for the bars below" {
+  expect meters_and_tempos(
+    "[3/4] [Tag] a | [tempo 90] b | [Verse] [6/8] c | [tempo 60] [Tag] [5/4] [Coda] d"
+  ) == "3/4@120 3/4@90 6/8@90 3/4@120 3/4@90 5/4@60"
+  expect meters_and_tempos("[Tag] [3/4] a | [Verse] [6/8] b | [Tag] [Coda] c")
+    == "3/4@120 6/8@120 3/4@120 6/8@120"
+}
+
+test "bar lines around a recall make no empty bar" {
+  recall = each("| [Tag] | [Coda]", "| [Tag] [Coda] |", "| [3/4] [Tag] [segno] || [Coda]")
+  expect order("[Tag] a {recall} b | [Tag] |") == "aaba"
+  expect order("[Tag] a | [Tag] :|") == "aaa"
+}
+
+test "a blank that holds no recall is still an empty bar" {
+  start = each("| [Tag] |", "| [Tag] | |", "[Tag] | |", "b [Tag] | |", "| [Tag] | [Coda] |")
+  expect order("[Tag] a |\n{start}\n[3/4] c |")
+    .starts_with("| (line 2, column {start.size}) ends an empty bar")
+}

@@ -52,6 +52,31 @@ pub fn Repeat.ending_at(self, at: Size) -> read Ending? {
   @endings.first_where(ending => ending.holds(at))
 }
 
+pub fn Repeat.is_within(self, start: Size, end: Size) -> Bool { start <= @start and @end <= end }
+
+// The same repeat, with its positions counted from the item `origin`.
+pub fn Repeat.counted_from(self, origin: Size) -> Repeat {
+  Repeat {
+    start: @start - origin,
+    end: @end - origin,
+    times: @times,
+    endings: @endings.map(ending => Ending {
+      ..ending,
+      start: ending.start - origin,
+      end: ending.end - origin,
+    }),
+  }
+}
+
+// Those that are wholly among the items from `start` up to `end`, counted from `start`.
+pub fn within(repeats: [Repeat], start: Size, end: Size) -> List<Repeat> {
+  first = repeats.partition_point(repeat => repeat.end <= start)
+  after = repeats.partition_point(repeat => repeat.end <= end)
+  repeats[first..after]
+    .filter(repeat => repeat.is_within(start, end))
+    .map(repeat => repeat.counted_from(start))
+}
+
 // The last of the passes that play the item `at`.
 pub fn Repeat.last_pass_at(self, at: Size) -> Count {
   claim if @is_sound() {

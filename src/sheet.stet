@@ -1,17 +1,20 @@
 // Reads a sheet into its bars and the marks between them, in the order that they're written.
 import unicode
 import ./lookalikes { Lyric }
-import ./marks { Mark, Problem }
+import ./marks { Mark, Problem, Written }
 import ./tokens { BarLine }
 
 pub data Sheet { items: List<Item>, lyrics: List<Lyric> }
 
-pub type Item = bar(Bar) | mark(Mark)
+pub type Item = bar(Bar) | recall(Recall) | mark(Mark)
 
 // `line` is the line of the sheet that it begins on.
 pub data Bar { pieces: List<Piece>, line: Int }
 
 pub type Piece = word(Text) | fill(Text)
+
+// It stands for the bars of the section whose mark is the item `section`.
+pub data Recall { section: Size, written: Written }
 
 pub fn parse(text: Str) -> Sheet {
   var reader = Reader {}, lyrics = List<Lyric>()
@@ -53,7 +56,16 @@ fn as_seen(line: Str) -> Text {
   seen
 }
 
-pub fn has_bar(items: [Item]) -> Bool { items.any(item => item is :bar(_)) }
+// A recall counts as bars.
+pub fn has_bar(items: [Item]) -> Bool { items.any(item => item is :bar(_) | :recall(_)) }
+
+pub fn starts_section(item: Item) -> Bool { item is :mark(Mark { meaning: :section(_), .. }) }
+
+// Where the section whose mark is the item `at` stops.
+pub fn section_end(items: [Item], at: Size) -> Size {
+  length = items[at + 1..].find_where(starts_section) else return items.size
+  at + 1 + length
+}
 
 type Reader {
   items: List<Item> = [],
@@ -61,9 +73,15 @@ type Reader {
   line: Int = 0,             // where that bar begins
   waiting: List<Mark> = [],  // marks after that bar's words, which act at its end
   last_bar_line: BarLine? = none,
+  blank: Blank = :empty,
+  in_doubt: BarLine? = none,  // it ends an empty bar, unless the latest section is a recall
 }
 
+// What there is since the last bar line, if there are no words. A section may yet prove a recall.
+type Blank = empty | section | recall
+
 fn Reader.add_piece(edit self, take piece: Piece, line: Int) {
+  if @in_doubt is some(bar_line) { fail empty_bar(bar_line) }
   if @waiting.first() is some(mark) {
     fail mark.written.problem("is in the middle of a bar. Put it beside a bar line")
   }
@@ -75,9 +93,15 @@ fn Reader.add_piece(edit self, take piece: Piece, line: Int) {
 fn Reader.add_mark(edit self, take mark: Mark) {
   if not @pieces.is_empty() {
     @waiting.push(mark)
-  } else if not @join_count(mark) {
-    @items.push(:mark(mark))
+    return
   }
+
+  if mark.meaning is :section(_) {
+    @blank = if @blank == :empty { :section } else { :recall }
+    @in_doubt = none
+  }
+
+  if not @join_count(mark) { @items.push(:mark(mark)) }
 }
 
 // A :| and a count at the same bar line are one mark, which stands where the :| does. Returns true
@@ -108,9 +132,11 @@ pub fn shapes_repeats(item: Item) -> Bool {
 fn Reader.add_bar_line(edit self, take bar_line: BarLine) {
   // A blank might be meant as a bar or be a slip, and a guess would put every total out.
   if @pieces.is_empty() and @last_bar_line is some(last) and could_enclose_bar(last, bar_line) {
-    fail bar_line.written.problem(
-      "ends an empty bar. Write - for a bar without words, or remove a bar line"
-    )
+    match @blank {
+      :empty => fail empty_bar(bar_line)
+      :section => @in_doubt = bar_line
+      :recall => {}
+    }
   }
 
   @end_bar()
@@ -119,6 +145,11 @@ fn Reader.add_bar_line(edit self, take bar_line: BarLine) {
   if bar_line.ends_repeat() { @add_mark(Mark { meaning: :repeat_end(none), written }) }
   if bar_line.starts_repeat() { @add_mark(Mark { meaning: :repeat_start, written }) }
   @last_bar_line = bar_line
+  @blank = :empty
+}
+
+fn empty_bar(end: BarLine) -> Problem {
+  end.written.problem("ends an empty bar. Write - for a bar without words, or remove a bar line")
 }
 
 // The bar line that ends one line of text may be written again to begin the next. So may one just

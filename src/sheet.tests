@@ -3,6 +3,7 @@ fn outline(text: Str) -> Text {
   parse(text).items
     .map(item => match item {
       :bar(bar) => "({bar.pieces.map(piece_outline).join(" ")})"
+      :recall(recall) => recall.written.text
       :mark(mark) => mark.written.text
     })
     .join(" ")

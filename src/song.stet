@@ -1,6 +1,7 @@
 // A sheet's bars and marks, with its repeats worked out.
 import ./lookalikes
 import ./marks { Mark, Written }
+import ./recalls
 import ./repeats { Repeat }
 import ./sheet { Item }
 
@@ -15,10 +16,10 @@ pub type Song {
   claim every at, ids in @around { repeats.are_around(ids, @repeats, at) }
 
 pub fn parse(text: Str) -> Song {
-  parsed = sheet.parse(text)
+  var parsed = sheet.parse(text)
+  parsed.items = recalls.resolve(take parsed.items)
   in_doubt = lookalikes.find(parsed)
   items = take parsed.items
-  check_sections(items)
   found = repeats.find(items)
   Song {
     around: repeats.around_each(found, items.size),
@@ -28,19 +29,14 @@ pub fn parse(text: Str) -> Song {
   }
 }
 
-// On many lyric sheets a lone [Chorus] means "sing it again", so skipping one would lose bars.
-fn check_sections(items: [Item]) {
-  var empty: Mark? = none
-  for item in items {
-    if item is :bar(_) { empty = none }
-    if item is :mark(mark) and mark.meaning is :section(_) {
-      if empty is not none { break }
-      empty = mark
-    }
-  }
-
-  if empty is some(mark) {
-    fail mark.written.problem("has no bars. Write them out, or return to where they're written")
+// The items from `start` up to `end`, with just the repeats that are wholly among them.
+pub fn Song.part(self, start: Size, end: Size) -> Song {
+  kept = repeats.within(@repeats, start, end)
+  Song {
+    items: @items[start..end],
+    around: repeats.around_each(kept, end - start),
+    repeats: kept,
+    lookalikes: [],
   }
 }
 

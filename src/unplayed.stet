@@ -3,6 +3,7 @@
 import ./directions { Plan }
 import ./places { Place }
 import ./repeats { Pass, Repeat }
+import ./sheet
 import ./song { Song }
 
 pub fn lines(plan: Plan) -> List<Int> {
@@ -15,10 +16,16 @@ pub fn lines(plan: Plan) -> List<Int> {
   }
 
   mark_played(edit is_played, song, start, Place { at: song.items.size, passes: [] })
+  mark_recalled(edit is_played, plan)
 
   var found = List<Int>()
   for at, item in song.items {
-    if item is :bar(bar) and not is_played[at] { found.push(bar.line) }
+    if is_played[at] { continue }
+    match item {
+      :bar(bar) => found.push(bar.line)
+      :recall(recall) => found.push(recall.written.line)
+      :mark(_) => {}
+    }
   }
 
   found.dedup()
@@ -31,10 +38,22 @@ fn mark_played(edit is_played: [Bool], song: Song, start: Place, end: Place) {
   high = outermost_repeat(song, end)?.end else end.at
   end_key = end.order_key(song)
   for at in low..high {
-    if is_played[at] or song.items[at] is not :bar(_) { continue }
+    if is_played[at] or song.items[at] is :mark(_) { continue }
     if next_time(song, at, song.around[at], start.at, start.passes) is some(passes) {
       is_played[at] = Place { at, passes }.order_key(song) < end_key
     }
+  }
+}
+
+// A recall that's reached plays every bar of its section.
+fn mark_recalled(edit is_played: [Bool], plan: Plan) {
+  var sections = Set<Size>()
+  for at, item in plan.song.items {
+    if item is :recall(recall) and is_played[at] { sections.add(recall.section) }
+  }
+
+  for section in sections {
+    for at in section..sheet.section_end(plan.song.items, section) { is_played[at] = true }
   }
 }
 
