@@ -652,3 +652,100 @@ test "a recall that's never reached gets a warning, and a bar that only a recall
     expect run_command("-", input: input) == CommandResult { ..printed(chart), stderr }
   })
 }
+
+test "a recall has its section's meter and tempo, and cues lead into it and out of it"
+    with scenarios {
+  input = """
+    [Verse 1] | left the light | on all night |
+    [Chorus] | [fill] come on | home to me |
+    [Verse 2] | miles of rain |
+    [Chorus]
+    [Bridge] [6/8] [tempo 90] | [fill] so far away |
+    [Chorus x2]
+    [Outro] | home |
+    """
+  chart = """
+    Bar    Time  Meter  Tempo    Pass  Words
+
+    Verse 1
+      1  0:00.0    4/4    120          left the light
+      2  0:02.0    4/4    120          on all night
+
+    Chorus
+      3  0:04.0    4/4    120          [FILL] come on
+                                         * fill after "the light on all night"
+      4  0:06.0    4/4    120          home to me
+
+    Verse 2
+      5  0:08.0    4/4    120          miles of rain
+
+    Chorus (2nd time)
+      6  0:10.0    4/4    120          [FILL] come on
+                                         * fill after "to me miles of rain"
+      7  0:12.0    4/4    120          home to me
+
+    Bridge
+      8  0:14.0    6/8     90          [FILL] so far away
+                                         * fill after "come on home to me"
+
+    Chorus (3rd time)
+      9  0:16.0    4/4    120  1 of 2  [FILL] come on
+                                         * fill after "to me so far away"
+     10  0:18.0    4/4    120  1 of 2  home to me
+     11  0:20.0    4/4    120  2 of 2  [FILL] come on
+                                         * fill after "come on home to me"
+     12  0:22.0    4/4    120  2 of 2  home to me
+
+    Outro
+     13  0:24.0    6/8     90          home
+
+    Total: 13 bars, 56 beats, 0:26.0
+    """
+  with_tool(() => { expect run_command("-", input: input) == printed(chart) })
+}
+
+test "a recall with a count is one visit, which a stretch can choose" with scenarios {
+  input = """
+    [Chorus] |: hold on | [1.] to me :| [2.] tight [fill] |
+    [Verse] [3/4] | long road |
+    [tempo 60] [repeat the chorus ×2]
+    """
+  chart = """
+    Bar    Time  Meter  Tempo                   Pass  Words
+
+    Chorus (2nd time)
+      6  0:09.5    4/4    120         1 of 2, 1 of 2  hold on
+      7  0:11.5    4/4    120  1 of 2, ending 1 of 2  to me
+      8  0:13.5    4/4    120         1 of 2, 2 of 2  hold on
+      9  0:15.5    4/4    120  1 of 2, ending 2 of 2  tight [FILL]
+                                                        * fill after "to me hold on tight"
+     10  0:17.5    4/4    120         2 of 2, 1 of 2  hold on
+     11  0:19.5    4/4    120  2 of 2, ending 1 of 2  to me
+     12  0:21.5    4/4    120         2 of 2, 2 of 2  hold on
+     13  0:23.5    4/4    120  2 of 2, ending 2 of 2  tight [FILL]
+                                                        * fill after "to me hold on tight"
+
+    Total: 8 bars, 32 beats, 0:16.0
+    """
+  with_tool(() => {
+    expect run_command("- --only Chorus:2", input: input) == printed(chart)
+  })
+}
+
+test "a recall that's refused is given with its place, and no chart" with scenarios {
+  with_tool(() => {
+    expect run_command(
+      "-",
+      input: "|: [Verse] a | [Chorus] b | [1.] c :| [2.] d |\n[Bridge] | e |\n[Chorus]\n",
+    )
+      == refused(
+        1,
+        "[Chorus] (line 3, column 1) recalls a section that's partly in an ending of a longer repeat. Write it out",
+      )
+    expect run_command("-", input: "[Chorus] | a |\n[Verse] | b | [repeat chorus]\n| c |\n")
+      == refused(
+        1,
+        "[repeat chorus] (line 2, column 15) is followed by bars that need a section's name",
+      )
+  })
+}

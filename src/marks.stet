@@ -21,6 +21,7 @@ pub data Mark { meaning: Meaning, written: Written }
 pub type Meaning =
   | title(Text)
   | section(Text)
+  | recall(Text)  // [repeat NAME] or [Chorus x2], with any count left on the name
   | meter(Meter)
   | tempo(Tempo)
   | fill(Text)
@@ -71,8 +72,14 @@ fn parse_meaning(text: Str) -> Meaning {
   if after(text, "section") is some(name) { return :section(section_name(name)) }
   if after(text, "fill") is some(note) { return :fill(note) }
   if after(text, "tempo") is some(tempo) { return :tempo(parse_tempo(tempo)) }
-  if after(text, "repeat") is some(count) { return :repeat(parse_times(count)) }
-  if is_multiplier(text) { return :repeat(parse_times(text)) }
+  if after(text, "repeat") is some(rest) {
+    return if parse_times(rest) is some(times) { :repeat(times) } else { :recall(rest) }
+  }
+
+  if is_multiplier(text) {
+    return :repeat(parse_times(text) else fail Unreadable { hint: count_hint })
+  }
+
   if after(text, "ending") is some(passes) { return :ending(parse_passes(passes)) }
   if text.strip_suffix(".") is some(passes) and text[0].is_digit() {
     return :ending(parse_passes(passes))
@@ -81,6 +88,7 @@ fn parse_meaning(text: Str) -> Meaning {
   if text.equals_no_case_ascii("segno") { return :segno }
   if parse_direction(text.lower_ascii()) is some(direction) { return :direction(direction) }
   if is_usual_section(text) { return :section(text) }
+  if cut_count(text) is some((name, _)) and is_usual_section(name) { return :recall(text) }
   if text.has('/') { return :meter(parse_meter(text)) }
   fail Unreadable { hint: "isn't a known mark. If it names a section, write [section NAME]" }
 }
@@ -147,16 +155,24 @@ pub fn is_multiplier(text: Str) -> Bool {
   })
 }
 
-fn parse_times(text: Str) -> Count {
+// Splits "Big Finish x3" into its name and its count, which an invisible character can't hide.
+pub fn cut_count(text: Str) -> (Str, Text)? {
+  (name, last_word) = text.cut_last(' ')
+  count = visible(try last_word)
+  if is_multiplier(count) { (name, count) } else { none }
+}
+
+pub fn visible(text: Str) -> Text {
+  Text.from_chars(text.char_list().filter(c => not unicode.is_default_ignorable(c)))
+}
+
+pub const count_hint = "needs the number of plays in all, from 2 up, as in [repeat twice] or x3"
+
+pub fn parse_times(text: Str) -> Count? {
   lower = text.lower_ascii().replace("×", "x")
   if lower is "" | "twice" { return 2 }
-  if parse_count(lower.trim_suffix("times").trim_chars("x")) is some(times) and times >= 2 {
-    return times
-  }
-
-  fail Unreadable {
-    hint: "needs the number of plays in all, from 2 up, as in [repeat twice] or x3",
-  }
+  times = try parse_count(lower.trim_suffix("times").trim_chars("x"))
+  if times >= 2 { times } else { none }
 }
 
 fn parse_passes(text: Str) -> List<Passes> { text.split(',').map(range => parse_range(range)) }

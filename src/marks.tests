@@ -12,7 +12,7 @@ test "marks are read in any case" {
 
 test "an unknown mark isn't taken for a section" {
   expect parse_meaning(
-    each("", "retrun to Chorus", "Chorus x2", "filler", "section", "é")
+    each("", "retrun to Chorus", "Big Finish x2", "filler", "section", "é")
   ) fails Unreadable { .. }
 }
 
@@ -26,17 +26,7 @@ test "a count is the number of plays in all" {
   expect parse_meaning(each("repeat", "Repeat Twice", "repeat 2 times", "repeat x2", "X2", "2x"))
     == :repeat(2)
   expect parse_meaning(
-    each(
-      "repeat once",
-      "x1",
-      "x0",
-      "×1",
-      "x 1",
-      "x 1 2",
-      "×",
-      "repeat Chorus",
-      "x99999999999999999999",
-    )
+    each("x1", "x0", "×1", "x 1", "x 1 2", "×", "x99999999999999999999")
   ) fails Unreadable { .. }
 }
 

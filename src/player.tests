@@ -419,8 +419,9 @@ test "a section with no bars plays the last one of its name that has some" {
 }
 
 test "a recall needs a section above it" {
-  expect order("[Verse 1] a | [Verse] [Verse] b")
-    == "[Verse] (line 1, column 15) names no section that has bars written above it"
+  recall = each("[Verse]", "[Verse x2]", "[repeat verse]", "[repeat the top]")
+  expect order("[Verse 1] a | {recall} [Verse] b")
+    == "{recall} (line 1, column 15) names no section that has bars written above it"
 }
 
 test "a recall plays a repeat that holds only its section's bars, wherever the signs stand" {
@@ -486,4 +487,47 @@ test "a blank that holds no recall is still an empty bar" {
   start = each("| [Tag] |", "| [Tag] | |", "[Tag] | |", "b [Tag] | |", "| [Tag] | [Coda] |")
   expect order("[Tag] a |\n{start}\n[3/4] c |")
     .starts_with("| (line 2, column {start.size}) ends an empty bar")
+}
+
+test "a recall can name any section, and end in a count" {
+  expect order("[Chorus] a | {each("[repeat the chorus]", "[Repeat: CHORUS]")} |") == "aa"
+  count = each("x3", "3X", "×3", "3×", "×\u{fe0f}3")
+  for start in ["verse 2", "repeat the Verse 2"] {
+    expect order("[Verse 2] a | [{start} {count}] |") == "aaaa"
+  }
+
+  for start in ["repeat", "section"] {
+    expect order("[section Good Times] a | [{start} good times {count}] [repeat good times]")
+      == "aaaaa"
+  }
+}
+
+test "a recall's count repeats just the recall, and pairs with no other sign" {
+  expect order("[Tag] a |: [Verse] b | [Tag x2] {each(":|", "x2", ":|x2")}") == "abaabaa"
+  expect order("[Tag] a :| [Tag x2] x3") == "aaaaaaaaaaaaaa"
+  expect order("[Tag] a |: [Verse] b | [1.] [Tag x3] :| [2.] [Tag x2] [Coda] c") == "abaaabaac"
+}
+
+test "bars after a mark that can only be a recall need a section's name" {
+  recall = each("[Tag x2]", "[repeat tag]", "[repeat tag x2]")
+  expect order("[Tag] a | {recall} [3/4] | b")
+    == "{recall} (line 1, column 11) is followed by bars that need a section's name"
+}
+
+test "a count that can't be read is reported as one" {
+  mark = each(
+    "[repeat once]",
+    "[repeat 1]",
+    "[repeat x0]",
+    "[repeat three times]",
+    "[Tag x1]",
+    "[repeat tag x99999999999999999999]",
+  )
+  expect order("[Tag] a | {mark} b")
+    == "{mark} (line 1, column 11) needs the number of plays in all, from 2 up, as in [repeat twice] or x3"
+}
+
+test "a name that looks like a count is read as it always was" {
+  expect order("[Tag] a | [section Tag x2] b | [repeat tag x2] [Tag x3]") == "abbaaa"
+  expect order("[section 3] a | [Tag] b | [repeat 3] [repeat the 3]") == "abbba"
 }

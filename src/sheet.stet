@@ -59,7 +59,9 @@ fn as_seen(line: Str) -> Text {
 // A recall counts as bars.
 pub fn has_bar(items: [Item]) -> Bool { items.any(item => item is :bar(_) | :recall(_)) }
 
-pub fn starts_section(item: Item) -> Bool { item is :mark(Mark { meaning: :section(_), .. }) }
+pub fn starts_section(item: Item) -> Bool {
+  item is :mark(Mark { meaning: :section(_) | :recall(_), .. })
+}
 
 // Where the section whose mark is the item `at` stops.
 pub fn section_end(items: [Item], at: Size) -> Size {
@@ -96,8 +98,8 @@ fn Reader.add_mark(edit self, take mark: Mark) {
     return
   }
 
-  if mark.meaning is :section(_) {
-    @blank = if @blank == :empty { :section } else { :recall }
+  if mark.meaning is :section(_) | :recall(_) {
+    @blank = if @blank == :empty and mark.meaning is :section(_) { :section } else { :recall }
     @in_doubt = none
   }
 
@@ -126,7 +128,12 @@ fn Reader.join_count(edit self, mark: Mark) -> Bool {
 // False for a mark that makes no difference to what's repeated, such as a meter.
 pub fn shapes_repeats(item: Item) -> Bool {
   :mark(mark) = item else return true
-  mark.meaning is :section(_) | :repeat_start | :repeat_end(_) | :repeat(_) | :ending(_)
+  mark.meaning is :section(_)
+    | :recall(_)
+    | :repeat_start
+    | :repeat_end(_)
+    | :repeat(_)
+    | :ending(_)
 }
 
 fn Reader.add_bar_line(edit self, take bar_line: BarLine) {

@@ -1,7 +1,6 @@
 // Splits a line of a sheet into bar lines, marks and words.
 import printf
 import scan { Scanner }
-import unicode
 import ./marks { Mark, Written }
 
 pub type Token = bar_line(BarLine) | mark(Mark) | word(Written)
@@ -51,7 +50,7 @@ const brackets = ascii_set("[]()")
 // A word keeps an invisible character that follows its ×, but one mustn't hide a count.
 fn uncover_count(token: Str) -> Text {
   if not token.contains("×") { return token }
-  visible = Text.from_chars(token.char_list().filter(c => not unicode.is_default_ignorable(c)))
+  visible = marks.visible(token)
   if marks.meaning_of(visible.trim_chars(brackets)) is some(:repeat(_)) { visible } else { token }
 }
 
