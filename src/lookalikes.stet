@@ -99,8 +99,16 @@ fn looks_like_mark(words: Str, sections: Set<Text>) -> Bool {
     :repeat(_) | :meter(_) => true
     :fill(note) => note.is_empty()
     :section(name) => marks.is_usual_section(name)
+    :recall(text) => is_one_of(text, sections)
+      or (marks.cut_count(text) is some((name, count))
+        and marks.parse_times(count) is not none
+        and is_one_of(name, sections))
     :direction(Direction { kind: :return_once, target: :top | :segno, .. }) => true
     :direction(Direction { target: :section(name), .. }) => sections.has(name)
     else => false
   }
+}
+
+fn is_one_of(name: Str, sections: Set<Text>) -> Bool {
+  marks.parse_target(name) is :section(key) and sections.has(key)
 }

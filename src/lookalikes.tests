@@ -8,6 +8,12 @@ test "a count that's read as a mark gets no warning, unless it leaves words behi
     == ["(x2) (line 1, column 4)", "(2×) (line 1, column 9)", "x3: (line 1, column 17)"]
 }
 
+test "a recall with a count gets a warning if its section is anywhere on the sheet" {
+  words = each("(Chorus x2)", "(repeat the chorus 3×)", "Chorus x2:")
+  expect found_in("| {words} | [Chorus] a |") == ["{words} (line 1, column 3)"]
+  expect found_in("| {words} | [Verse] Verse x1: |") == []
+}
+
 test "a fill doesn't divide a bar's words" {
   expect found_in("| fill [fill] my cup | repeat [fill] twice |")
     == ["repeat [fill] twice (line 1, column 24)"]

@@ -447,6 +447,8 @@ const like_marks: List<Text> = [
   "go to big finish",
   "to Chorus",
   "return to chorus al fine",
+  "repeat chorus",
+  "Repeat the big finish",
 ]
 
 const like_lyrics: List<Text> = [
@@ -459,6 +461,8 @@ const like_lyrics: List<Text> = [
   "segno",
   "go to verse al chorus",
   "repeat once",
+  "Repeat after me",
+  "repeat verse",
   "0/4",
   "tempo 96",
   "title fight",
@@ -747,5 +751,28 @@ test "a recall that's refused is given with its place, and no chart" with scenar
         1,
         "[repeat chorus] (line 2, column 15) is followed by bars that need a section's name",
       )
+  })
+}
+
+test "a recall in round brackets stays as words, and gets a warning" with scenarios {
+  input = """
+    [Chorus] | repeat after me |
+    [Verse] | b | (repeat chorus)
+    """
+  chart = """
+    Bar    Time  Meter  Tempo  Pass  Words
+
+    Chorus
+      1  0:00.0    4/4    120        repeat after me
+
+    Verse
+      2  0:02.0    4/4    120        b
+      3  0:04.0    4/4    120        (repeat chorus)
+
+    Total: 3 bars, 12 beats, 0:06.0
+    """
+  stderr = read_as_words("(repeat chorus)", 2, 15)
+  with_tool(() => {
+    expect run_command("-", input: input) == CommandResult { ..printed(chart), stderr }
   })
 }
