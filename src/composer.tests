@@ -8,6 +8,7 @@ pub data Line { text: Text, content: Content }
 pub type Content =
   | bar(List<Text>)
   | section(Text)
+  | recall(Text)  // the name, as the written section has it
   | segno
   | meter(Meter)
   | tempo(Tempo)
@@ -44,8 +45,8 @@ pub fn Composition.sheet(self) -> Text { @lines.map(line => line.text).join("\n"
 
 pub type Length = Int where 1 <= it <= 5
 
-pub fn compose(seed: u64, length: Length) -> Composition {
-  var composer = Composer { rng: random.new(seed) }, slots = List<Slot>()
+pub fn compose(seed: u64, length: Length, has_recalls: Bool = false) -> Composition {
+  var composer = Composer { rng: random.new(seed), has_recalls }, slots = List<Slot>()
   for _ in 0..length { slots.append(composer.phrase(Room {})) }
   composer.write_directions()
   composer.drop_double_bars()
@@ -71,8 +72,10 @@ const max_depth = 3
 
 type Composer {
   rng: Rng,
+  has_recalls: Bool,
   lines: List<Line> = [],
   is_section_empty: Bool = false,
+  is_in_recall: Bool = false,  // so the next bar needs a section's name
   gaps: List<Size> = [],  // the lines that are kept for directions, until every label is known
   kept_signs: List<Size> = [],  // the lines that keep a repeat from taking an outer one's ending
 }
@@ -86,6 +89,7 @@ fn Composer.write(edit self, text: Str, content: Content = :sign) -> Slot {
 
 fn Composer.phrase(edit self, room: Room) -> List<Slot> {
   if room.depth == 0 and @rng.chance(0.1) { return @repeated_section() }
+  if @recall() is some(slots) { return slots }
   if @rng.chance(0.4) and not @is_section_empty { @section() }
   before = @gap(0.03)
   is_repeat = @rng.below(max_depth + 3) < max_depth - room.depth
@@ -108,15 +112,36 @@ fn Composer.section(edit self) {
   name = @pick(section_names)
   _ = @write("[{name}]", :section(name))
   @is_section_empty = true
+  @is_in_recall = false
 }
 
-fn Composer.bar(edit self) -> List<Slot> {
+// Now and then, if there's a section to recall.
+fn Composer.recall(edit self) -> List<Slot>? {
+  if not @has_recalls or @is_section_empty or not @rng.chance(0.3) { return none }
+  sections = @lines.filter(line => line.content is :section(_))
+  key = try label(try @rng.choice(sections))
+  :section(name) = (try sections.last_where(line => label(line) == key)).content else return none
+  @marks_before_bar()
+  times = @pick([1, 1, 2])
+  count: Text = if times == 1 { "" } else { @pick([" x2", " 2x", " ×2"]) }
+  start: Text = @pick(["", "", "repeat ", "repeat the ", "section "])
+  slot = @write("[{start}{key}{count}]", :recall(name))
+  @is_in_recall = true
+  slots = if times == 1 { [slot] } else { written_out(slot.line, times, [slot], []) }
+  slots + @gap(0.25)
+}
+
+fn Composer.marks_before_bar(edit self) {
   meter = @pick(Meter.all)
   tempo = @pick(Tempo.all)
   if @rng.chance(0.3) { _ = @write("[{meter.beats}/{meter.unit}]", :meter(meter)) }
   if @rng.chance(0.3) { _ = @write("[tempo {tempo.text}]", :tempo(tempo)) }
   if @rng.chance(0.15) { _ = @write("[segno]", :segno) }
+}
 
+fn Composer.bar(edit self) -> List<Slot> {
+  if @is_in_recall { @section() }
+  @marks_before_bar()
   var pieces = List<Text>()
   for index in 0..@pick([1, 1, 2, 3, 8]) {
     word = "w{@lines.size + 1}-{index}"
@@ -181,8 +206,9 @@ fn Composer.repeat(edit self, outside: Room) -> List<Slot> {
 // ending on the page is its own repeat's.
 fn Composer.short_ending(edit self, room: Room, is_last: Bool) -> List<Slot> {
   if not is_last and @rng.chance(0.5) { return @phrases(Room { ..room, has_endings: false }) }
+  if @recall() is some(slots) { return slots }
   first = if room.depth < max_depth and @rng.chance(0.3) { @repeat(room) } else { @bar() }
-  if @rng.chance(0.3) { first + @bar() } else { first }
+  if @rng.chance(0.3) and not @is_in_recall { first + @bar() } else { first }
 }
 
 fn written_out(repeat: Size, times: Int, body: [Slot], endings: [Ending]) -> List<Slot> {
@@ -214,8 +240,8 @@ fn Composer.write_directions(edit self) {
 
 fn Composer.direction(edit self, at: Size) -> Direction {
   kind = @pick([Kind.return_to, :return_to, :return_to, :way_out, :way_out, :go_to])
-  bars_end = @lines[..at].find_last_where(line => line.content is :bar(_))
-  behind = if bars_end is some(end) { @lines[..end].filter_map(label) + ["top"] } else { [] }
+  bars_end = @lines[..at].find_last_where(has_bars)
+  behind = if bars_end is some(end) { @lines[..end + 1].filter_map(label) + ["top"] } else { [] }
   ahead = @lines[at..].filter_map(label) + ["fine"]
   goes_back = kind == :return_to or @rng.chance(if kind == :go_to { 0.5 } else { 0.05 })
   if behind.is_empty() or not goes_back {
@@ -244,10 +270,12 @@ fn Composer.spell(edit self, direction: Direction) -> Text {
   if direction.until is some(until) { "{jump} al {until}" } else { jump }
 }
 
+pub fn has_bars(line: Line) -> Bool { line.content is :bar(_) | :recall(_) }
+
 // The name by which a direction can lead to this line.
 pub fn label(line: Line) -> Text? {
   match line.content {
-    :section(name) => name.lower_ascii()
+    :section(name) | :recall(name) => name.lower_ascii()
     :segno => "segno"
     else => none
   }
@@ -261,7 +289,7 @@ fn Composer.drop_double_bars(edit self) {
       line.text = ""
     } else {
       is_start = line.content is :sign and (line.text == "|:" or line.text.starts_with("["))
-      is_needed = not is_start and line.content is not :section(_)
+      is_needed = not is_start and line.content is not :section(_) | :recall(_)
     }
   }
 }

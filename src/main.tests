@@ -231,10 +231,14 @@ test "a stretch doesn't wait for the rest of the song to be played" with scenari
 
 test "a generated song's chart or refusal is just what the model gives" (seed: u64, length: Length)
     with scenarios {
-  composed = composer.compose(seed, length)
+  composed = composer.compose(seed, length, has_recalls: each(false, true))
   expected = match model.perform(composed) {
     :rows(rows) => charted(composed, rows, rows)
     :endless(jumps) => endless(jumps)
+    :split_recall(mark) => refused(
+      1,
+      "{mark} recalls a section that's partly in an ending of a longer repeat. Write it out",
+    )
     :misses_way_out(mark) => refused(
       1,
       "{mark} doesn't go back over the way out that it names, such as [to coda] or [fine]",
@@ -254,7 +258,7 @@ test "any run of a generated song's bars is printed as it is in the model's whol
   skipped: u8,
   shown: u8,
 ) with scenarios {
-  composed = composer.compose(seed, length)
+  composed = composer.compose(seed, length, has_recalls: each(false, true))
   :rows(rows) = model.perform(composed) else return
   if rows.is_empty() { return }
   start = Int(skipped) % rows.size
@@ -276,8 +280,10 @@ test "a generated song's first bar and warning don't wait for a huge repeat" (
     "{"|: ".repeat(40)} a {":| ".repeat(40)}",
   )
 
-  // The model takes the whole vamp for one last bar.
-  var composed = composer.compose(seed, length)
+  // The model takes the whole vamp for one last bar. It has a section, since it may follow a
+  // recall.
+  var composed = composer.compose(seed, length, has_recalls: each(false, true))
+  composed.lines.push(composer.Line { text: "[Vamp]", content: :section("Vamp") })
   composed.slots.push(composer.Slot { line: composed.lines.size, passes: [] })
   composed.lines.push(composer.Line { text: vamp, content: :bar(["a"]) })
   :rows(rows) = model.perform(composed) else return
@@ -324,7 +330,7 @@ fn not_found(point: model.Point, from_bar: Int) -> CommandResult {
 
 test "a generated song's stretch is chosen as the model chooses it" (seed: u64, length: Length)
     with scenarios {
-  composed = composer.compose(seed, length)
+  composed = composer.compose(seed, length, has_recalls: each(false, true))
   :rows(rows) = model.perform(composed) else return
   var rng = random.new(~seed)
   a = pick_point(rows, edit rng)

@@ -1,11 +1,12 @@
 // A slow model of the rules in README.md and NOTES.md, which calls none of the program. It follows
 // the directions through a song whose repeats are already written out.
-import ./composer { Composition, Direction, Line, Meter, Pass, Slot, Tempo, label }
+import ./composer { Composition, Direction, Line, Meter, Pass, Slot, Tempo, has_bars, label }
 
 pub type Outcome =
   | rows(List<Row>)
   | endless(List<Text>)   // a line for each jump of the loop
   | misses_way_out(Text)  // the mark whose "al" names nothing that it goes back over
+  | split_recall(Text)    // the recall whose section is partly in a longer repeat's ending
 
 // A bar of the whole chart.
 pub data Row {
@@ -29,6 +30,10 @@ const ticks_per_second = 70 * 97 * 120
 data Jump { from: Int, to: Int, direction: Direction, label: Int? }
 
 pub fn perform(song: Composition) -> Outcome {
+  for at, line in song.lines {
+    if line.content is :recall(_) and is_split(song, at) { return :split_recall(mark(song, at)) }
+  }
+
   jumps = find_jumps(song)
   var rows = List<Row>(), taken = List<Jump>(), since_bar = List<Text>(), at = 0
   while song.slots.get(at) is some(slot) {
@@ -43,8 +48,8 @@ pub fn perform(song: Composition) -> Outcome {
       continue
     }
 
-    if song.lines[slot.line].content is :bar(pieces) {
-      rows.push(next_row(song.lines[..slot.line], rows, slot, pieces, replace(edit since_bar, [])))
+    for bar in bars_at(song, slot) {
+      rows.push(next_row(song.lines[..slot.line + 1], rows, bar, replace(edit since_bar, [])))
     }
 
     at += 1
@@ -57,6 +62,56 @@ pub fn perform(song: Composition) -> Outcome {
   }
 
   :rows(rows)
+}
+
+fn bars_at(song: Composition, slot: Slot) -> List<Slot> {
+  match song.lines[slot.line].content {
+    :bar(_) => [slot]
+    :recall(_) => {
+      // A repeat that's ignored gives each bar just the first time round.
+      all = recalled(song, slot.line)
+      all
+        .filter(one => all.first_where(other => other.line == one.line)?.ignored == one.ignored)
+        .map(one => Slot { line: one.line, passes: slot.passes + one.own })
+    }
+    else => []
+  }
+}
+
+// A bar's slot, with the passes of its section's own repeats set apart from the others.
+data Recalled { line: Size, own: List<Pass>, ignored: List<Pass> }
+
+// Every slot of the bars that the line `recall` names.
+fn recalled(song: Composition, recall: Size) -> List<Recalled> {
+  var bars = List<Size>(), is_named = false
+  for at, line in song.lines[..recall] {
+    if line.content is :section(_) {
+      is_named = label(line) == label(song.lines[recall])
+      if is_named { bars.clear() }
+    }
+
+    if is_named and line.content is :bar(_) { bars.push(at) }
+  }
+
+  others = song.slots.filter(slot => has_bars(song.lines[slot.line]) and not bars.has(slot.line))
+  longer = Set.of(others.flat_map(slot => slot.passes.map(pass => pass.repeat)))
+  song.slots.filter(slot => bars.has(slot.line)).map(slot => Recalled {
+    line: slot.line,
+    own: slot.passes.filter(pass => not longer.has(pass.repeat)),
+    ignored: slot.passes.filter(pass => longer.has(pass.repeat)),
+  })
+}
+
+// On some pass, an ignored repeat's ending has one of the bars and lacks another.
+fn is_split(song: Composition, recall: Size) -> Bool {
+  all = recalled(song, recall)
+  bars = Set.of(all.map(one => one.line))
+  all
+    .flat_map(one => one.ignored)
+    .any(
+      pass => pass.is_ending
+        and Set.of(all.filter(one => one.ignored.has(pass)).map(one => one.line)) != bars
+    )
 }
 
 // Each direction is heeded in its last slot.
@@ -86,7 +141,7 @@ fn find_label(lines: [Line], from: Int, direction: Direction) -> Int? {
 }
 
 fn next_bar(lines: [Line], from: Int) -> Int {
-  from + (lines[from..].find_where(line => line.content is :bar(_)) else panic("a bar follows"))
+  from + (lines[from..].find_where(has_bars) else panic("a bar follows"))
 }
 
 // The slot that a jump to the line `bar` lands on.
@@ -156,13 +211,15 @@ fn blame(song: Composition, jump: Jump) -> Text {
   "{mark(song, song.slots[jump.from].line)} leads to {destination}"
 }
 
-fn next_row(above: [Line], earlier: [Row], slot: Slot, pieces: [Text], jumps: [Text]) -> Row {
+// `above` ends with the bar, or with the recall that plays it.
+fn next_row(above: [Line], earlier: [Row], slot: Slot, jumps: [Text]) -> Row {
+  :bar(pieces) = above[slot.line].content else panic("a row is a bar")
   var meter = Meter.common, tempo = Tempo.usual, visit: Visit? = none
   for at, line in above {
     match line.content {
-      :meter(written) => meter = written
-      :tempo(written) => tempo = written
-      :section(name) => visit = Visit { line: at, name, number: 0 }
+      :meter(written) if at < slot.line => meter = written
+      :tempo(written) if at < slot.line => tempo = written
+      :section(name) | :recall(name) => visit = Visit { line: at, name, number: 0 }
       else => {}
     }
   }
@@ -286,7 +343,7 @@ fn heading(visit: Visit?) -> Text {
 pub fn warning(song: Composition, rows: [Row]) -> Text {
   var unplayed = List<Text>()
   for at, line in song.lines {
-    if line.content is :bar(_) and not rows.any(row => row.slot.line == at) {
+    if has_bars(line) and not rows.any(row => row.slot.line == at or row.visit?.line == at) {
       unplayed.push("{at + 1}")
     }
   }
@@ -308,4 +365,19 @@ test "the generated songs often have each thing that the model is there to check
   for text in ["[D.C.", "[D.S.", " al ", "[to ", "[go to "] {
     expect charts.count(rows => rows.any(row => row.jumps.any(jump => jump.contains(text)))) >= 5
   }
+}
+
+fn Row.is_recalled(self) -> Bool { @visit is some(visit) and visit.line > @slot.line }
+
+test "the generated songs often have recalls, among repeats, endings and jumps" {
+  outcomes = List.filled_by(200, seed => perform(composer.compose(u64(seed), 4, has_recalls: true)))
+  recalls = outcomes.filter_map(outcome => match outcome {
+    :rows(rows) => some(rows.filter(row => row.is_recalled()))
+    else => none
+  })
+
+  expect outcomes.count(outcome => outcome is :split_recall(_)) >= 5
+  expect recalls.count(rows => not rows.is_empty()) >= 40
+  expect recalls.count(rows => rows.any(has_nested_ending)) >= 5
+  expect recalls.count(rows => rows.any(row => not row.jumps.is_empty())) >= 5
 }
