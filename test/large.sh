@@ -39,6 +39,21 @@ code=0
 [ ! -s chart ]
 grep -qF '[go to top] (line 10001, column 1) leads to the top' errors
 
+# Recalls don't copy their section, so a stretch needn't wait for their 400 million bars.
+awk 'BEGIN {
+  print "[Chorus]"
+  for (i = 0; i < 10000; i++) print "|: a :|"
+  for (i = 0; i < 20000; i++) print "[3/4] [Chorus]"
+  print "[Chorus x1000000000000]"
+}' > sheet
+expect_total '20000 bars, 80000 beats, 666:40.0' --only chorus:3
+
+# Every recall has a section of its own.
+awk 'BEGIN {
+  for (i = 0; i < 20000; i++) print "[Verse] |: a | [1.] b :| [2.] c | [Verse x2]"
+}' > sheet
+expect_total '240000 bars, 960000 beats, 8000:00.0'
+
 # Each lookalike gets its warning, even on one long line or deep in brackets.
 awk 'BEGIN {
   for (i = 0; i < 50000; i++) printf "oh (fill) | "
