@@ -61,7 +61,25 @@ pub fn Cursor.next(edit self) -> Place? {
 
 // The same, but it goes straight through everything that isn't a bar.
 pub fn Cursor.next_bar(edit self) -> Place? {
+  claim @song == old @song
+  claim if result is some(found) {
+    found.is_due_bar(@song) and @place().is_just_after(found, @song)
+  }
+
+  claim every place: Place {
+    if place.is_due_bar(@song) {
+      place.is_before((old self).place(), @song)
+        == if result is some(found) { place.is_before(found, @song) } else { true }
+    }
+  }
+
   while @next() is some(place) {
+    invariant @song == old @song and every bar: Place {
+      if bar.is_due_bar(@song) {
+        bar.is_before(@place(), @song) == bar.is_before((old self).place(), @song)
+      }
+    }
+
     if @song.items[place.at] is :bar(_) { return place }
   }
 

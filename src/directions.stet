@@ -22,6 +22,7 @@ pub type Plan {
 }
   claim @settings.size == @song.items.size
   claim every at in 0..@song.items.size { settings.is_as_written(@settings[at], @song.items[..at]) }
+  claim passages.are_for(@passages, @song)
   claim every jump in @jumps { jump.from.is_due(@song) and jump.to.is_in(@song) }
   // Each jump is still ahead when the one before it has landed.
   claim every next in 1..@jumps.size { not @jumps[next].from.is_before(@jumps[next - 1].to, @song) }

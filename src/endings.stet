@@ -9,7 +9,7 @@ pub data Ending {
   passes: List<Passes>,
   written: Written,
   goes_back: Bool = false,  // it's closed by :|
-}
+} where not passes.is_empty()
 
 pub fn Ending.holds(self, at: Size) -> Bool { @start <= at < @end }
 

@@ -34,6 +34,10 @@ pub spec fn Place.is_due(self, song: Song) -> Bool {
     and every id, repeat in song.repeats { repeat.plays(@at, @pass(id)) }
 }
 
+pub spec fn Place.is_due_bar(self, song: Song) -> Bool {
+  @is_due(song) and song.items[@at] is :bar(_)
+}
+
 // The order of the written-out song. An earlier pass comes first, and within a pass, the page
 // decides.
 pub spec fn Place.is_before(self, other: Place, song: Song) -> Bool {
@@ -149,6 +153,27 @@ proof fn inner_keys_are_in_order(song: Song, a: Place, b: Place, i: Int, j: Int,
     prove a.at == b.at or (a_key[0] != b_key[0] and (a_key[0] < b_key[0]) == (a.at < b.at))
     prove a.at != b.at or (i == 0 and j == 0)
   }
+}
+
+// One of the times that the item `at` comes round, to show that every item does.
+pub spec fn some_time(song: Song, at: Size) -> Place {
+  claim result.at == at and (at >= song.items.size or result.is_due(song))
+
+  around = song.around.get(at) else return Place { at, passes: [] }
+  place = Place {
+    at,
+    passes: around.map(id => Pass { repeat: id, number: some_pass(song.repeats[id], at) }),
+  }
+
+  proof passes_are_in_range(song, place)
+  place
+}
+
+spec fn some_pass(repeat: Repeat, at: Size) -> Count {
+  claim if repeat.is_sound() { result <= repeat.times and repeat.plays(at, result) }
+
+  ending = repeat.endings.first_where(ending => ending.start <= at < ending.end) else return 1
+  ending.passes[0].first
 }
 
 pub spec fn Place.is_last_time(self, song: Song) -> Bool {

@@ -6,6 +6,7 @@ import ./marks { Written }
 import ./performance { Played, Turn }
 import ./places { Place }
 import ./settings { Setting }
+import ./song { Song }
 
 pub type Player {
   pub readonly plan: read Plan,
@@ -16,8 +17,10 @@ pub type Player {
 }
   // The bars so far are the song's first, in order, with none lost or added.
   claim performance.is_opening(@so_far, @plan)
-  claim is_on_leg(@cursor, @leg, @plan) and has_passed_just(@so_far, @cursor, @leg, @plan)
-  claim @leg == (@so_far.last()?.turn.leg else 0) or @cursor.place().is_end(@plan.song)
+  claim is_on_leg(@cursor, @leg, @plan) and has_passed_just(@so_far, @cursor, @detour, @leg, @plan)
+  claim is_under_way(@detour, @cursor, @leg, @plan)
+  claim @leg == (@so_far.last()?.turn.leg else 0)
+    or (@detour is none and @cursor.place().is_end(@plan.song))
 
 // A recall that's being played, and a cursor in its passage.
 data Detour { recall: Place, cursor: Cursor }
@@ -33,12 +36,58 @@ spec fn is_on_leg(cursor: Cursor, leg: Size, plan: Plan) -> Bool {
     })
 }
 
-spec fn has_passed_just(bars: [Played], cursor: Cursor, leg: Size, plan: Plan) -> Bool {
+// Any detour is through the passage of the recall that `cursor` has just passed.
+spec fn is_under_way(detour: Detour?, cursor: Cursor, leg: Size, plan: Plan) -> Bool {
+  current = detour else return true
+  Turn { leg, place: current.recall }.is_on_its_leg(plan)
+    and cursor.place().is_just_after(current.recall, plan.song)
+    and plan.passages[current.recall.at] is some(passage)
+    and current.cursor.song == passage.song
+}
+
+spec fn is_still_ahead(turn: Turn, detour: Detour?, leg: Size) -> Bool {
+  detour is some(current)
+    and turn.leg == leg
+    and turn.place == current.recall
+    and turn.recalled is some(inner)
+    and not inner.is_before(current.cursor.place(), current.cursor.song)
+}
+
+spec fn has_passed_just(
+  bars: [Played],
+  cursor: Cursor,
+  detour: Detour?,
+  leg: Size,
+  plan: Plan,
+) -> Bool {
   every turn: Turn {
     if turn.is_asked_for(plan) {
-      turn.is_before(Turn { leg, place: cursor.place() }, plan) == turn.is_reached_by(bars, plan)
+      (turn.is_before(Turn { leg, place: cursor.place() }, plan)
+          and not is_still_ahead(turn, detour, leg))
+        == turn.is_reached_by(bars, plan)
     }
   }
+}
+
+// If it's in an alternate ending, it's on a pass that the ending's mark lists.
+spec fn is_on_own_pass(place: Place, song: Song) -> Bool {
+  every id in 0..song.repeats.size {
+    every ending in song.repeats[id].endings {
+      if ending.start <= place.at < ending.end {
+        any pass in place.passes {
+          pass.repeat == id
+            and any range in ending.passes { range.first <= pass.number <= range.last }
+        }
+      }
+    }
+  }
+}
+
+proof fn due_is_on_own_pass(place: Place, song: Song) {
+  require place.is_due(song)
+  claim is_on_own_pass(place, song)
+
+  places.passes_are_in_range(song, place)
 }
 
 pub fn Player.new(plan: Plan) -> Player {
@@ -58,35 +107,31 @@ pub fn Player.next_bar(edit self) -> Played? {
 
   // However the player got to a bar, it has the meter and the tempo that are written there.
   claim if result is some(played) {
-    @plan.song.items[played.turn.place.at] is :bar(bar)
+    @plan.song.items[played.turn.source(@plan)] is :bar(bar)
       and bar.pieces == played.pieces
-      and settings.is_as_written(played.setting, @plan.song.items[..played.turn.place.at])
+      and settings.is_as_written(played.setting, @plan.song.items[..played.turn.source(@plan)])
   }
 
-  // A bar in an alternate ending is played only on a pass that the ending's mark lists.
-  claim if result is some(played) {
-    every id in 0..@plan.song.repeats.size {
-      every ending in @plan.song.repeats[id].endings {
-        if ending.start <= played.turn.place.at < ending.end {
-          any pass in played.turn.place.passes {
-            pass.repeat == id
-              and any range in ending.passes { range.first <= pass.number <= range.last }
-          }
-        }
-      }
-    }
+  // No ending is played out of turn, whether it holds a bar or a recall, or is itself recalled.
+  claim if result is some(played) { is_on_own_pass(played.turn.place, @plan.song) }
+  claim if result is some(played) and played.turn.recalled is some(inner) {
+    @plan.passages[played.turn.place.at] is some(passage) and is_on_own_pass(inner, passage.song)
   }
 
   plan = @plan
   song = plan.song
   var jumps = List<Written>()
   loop {
-    invariant is_on_leg(@cursor, @leg, @plan) and has_passed_just(@so_far, @cursor, @leg, @plan)
+    invariant is_on_leg(@cursor, @leg, @plan) and is_under_way(@detour, @cursor, @leg, @plan)
+    invariant has_passed_just(@so_far, @cursor, @detour, @leg, @plan)
     invariant @so_far == old @so_far and @plan == old @plan
     invariant old @leg <= @leg and jumps == performance.marks_of_jumps(@plan, old @leg, @leg)
-    invariant old @leg == (@so_far.last()?.turn.leg else 0) or @cursor.place().is_end(song)
+    invariant old @leg == (@so_far.last()?.turn.leg else 0)
+      or (@detour is none and @cursor.place().is_end(song))
 
     if edit @detour is some(detour) and detour.cursor.next_bar() is some(recalled) {
+      proof due_is_on_own_pass(detour.recall, song)
+      proof due_is_on_own_pass(recalled, detour.cursor.song)
       played = bar_for(Turn { leg: @leg, place: detour.recall, recalled }, plan, jumps)
       @so_far = proof_only(@so_far + [played])
       return played
@@ -94,7 +139,7 @@ pub fn Player.next_bar(edit self) -> Played? {
 
     @detour = none
     place = try @cursor.next()
-    proof places.passes_are_in_range(song, place)
+    proof due_is_on_own_pass(place, song)
     prove not place.is_before(place, song)
     if plan.jumps.get(@leg) is some(jump) and jump.from == place {
       @leg += 1

@@ -55,7 +55,10 @@ pub fn Repeat.ending_at(self, at: Size) -> read Ending? {
 pub fn Repeat.is_within(self, start: Size, end: Size) -> Bool { start <= @start and @end <= end }
 
 // The same repeat, with its positions counted from the item `origin`.
-pub fn Repeat.counted_from(self, origin: Size) -> Repeat {
+fn Repeat.counted_from(self, origin: Size) -> Repeat {
+  require origin <= @start <= @end
+  claim result.stands_for(self, origin)
+
   Repeat {
     start: @start - origin,
     end: @end - origin,
@@ -68,13 +71,52 @@ pub fn Repeat.counted_from(self, origin: Size) -> Repeat {
   }
 }
 
+// It has the bars, the count and the endings that `written` has, in a part that starts at `origin`.
+spec fn Repeat.stands_for(self, written: Repeat, origin: Int) -> Bool {
+  origin + @start == written.start
+    and origin + @end == written.end
+    and @times == written.times
+    and @endings.size == written.endings.size
+    and every at, ending in @endings {
+      origin + ending.start == written.endings[at].start
+        and origin + ending.end == written.endings[at].end
+        and ending.passes == written.endings[at].passes
+    }
+}
+
+// `part` has one repeat for each of `whole` that's among the items from `start` up to `end`.
+pub spec fn are_just_those_within(part: [Repeat], whole: [Repeat], start: Int, end: Int) -> Bool {
+  kept = whole.filter(repeat => start <= repeat.start and repeat.end <= end)
+  part.size == kept.size and every id, repeat in part { repeat.stands_for(kept[id], start) }
+}
+
+proof fn stays_sound(repeat: Repeat, written: Repeat, origin: Int) {
+  require repeat.stands_for(written, origin), written.is_sound()
+  claim repeat.is_sound()
+}
+
+proof fn stay_nested(part: [Repeat], kept: [Repeat], origin: Int) {
+  require are_nested(kept), part.size == kept.size
+  require every id, repeat in part { repeat.stands_for(kept[id], origin) }
+  claim are_nested(part)
+
+  prove every id in 0..part.size { part[id].is_sound() } by {
+    stays_sound(part[id], kept[id], origin)
+  }
+}
+
 // Those that are wholly among the items from `start` up to `end`, counted from `start`.
 pub fn within(repeats: [Repeat], start: Size, end: Size) -> List<Repeat> {
+  proved require are_nested(repeats)
+  claim are_just_those_within(result, repeats, start, end)
+  claim are_nested(result) and every repeat in result { repeat.end <= end - start }
+
   first = repeats.partition_point(repeat => repeat.end <= start)
   after = repeats.partition_point(repeat => repeat.end <= end)
-  repeats[first..after]
-    .filter(repeat => repeat.is_within(start, end))
-    .map(repeat => repeat.counted_from(start))
+  kept = repeats[first..after].filter(repeat => repeat.is_within(start, end))
+  part = kept.map(repeat => repeat.counted_from(start))
+  proof stay_nested(part, kept, start)
+  part
 }
 
 // The last of the passes that play the item `at`.

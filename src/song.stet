@@ -31,6 +31,10 @@ pub fn parse(text: Str) -> Song {
 
 // The items from `start` up to `end`, with just the repeats that are wholly among them.
 pub fn Song.part(self, start: Size, end: Size) -> Song {
+  require start <= end <= @items.size
+  claim result.items == @items[start..end]
+  claim repeats.are_just_those_within(result.repeats, @repeats, start, end)
+
   kept = repeats.within(@repeats, start, end)
   Song {
     items: @items[start..end],
