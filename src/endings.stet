@@ -100,6 +100,8 @@ fn highest_pass(endings: [Ending]) -> Count {
   var covered = 0
   for at, (range, written) in ranges {
     invariant every pass in 1..covered + 1 { has_ending(endings, pass) }
+
+    // No range so far goes beyond `covered`, so it ends up as the highest pass.
     invariant every done in 0..at { ranges[done].0.last <= covered }
 
     if range.first <= covered {

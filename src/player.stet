@@ -86,8 +86,6 @@ spec fn is_on_own_pass(place: Place, song: Song) -> Bool {
 proof fn due_is_on_own_pass(place: Place, song: Song) {
   require place.is_due(song)
   claim is_on_own_pass(place, song)
-
-  places.passes_are_in_range(song, place)
 }
 
 pub fn Player.new(plan: Plan) -> Player {

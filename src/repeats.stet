@@ -90,19 +90,10 @@ pub spec fn are_just_those_within(part: [Repeat], whole: [Repeat], start: Int, e
   part.size == kept.size and every id, repeat in part { repeat.stands_for(kept[id], start) }
 }
 
-proof fn stays_sound(repeat: Repeat, written: Repeat, origin: Int) {
-  require repeat.stands_for(written, origin), written.is_sound()
-  claim repeat.is_sound()
-}
-
 proof fn stay_nested(part: [Repeat], kept: [Repeat], origin: Int) {
   require are_nested(kept), part.size == kept.size
   require every id, repeat in part { repeat.stands_for(kept[id], origin) }
   claim are_nested(part)
-
-  prove every id in 0..part.size { part[id].is_sound() } by {
-    stays_sound(part[id], kept[id], origin)
-  }
 }
 
 // Those that are wholly among the items from `start` up to `end`, counted from `start`.
