@@ -531,3 +531,10 @@ test "a name that looks like a count is read as it always was" {
   expect order("[Tag] a | [section Tag x2] b | [repeat tag x2] [Tag x3]") == "abbaaa"
   expect order("[section 3] a | [Tag] b | [repeat 3] [repeat the 3]") == "abbba"
 }
+
+test "a recall on a sheet with no bars is refused with its place" {
+  recall = each("[Tag x2]", "[repeat tag]")
+  expect order(recall)
+    == "{recall} (line 1, column 1) names no section that has bars written above it"
+  expect order("[Tag] unmarked words {recall}").starts_with("the sheet has no bars")
+}

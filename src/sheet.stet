@@ -34,7 +34,7 @@ pub fn parse(text: Str) -> Sheet {
   }
 
   reader.end_bar()
-  if reader.last_bar_line is none or not has_bar(reader.items) {
+  if reader.lacks_bars() {
     fail Problem {
       message: "the sheet has no bars. Divide the words with bar lines, as in | one bar | another |",
     }
@@ -81,6 +81,12 @@ type Reader {
 
 // What there is since the last bar line, if there are no words. A section may yet prove a recall.
 type Blank = empty | section | recall
+
+// A mark that can only be a recall is left to be refused with its place.
+fn Reader.lacks_bars(self) -> Bool {
+  if has_bar(@items) { return @last_bar_line is none }
+  not @items.any(item => item is :mark(Mark { meaning: :recall(_), .. }))
+}
 
 fn Reader.add_piece(edit self, take piece: Piece, line: Int) {
   if @in_doubt is some(bar_line) { fail empty_bar(bar_line) }
