@@ -17,7 +17,8 @@
 7. A stretch has the same bar numbers, times and cues as it has in the whole chart.
 8. A warning never changes the chart or the exit code.
 9. A recall plays exactly its section's bars, each in the meter and the tempo that it has where it's
-   written. All the rules above hold with recalls too.
+   written. All the rules above hold with recalls too. The endings that a recall heeds are those of
+   its section's own repeats.
 
 ## Other rules
 - "Repeat twice" is two plays, like `x2`.
@@ -66,7 +67,8 @@
   `:|` after `[Chorus x2]` needs a `|:`.
 - A recall's last word is part of the name, and not a count, if a section above has that whole name.
   `[repeat twice]` and `[repeat 3]` are counts whatever the sections are called.
-- A recall that can't be played is refused even if it's never reached.
+- A recall that can't be played is refused even if it's never reached. A sheet with nothing but plain
+  section marks is refused for having no bars.
 - A recall's heading is spelled as the written section's. It adds no `->` line, and is one visit
   whatever its count.
 - These are refused, with their line and column: an unknown mark, a mark between a bar's words, and a

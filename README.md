@@ -56,6 +56,7 @@ every other mark beside a bar line. Case doesn't matter, and a line that starts 
 | `\|` `\|\|` | A bar line, and a double bar. Write `-` for a bar without words. |
 | `[title Porch Light]` | The song's title. |
 | `[Verse 2]` `[Chorus]` `[Coda]` | A section. For an unusual name, write `[section Big Finish]`. |
+| `[repeat the chorus]` `[Chorus x2]` | A recall: play that section again here. So is a section's mark with no bars. |
 | `[6/8]` | The meter from here on down the page. It's 4/4 until one is written. |
 | `[tempo 96]` `[tempo 3/8=60]` | Quarter notes a minute, or another note's. It's 120 until one is written. |
 | `[fill]` `[fill: toms]` | A fill. |
@@ -87,7 +88,8 @@ Words that look like a mark are kept as words, with a warning on standard error:
 
 The command looks at words in round brackets, and at all that a bar has on one line, as in `Chorus:`.
 It warns of a count, a meter, a plain fill, a section with a usual name, a D.C. or D.S., and a
-direction to a section that the sheet has. So "fine" and "return to sender" get no warning.
+direction or a recall that names a section of the sheet, as in `(Chorus x2)`. So "fine", "return to
+sender" and "repeat after me" get no warning.
 
 Directions that never end are reported in place of the chart:
 
@@ -98,6 +100,78 @@ Directions that never end are reported in place of the chart:
 
 The exit code is 1 for a mistake on the sheet, 2 for a bad option, stretch or file, and 3 if the
 chart couldn't be written.
+
+## Playing a section again
+A section's mark with no bars before the next section, or the sheet's end, is a **recall**. It plays the
+last section of that name that's written out above it. This is examples/long-road.txt:
+
+    [title Long Road]
+
+    [Verse 1] | Left the light | on all night |
+    [Chorus]  | [fill] Come on | home to me |
+    [Verse 2] | Miles of rain |
+    [Chorus]
+    [Bridge]  [6/8] [tempo 90] | So far away |
+    [Chorus x2]
+    [Outro]   | Home |
+
+and its chart is:
+
+    Long Road
+
+    Bar    Time  Meter  Tempo    Pass  Words
+
+    Verse 1
+      1  0:00.0    4/4    120          Left the light
+      2  0:02.0    4/4    120          on all night
+
+    Chorus
+      3  0:04.0    4/4    120          [FILL] Come on
+                                         * fill after "the light on all night"
+      4  0:06.0    4/4    120          home to me
+
+    Verse 2
+      5  0:08.0    4/4    120          Miles of rain
+
+    Chorus (2nd time)
+      6  0:10.0    4/4    120          [FILL] Come on
+                                         * fill after "to me Miles of rain"
+      7  0:12.0    4/4    120          home to me
+
+    Bridge
+      8  0:14.0    6/8     90          So far away
+
+    Chorus (3rd time)
+      9  0:16.0    4/4    120  1 of 2  [FILL] Come on
+                                         * fill after "to me So far away"
+     10  0:18.0    4/4    120  1 of 2  home to me
+     11  0:20.0    4/4    120  2 of 2  [FILL] Come on
+                                         * fill after "Come on home to me"
+     12  0:22.0    4/4    120  2 of 2  home to me
+
+    Outro
+     13  0:24.0    6/8     90          Home
+
+    Total: 13 bars, 56 beats, 0:26.0
+
+You can also write `[repeat the chorus]`, with any section's name. A recall's last word can be a count,
+as in `[Chorus 2x]` or `[repeat Big Finish ×3]`, which repeats just the recall. Bars after a recall need
+a section's name. After a plain `[Chorus]` they're a new chorus, and after the other forms they're
+refused.
+
+**A recall isn't a jump.** `[return to Chorus]` goes back up the page and plays on from there, so the
+verses in between come again. A recall plays just the section, and then goes on down the page. It
+plays straight through any direction or `[segno]` in that section. It's a section like any other, so
+a jump can lead to it, and `--only Chorus:2` finds it.
+
+**Repeats and endings.** A recall can be in a repeat or an ending. It plays in full each repeat that
+holds only its section's bars, with the endings, and ignores one that holds other bars too. But if an
+ending of that longer repeat holds some of the section's bars and not all, the recall is refused. So
+after `|: [Verse] a | [Chorus] b | [1.] c :| [2.] d`, you have to write the next chorus out.
+
+**Meters and tempos.** Each bar keeps those that it has where it's written, as the last chorus does
+above. A meter or a tempo beside a recall affects only the written bars below it, so to play a chorus
+slower, write it out. Nor does a recall change them for those bars: the outro above is still in 6/8.
 
 ## What's proved, and what's tested
 The proofs cover every sheet, from its bars and marks once they've been read, up to the values that
@@ -110,7 +184,8 @@ tested. So is that a valid sheet isn't refused.
 | Order | From the start, and from each jump to the next, every bar of the written-out song is played once, in order, and no other bar is. No jump of the route is missed. | The Pass column, the section headings, and the warning of unplayed bars. |
 | Jumps | A direction is heeded on the last pass that reaches it. It leads to the first bar of what it names, or for `[fine]`, to the end. It lands on a pass that plays that bar, or on pass 1 if the mark is ahead of an ending that opens a repeat. A return always leads back in playing order. | Which of several marks with one name it picks, and which of the passes that play the bar. |
 | Ways out | A way out waits for nothing but a jump back over it. One that leads ahead waits for each such jump that names it with "al". Once a jump that it waits for is taken, it acts the next time that it's reached. | Which jump it waits for when none names it. |
-| Meter | Each bar has the meter and the tempo last written before it, however it was reached. | |
+| Recalls | Each time that a recall is reached, it plays every bar of its section and no other, with just the repeats that hold no other bars. What's proved in the other rows holds with recalls too, but a recall heeds only the endings of those repeats. | Which marks are recalls, which section each names, its count, and that one is refused if a longer repeat's ending splits its section. |
+| Meter | Each bar has the meter and the tempo last written before it, however it was reached, even by a recall. | |
 | Loops | The search covers every direction on the sheet, and always finishes. It finds a loop exactly when those jumps never end, and blames just the jumps of that loop. | What's only tested of jumps, above. |
 | Totals | A bar's length follows exactly from its meter and tempo. Its number and start count all the bars played before it, and the total adds up just the stretch's bars. A time is rounded only to show it, by at most 0.05 s. | |
 | Cues | Each fill has one cue. It's the last five words, or fewer, of the latest phrase in playing order, with how many bars ago they ended. | What counts as a word. |
@@ -122,7 +197,8 @@ That the player itself finishes is only tested. Indexes and arithmetic that aren
 checked at run time.
 
 The tests have worked examples and a song of nearly a million bars. They also compare all that the
-command prints with a slow model, for generated songs and stretches of them. Those songs nest up to
-three deep, with their endings in order and spelled so that they can be read in only one way.
+command prints with a slow model, for generated songs and stretches of them, with recalls and without.
+Those songs nest up to three deep, with their endings in order and spelled so that they can be read in
+only one way.
 Another model gives the order or the refusal for every sheet of three lines, each with or without a
 section, a `|:`, a `:|`, a count and a pair of endings.
