@@ -1,10 +1,9 @@
 # Notes
 
 ## Open questions
-- **Should a recall take a count in other words?** Its count is one last word with an `x` or a `×`, so
-  `[repeat the chorus twice]`, `[repeat chorus 3 times]` and `[Chorus x 2]` are refused.
-- **Should `[section Big Finish x2]` be refused if bars follow it?** `[Chorus x2]` is. But this one has
-  always been a section named "Big Finish x2", played once, so it keeps that chart.
+- **Should a change of meter or tempo end a run in `--compact`?** The ticket ends a run only at a heading
+  or a `->` line. But a row has one meter and one tempo, so `|: - | [3/4] - :|` as one row would put me
+  in the wrong meter, against rule 4. So a change ends the run.
 
 ## Rules that must always hold
 1. I play each alternate ending only on its own pass.
@@ -19,6 +18,7 @@
 9. A recall plays exactly its section's bars, each in the meter and the tempo that it has where it's
    written. All the rules above hold with recalls too. The endings that a recall heeds are those of
    its section's own repeats.
+10. With `--compact`, every word and fill keeps its bar number, time and cue, and the total is the same.
 
 ## Other rules
 - "Repeat twice" is two plays, like `x2`.
@@ -65,8 +65,12 @@
   stand. So a recall plays the repeat in `|: [Chorus] a :|`.
 - A recall's count is a repeat with its own `|:` and `:|`. So `[Chorus x2] x3` is six plays, and a bare
   `:|` after `[Chorus x2]` needs a `|:`.
-- A recall's last word is part of the name, and not a count, if a section above has that whole name.
+- A recall's count is written like `x3`, `3x`, `x 3`, `3 times` or `twice`, with `×` the same as `x`.
+  `[Verse 2 times]` is Verse, played twice, and `[Verse 2 x]` is refused.
+- A recall's last words are part of the name, and not a count, if a section above has that whole name.
   `[repeat twice]` and `[repeat 3]` are counts whatever the sections are called.
+- `[section Big Finish x2]` with bars after it is a section of that whole name, however the count is
+  written.
 - A recall that can't be played is refused even if it's never reached. A sheet with nothing but plain
   section marks is refused for having no bars.
 - A recall's heading is spelled as the written section's. It adds no `->` line, and is one visit
@@ -80,8 +84,8 @@
 - Words that look like a mark get one warning for each place, in page order, after any other message.
   That's so whatever the stretch, even one that's refused. A sheet that's refused gets none.
 - For that warning, "return to the top" is a D.C., and a fill doesn't divide a bar's words.
-  `(repeat x2)` gets one too, though its `x2)` is read as a count. So do `(Chorus x2)` and
-  `(repeat chorus)`, if that section is anywhere on the sheet.
+  `(repeat x2)` gets one too, though its `x2)` is read as a count. So do `(Chorus x2)`,
+  `(Chorus twice)` and `(repeat chorus)`, if that section is anywhere on the sheet.
 - A cue is the last five words sung, and doesn't join words across a bar that has none. Dashes,
   slashes, dots and `%` aren't words.
 - A bar's time is when it starts, to the nearest tenth of a second.
@@ -90,4 +94,7 @@
 - `--to Chorus` means the first chorus that ends at or after the stretch's start. A stretch that goes
   past the end of the song is refused. A section whose name is a number, or has a colon, needs its
   count too, as in `--only 2:1`.
+- With `--compact`, a meter or a tempo that's only written again doesn't end a run. The blank line where
+  a repeat goes back to before the first section does, like a heading.
+- A run's Pass is the same only if it reads the same, so `1 of 2` and `ending 1 of 2` leave it blank.
 - If there are several titles, the first is printed.
