@@ -154,10 +154,10 @@ and its chart is:
 
     Total: 13 bars, 56 beats, 0:26.0
 
-You can also write `[repeat the chorus]`, with any section's name. A recall's last word can be a count,
-as in `[Chorus 2x]` or `[repeat Big Finish ×3]`, which repeats just the recall. Bars after a recall need
-a section's name. After a plain `[Chorus]` they're a new chorus, and after the other forms they're
-refused.
+You can also write `[repeat the chorus]`, with any section's name. A recall can end in a count, which
+repeats just the recall, as in `[Chorus 2x]`, `[Chorus x 2]`, `[repeat the chorus twice]` or
+`[repeat Verse 2 3 times]`. A section's whole name is tried first. Bars after a recall need a section's
+name. After a plain `[Chorus]` they're a new chorus, and after the other forms they're refused.
 
 **A recall isn't a jump.** `[return to Chorus]` goes back up the page and plays on from there, so the
 verses in between come again. A recall plays just the section, and then goes on down the page. It

@@ -123,7 +123,12 @@ fn Composer.recall(edit self) -> List<Slot>? {
   :section(name) = (try sections.last_where(line => label(line) == key)).content else return none
   @marks_before_bar()
   times = @pick([1, 1, 2])
-  count: Text = if times == 1 { "" } else { @pick([" x2", " 2x", " ×2"]) }
+  count: Text = if times == 1 {
+    ""
+  } else {
+    @pick([" x2", " 2x", " ×2", " x 2", " 2 times", " twice"])
+  }
+
   start: Text = @pick(["", "", "repeat ", "repeat the ", "section "])
   slot = @write("[{start}{key}{count}]", :recall(name))
   @is_in_recall = true

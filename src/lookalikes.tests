@@ -9,7 +9,14 @@ test "a count that's read as a mark gets no warning, unless it leaves words behi
 }
 
 test "a recall with a count gets a warning if its section is anywhere on the sheet" {
-  words = each("(Chorus x2)", "(repeat the chorus 3×)", "Chorus x2:")
+  words = each(
+    "(Chorus x2)",
+    "(repeat the chorus 3×)",
+    "Chorus x2:",
+    "(Chorus x 2)",
+    "(Chorus twice)",
+    "(repeat chorus 3 times)",
+  )
   expect found_in("| {words} | [Chorus] a |") == ["{words} (line 1, column 3)"]
   expect found_in("| {words} | [Verse] Verse x1: |") == []
 }

@@ -455,6 +455,9 @@ const like_marks: List<Text> = [
   "return to chorus al fine",
   "repeat chorus",
   "Repeat the big finish",
+  "repeat the chorus twice",
+  "repeat Big Finish 3 times",
+  "Chorus × 2",
 ]
 
 const like_lyrics: List<Text> = [
@@ -469,6 +472,9 @@ const like_lyrics: List<Text> = [
   "repeat once",
   "Repeat after me",
   "repeat verse",
+  "repeat verse twice",
+  "think twice",
+  "Chorus 1 times",
   "0/4",
   "tempo 96",
   "title fight",
@@ -781,4 +787,60 @@ test "a recall in round brackets stays as words, and gets a warning" with scenar
   with_tool(() => {
     expect run_command("-", input: input) == CommandResult { ..printed(chart), stderr }
   })
+}
+
+test "a recall's count can be in words, or have a space" with scenarios {
+  input = """
+    [Chorus] | a |
+    [Verse 2] | b |
+    [repeat the chorus twice]
+    [repeat Verse 2 3 times]
+    [Chorus x 2]
+    """
+  chart = """
+    Bar    Time  Meter  Tempo    Pass  Words
+
+    Chorus
+      1  0:00.0    4/4    120          a
+
+    Verse 2
+      2  0:02.0    4/4    120          b
+
+    Chorus (2nd time)
+      3  0:04.0    4/4    120  1 of 2  a
+      4  0:06.0    4/4    120  2 of 2  a
+
+    Verse 2 (2nd time)
+      5  0:08.0    4/4    120  1 of 3  b
+      6  0:10.0    4/4    120  2 of 3  b
+      7  0:12.0    4/4    120  3 of 3  b
+
+    Chorus (3rd time)
+      8  0:14.0    4/4    120  1 of 2  a
+      9  0:16.0    4/4    120  2 of 2  a
+
+    Total: 9 bars, 36 beats, 0:18.0
+    """
+  with_tool(() => { expect run_command("-", input: input) == printed(chart) })
+}
+
+test "a section with bars keeps a name that ends like a count" with scenarios {
+  input = """
+    [section Big Finish] | - | - |
+    [section Big Finish x2] | - | - |
+    """
+  chart = """
+    Bar    Time  Meter  Tempo  Pass  Words
+
+    Big Finish
+      1  0:00.0    4/4    120        -
+      2  0:02.0    4/4    120        -
+
+    Big Finish x2
+      3  0:04.0    4/4    120        -
+      4  0:06.0    4/4    120        -
+
+    Total: 4 bars, 16 beats, 0:08.0
+    """
+  with_tool(() => { expect run_command("-", input: input) == printed(chart) })
 }

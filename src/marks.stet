@@ -147,19 +147,33 @@ fn parse_tempo(text: Str) -> Tempo {
   }
 }
 
+const times_signs: List<Text> = ["x", "X", "×"]
+
 // Such as x3, 3x or × 3.
 pub fn is_multiplier(text: Str) -> Bool {
-  ["x", "X", "×"].any(sign => {
+  times_signs.any(sign => {
     number = text.strip_prefix(sign) else text.strip_suffix(sign) else return false
-    not number.is_blank() and number.trim().bytes.all(byte => byte.is_digit())
+    is_number(number.trim())
   })
 }
 
-// Splits "Big Finish x3" into its name and its count, which an invisible character can't hide.
+// Splits "Big Finish x3" into its name and its count, which an invisible character can't hide. The
+// count may also be like "twice", "3 times" or "x 3".
 pub fn cut_count(text: Str) -> (Str, Text)? {
-  (name, last_word) = text.cut_last(' ')
-  count = visible(try last_word)
-  if is_multiplier(count) { (name, count) } else { none }
+  (rest, last_word) = text.cut_last(' ')
+  last = visible(try last_word)
+  if is_multiplier(last) or last.equals_no_case_ascii("twice") { return (rest, last) }
+  is_times = last.equals_no_case_ascii("times")
+  if not is_times and not is_number(last) { return none }
+
+  (name, word_before) = rest.cut_last(' ')
+  first = visible(try word_before)
+  is_count = if is_times { is_number(first) } else { times_signs.has(first) }
+  if is_count { (name, "{first} {last}") } else { none }
+}
+
+fn is_number(text: Str) -> Bool {
+  not text.is_empty() and text.bytes.all(byte => byte.is_digit())
 }
 
 pub fn visible(text: Str) -> Text {

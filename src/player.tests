@@ -419,7 +419,14 @@ test "a section with no bars plays the last one of its name that has some" {
 }
 
 test "a recall needs a section above it" {
-  recall = each("[Verse]", "[Verse x2]", "[repeat verse]", "[repeat the top]")
+  recall = each(
+    "[Verse]",
+    "[Verse x2]",
+    "[repeat verse]",
+    "[repeat the top]",
+    "[Verse twice]",
+    "[repeat verse 3 times]",
+  )
   expect order("[Verse 1] a | {recall} [Verse] b")
     == "{recall} (line 1, column 15) names no section that has bars written above it"
 }
@@ -491,7 +498,7 @@ test "a blank that holds no recall is still an empty bar" {
 
 test "a recall can name any section, and end in a count" {
   expect order("[Chorus] a | {each("[repeat the chorus]", "[Repeat: CHORUS]")} |") == "aa"
-  count = each("x3", "3X", "×3", "3×", "×\u{fe0f}3")
+  count = each("x3", "3X", "×3", "3×", "×\u{fe0f}3", "x 3", "X  3", "×\u{fe0f} 3", "3 Times")
   for start in ["verse 2", "repeat the Verse 2"] {
     expect order("[Verse 2] a | [{start} {count}] |") == "aaaa"
   }
@@ -502,6 +509,14 @@ test "a recall can name any section, and end in a count" {
   }
 }
 
+test "a number that a count needs isn't part of the section's name" {
+  above = "[Verse] a | [Verse 2] b |"
+  expect order("{above} {each("[Verse 2 times]", "[Verse x 2]", "[Verse TWICE]")}") == "abaa"
+  expect order("{above} {each("[Verse 2 2 times]", "[Verse 2 x 2]", "[Verse 2 twice]")}") == "abbb"
+  mark = each("[Verse 2 x]", "[Verse 2 2]", "[Verse times]")
+  expect order("{above} {mark}").starts_with("{mark} (line 1, column 27) isn't a known mark")
+}
+
 test "a recall's count repeats just the recall, and pairs with no other sign" {
   expect order("[Tag] a |: [Verse] b | [Tag x2] {each(":|", "x2", ":|x2")}") == "abaabaa"
   expect order("[Tag] a :| [Tag x2] x3") == "aaaaaaaaaaaaaa"
@@ -509,7 +524,7 @@ test "a recall's count repeats just the recall, and pairs with no other sign" {
 }
 
 test "bars after a mark that can only be a recall need a section's name" {
-  recall = each("[Tag x2]", "[repeat tag]", "[repeat tag x2]")
+  recall = each("[Tag x2]", "[repeat tag]", "[repeat tag x2]", "[Tag twice]", "[Tag x 2]")
   expect order("[Tag] a | {recall} [3/4] | b")
     == "{recall} (line 1, column 11) is followed by bars that need a section's name"
 }
@@ -521,6 +536,10 @@ test "a count that can't be read is reported as one" {
     "[repeat x0]",
     "[repeat three times]",
     "[Tag x1]",
+    "[Tag x 1]",
+    "[Tag 1 times]",
+    "[repeat 1 times]",
+    "[repeat tag three times]",
     "[repeat tag x99999999999999999999]",
   )
   expect order("[Tag] a | {mark} b")
@@ -530,6 +549,12 @@ test "a count that can't be read is reported as one" {
 test "a name that looks like a count is read as it always was" {
   expect order("[Tag] a | [section Tag x2] b | [repeat tag x2] [Tag x3]") == "abbaaa"
   expect order("[section 3] a | [Tag] b | [repeat 3] [repeat the 3]") == "abbba"
+}
+
+test "a section's whole name is tried before a count in words" {
+  name = each("Tag twice", "Tag 2 times", "Tag x 2")
+  expect order("[Tag] a | [section {name}] b | [repeat {name}] [{name}] [repeat {name} twice]")
+    == "abbbbb"
 }
 
 test "a recall on a sheet with no bars is refused with its place" {

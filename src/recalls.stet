@@ -46,7 +46,7 @@ fn look_up(words: Str, mark: Mark, above: Map<Target, Section>) -> (Section, Cou
 fn not_found(words: Str, mark: Mark) -> Problem {
   lower = words.lower_ascii()
   is_like_count = lower is "once" | "thrice"
-    or lower.ends_with(" times")
+    or (lower.ends_with(" times") and marks.cut_count(words) is none)
     or marks.is_multiplier(lower)
     or lower.get(0)?.is_digit() == true
   if mark.meaning is :recall(_) and is_like_count { return mark.written.problem(marks.count_hint) }
