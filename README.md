@@ -6,6 +6,7 @@ chart for a drummer. Build it with `stet release -o out/roadmap`.
     out/roadmap examples/porch-light.txt                   # the whole song
     out/roadmap examples/porch-light.txt --from 5 --to 8   # a stretch of bars
     out/roadmap examples/porch-light.txt --only Chorus:2   # the second chorus
+    out/roadmap examples/porch-light.txt --compact         # one row for a run of bars with no words
     echo '|: one | two [fill] :|' | out/roadmap -          # a sheet on standard input
 
 That example's sheet is:
@@ -46,6 +47,34 @@ and with `--from Bridge` its chart is:
     Total: 7 bars, 32 beats, 0:16.3
 
 A stretch keeps the whole song's bar numbers and times, and its total covers just the stretch.
+
+## A shorter chart
+With `--compact`, two or more bars in a row with no words and no fill become one row. Dashes, slashes,
+dots and `%` aren't words.
+
+    $ echo '[Verse] come on home | [Solo] |: - | - | - | - [fill] :| [Outro] |: - | - :| x8' |
+        out/roadmap - --compact
+      Bar    Time  Meter  Tempo    Pass  Words
+
+    Verse
+        1  0:00.0    4/4    120          come on home
+
+    Solo
+      2-4  0:02.0    4/4    120  1 of 2  (3 bars)
+        5  0:08.0    4/4    120  1 of 2  - [FILL]
+                                           * fill after "come on home", sung 4 bars earlier
+      6-8  0:10.0    4/4    120  2 of 2  (3 bars)
+        9  0:16.0    4/4    120  2 of 2  - [FILL]
+                                           * fill after "come on home", sung 8 bars earlier
+
+    Outro
+    10-25  0:18.0    4/4    120          (16 bars)
+
+    Total: 25 bars, 100 beats, 0:50.0
+
+A run's time is when it starts. It goes on through a repeat's passes and endings, and its Pass is blank
+unless that's the same for all its bars. It ends at a section's heading, a `->` line, or a change of
+meter or tempo. With `--from`, `--to` or `--only`, a run has only the stretch's bars.
 
 ## Marking a sheet
 Only bar lines divide bars, so a bar can run on to the next line. A fill goes among the words, and

@@ -1,27 +1,26 @@
 // Lays out the practice chart.
 import ./cues { Cue }
 import ./directions { Plan }
-import ./performance { Played, Turn }
-import ./places { Place }
+import ./performance { Played }
+import ./rows { Row, Rows }
 import ./sheet { Piece }
-import ./song { Song }
-import ./stretch { Excerpt, Stretch }
-import ./timeline { Entry, Visit }
+import ./stretch { Stretch }
+import ./timeline { Visit }
 import ./timing { Totals }
 
 const headings: List<Text> = ["Bar", "Time", "Meter", "Tempo", "Pass"]
 
 // The song is played twice, first to size the columns, so that the chart needn't fit in memory.
-pub fn write<E>(plan: Plan, chosen: Stretch, print_line: fn(Str) fails E) {
+pub fn write<E>(plan: Plan, chosen: Stretch, is_compact: Bool, print_line: fn(Str) fails E) {
   // The rows are the whole chart's, numbered on from the stretch's first bar.
-  claim before bar_row(_, entry, _) {
-    entry.number == chosen.first + bar_row.calls.size
-      and any bars: Bars { stretch.is_in_whole_chart(entry, bars.played, plan) }
+  claim before row_line(row, _) {
+    is_next_to_print(row.first.number, chosen)
+      and any bars: Bars { stretch.is_in_whole_chart(row.first, bars.played, plan) }
   }
 
-  // Every bar of the stretch has had its row, and the total is their sum.
+  // Every bar of the stretch has been in a row, and the total is their sum.
   claim before total_line(total) {
-    total.bars == bar_row.calls.size and any bars: Bars {
+    is_next_to_print(chosen.first + total.bars, chosen) and any bars: Bars {
       chosen.ends_with(bars.played, plan)
         and timeline.is_total_of(total, chosen.part_of(bars.played))
     }
@@ -29,15 +28,13 @@ pub fn write<E>(plan: Plan, chosen: Stretch, print_line: fn(Str) fails E) {
 
   claim if succeeds { total_line called }
 
-  widths = column_widths(plan, chosen)
+  widths = column_widths(plan, chosen, is_compact)
   if plan.song.title() is some(title) { print_line("{title}\n") }
-  print_line(row(widths, headings, "Words"))
+  print_line(aligned(widths, headings, "Words"))
 
-  var excerpt = Excerpt(plan, chosen), totals = Totals(), visit: Visit? = none
-  while excerpt.next() is some(entry) {
-    invariant excerpt.is_of(plan, chosen) and totals.bars == bar_row.calls.size
-    invariant timeline.is_total_of(totals, chosen.part_of(excerpt.so_far()))
-
+  var shown = Rows(plan, chosen, is_compact), totals = Totals(), visit: Visit? = none
+  while shown.next() is some(row) {
+    entry = row.first
     if entry.number > chosen.first {
       for jump in entry.played.jumps { print_line(remark(widths, "-> {jump.text}")) }
     }
@@ -48,9 +45,11 @@ pub fn write<E>(plan: Plan, chosen: Stretch, print_line: fn(Str) fails E) {
       visit = entry.visit
     }
 
-    print_line(bar_row(plan, entry, widths))
+    print_line(row_line(row, widths))
     for cue in entry.cues { print_line(remark(widths, cue_text(cue))) }
-    totals.add_bar(entry.played.setting.meter, entry.played.setting.tempo)
+    for _ in 0..row.bars {
+      totals.add_bar(entry.played.setting.meter, entry.played.setting.tempo)
+    }
   }
 
   print_line(total_line(totals))
@@ -59,55 +58,48 @@ pub fn write<E>(plan: Plan, chosen: Stretch, print_line: fn(Str) fails E) {
 // Any number of bars, where a List has a limit.
 spec data Bars { played: List<Played> }
 
-fn bar_row(plan: Plan, entry: Entry, widths: [Size]) -> Text {
-  row(widths, cells(plan, entry), entry.played.pieces.map(piece_text).join(" "))
+// It's the bar after the latest row's last, or the stretch's first if there's been no row.
+spec fn is_next_to_print(number: Int, chosen: Stretch) -> Bool {
+  (row_line never called and number == chosen.first)
+    or (last row_line(latest, _) returned _ and number == latest.first.number + latest.bars)
+}
+
+fn row_line(row: Row, widths: [Size]) -> Text {
+  words = if row.bars == 1 {
+    row.first.played.pieces.map(piece_text).join(" ")
+  } else {
+    "({row.bars} bars)"
+  }
+
+  aligned(widths, cells(row), words)
 }
 
 fn total_line(totals: Totals) -> Text { "\nTotal: {totals}" }
 
 // What goes under each heading. These are all ASCII, so their sizes are their widths.
-fn cells(plan: Plan, entry: Entry) -> List<Text> {
-  setting = entry.played.setting
+fn cells(row: Row) -> List<Text> {
+  number = row.first.number
+  setting = row.first.played.setting
   [
-    "{entry.number}",
-    "{entry.start}",
+    if row.bars == 1 { "{number}" } else { "{number}-{number + row.bars - 1}" },
+    "{row.first.start}",
     "{setting.meter}",
     "{setting.tempo}",
-    passes_text(plan, entry.played.turn),
+    row.passes,
   ]
 }
 
-fn passes_text(plan: Plan, turn: Turn) -> Text {
-  var parts = passes_at(plan.song, turn.place)
-  if turn.recalled is some(inner) {
-    parts.append(passes_at(plan.passage_at(turn.place.at).song, inner))
-  }
-
-  parts.join(", ")
-}
-
-fn passes_at(song: Song, place: Place) -> List<Text> {
-  var parts = List<Text>()
-  for pass in reverse place.passes {
-    repeat = song.repeats[pass.repeat]
-    prefix = if repeat.ending_at(place.at) is not none { "ending " } else { "" }
-    parts.push("{prefix}{pass.number} of {repeat.times}")
-  }
-
-  parts
-}
-
-fn column_widths(plan: Plan, chosen: Stretch) -> List<Size> {
+fn column_widths(plan: Plan, chosen: Stretch, is_compact: Bool) -> List<Size> {
   var widths: List<Size> = headings.map(heading => heading.size)
-  var excerpt = Excerpt(plan, chosen)
-  while excerpt.next() is some(entry) {
-    for column, cell in cells(plan, entry) { widths[column] = max(widths[column], cell.size) }
+  var shown = Rows(plan, chosen, is_compact)
+  while shown.next() is some(row) {
+    for column, cell in cells(row) { widths[column] = max(widths[column], cell.size) }
   }
 
   widths
 }
 
-fn row(widths: [Size], texts: [Text], words: Str) -> Text {
+fn aligned(widths: [Size], texts: [Text], words: Str) -> Text {
   var line = ""
   for column, text in texts { line.add("{text.pad_start(widths[column])}  ") }
   line + words

@@ -94,6 +94,11 @@ fn Phrase.add(edit self, word: Str) {
   @bars_ago = 0
 }
 
+// True for a bar with no words and no fill.
+pub fn is_bare(bar: [Piece]) -> Bool {
+  bar.all(piece => piece is :word(word) and not is_sung(word))
+}
+
 // Dashes, slashes, dots and % only hold a place, in any of their forms, such as an ellipsis.
 fn is_sung(word: Str) -> Bool { unicode.nfkc(word).chars.any(c => not holds_place(c)) }
 

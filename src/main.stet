@@ -13,8 +13,9 @@ data Options {
   sheet: cli.FileOrDash,  // the marked lyric sheet, or - for standard input
   // start at this bar or section, such as 17, Chorus, or Chorus:2 for its second time
   from: Point?,
-  to: Point?,    // stop after this bar or section
-  only: Point?,  // print just this bar or section
+  to: Point?,     // stop after this bar or section
+  only: Point?,   // print just this bar or section
+  compact: Bool,  // show each run of bars with no words and no fill as one row
 } where only is none or (from is none and to is none), "--only can't go with --from or --to"
 
 Options is cli.Cli {
@@ -52,7 +53,9 @@ fn print_chart(plan: Plan, options: Options) -> u8 {
     return report(bad_request, e.message())
   }
 
-  io.with_stdout(add => chart.write(plan, chosen, line => add("{line}\n"))) catch e {
+  io.with_stdout(
+    add => chart.write(plan, chosen, options.compact, line => add("{line}\n"))
+  ) catch e {
     return report(lost_output, "the chart is incomplete: {e}")
   }
 
