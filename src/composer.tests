@@ -45,8 +45,14 @@ pub fn Composition.sheet(self) -> Text { @lines.map(line => line.text).join("\n"
 
 pub type Length = Int where 1 <= it <= 5
 
-pub fn compose(seed: u64, length: Length, has_recalls: Bool = false) -> Composition {
-  var composer = Composer { rng: random.new(seed), has_recalls }, slots = List<Slot>()
+// Most of a quiet song's bars have no words and no fill.
+pub fn compose(
+  seed: u64,
+  length: Length,
+  has_recalls: Bool = false,
+  is_quiet: Bool = false,
+) -> Composition {
+  var composer = Composer { rng: random.new(seed), has_recalls, is_quiet }, slots = List<Slot>()
   for _ in 0..length { slots.append(composer.phrase(Room {})) }
   composer.write_directions()
   composer.drop_double_bars()
@@ -73,6 +79,7 @@ const max_depth = 3
 type Composer {
   rng: Rng,
   has_recalls: Bool,
+  is_quiet: Bool,
   lines: List<Line> = [],
   is_section_empty: Bool = false,
   is_in_recall: Bool = false,  // so the next bar needs a section's name
@@ -154,6 +161,7 @@ fn Composer.bar(edit self) -> List<Slot> {
     pieces.push(if @rng.chance(0.5) { word } else { @pick(others) })
   }
 
+  if @is_quiet and @rng.chance(0.7) { pieces = [@pick(["-", "%", "/.", "…"])] }
   @is_section_empty = false
   bar: List<Slot> = [@write("{pieces.join(" ")} |", :bar(pieces))]
   bar + @gap(0.15)

@@ -1029,3 +1029,23 @@ test "the help shows --compact" with scenarios {
     expect run_command("--help").stdout.contains("\n  --compact ")
   })
 }
+
+test "a generated song's compact chart is just what the model gives, whole or in a stretch" (
+  seed: u64,
+  length: Length,
+  skipped: u8,
+  shown: u8,
+) with scenarios {
+  composed = composer.compose(seed, length, has_recalls: each(false, true), is_quiet: true)
+  :rows(rows) = model.perform(composed) else return
+  if rows.is_empty() { return }
+  start = Int(skipped) % rows.size
+  end = start + 1 + Int(shown) % (rows.size - start)
+  stderr = model.warning(composed, rows)
+  with_tool(() => {
+    expect run_command("- --compact", input: composed.sheet())
+      == CommandResult { stdout: model.chart(rows, is_compact: true), stderr }
+    expect run_command("- --compact --from {start + 1} --to {end}", input: composed.sheet())
+      == CommandResult { stdout: model.chart(rows[start..end], is_compact: true), stderr }
+  })
+}

@@ -289,19 +289,22 @@ pub fn up_to(rows: [Row], point: Point) -> List<Row>? {
   rows[..first + rows.count(row => row.visit == rows[first].visit)]
 }
 
-pub fn chart(rows: [Row]) -> Text {
+pub fn chart(rows: [Row], is_compact: Bool = false) -> Text {
+  groups: List<List<Row>> = if is_compact { runs(rows) } else { rows.map(row => [row]) }
   headings: List<List<Text>> = [["Bar", "Time", "Meter", "Tempo", "Pass"]]
-  columns = aligned(headings + rows.map(cells))
+  columns = aligned(headings + groups.map(group => cells(group)))
   margin = " ".repeat(columns[0].size + 2)
   var text = "{columns[0]}Words\n"
-  for at, row in rows {
+  for at, group in groups {
+    row = group[0]
     if at > 0 {
       text.add(row.jumps.map(jump => "{margin}-> {jump}\n").join(""))
     }
 
-    if row.visit != rows.get(at - 1)?.visit { text.add("\n{heading(row.visit)}") }
-    words = row.pieces.map(piece => if piece.starts_with("[") { "[FILL]" } else { piece })
-    text.add("{columns[at + 1]}{words.join(" ")}\n")
+    if row.visit != groups.get(at - 1)?.first()?.visit { text.add("\n{heading(row.visit)}") }
+    pieces = row.pieces.map(piece => if piece.starts_with("[") { "[FILL]" } else { piece })
+    words = if group.size > 1 { "({group.size} bars)" } else { pieces.join(" ") }
+    text.add("{columns[at + 1]}{words}\n")
     for remark in row.cues { text.add("{margin}{remark}\n") }
   }
 
@@ -309,9 +312,35 @@ pub fn chart(rows: [Row]) -> Text {
   "{text}\nTotal: {bars}, {rows.sum(row => row.meter.beats)} beats, {clock(rows.sum(ticks))}\n"
 }
 
-fn cells(row: Row) -> List<Text> {
-  passes = row.slot.passes.map(pass_text).join(", ")
-  ["{row.number}", clock(row.start), "{row.meter.beats}/{row.meter.unit}", row.tempo.text, passes]
+// The bars of each row of a compact chart.
+fn runs(rows: [Row]) -> List<List<Row>> {
+  var groups = List<List<Row>>()
+  for at, row in rows {
+    if at == 0 or not are_in_one_run(rows[at - 1], row) { groups.push([]) }
+    groups[groups.size - 1].push(row)
+  }
+
+  groups
+}
+
+fn are_in_one_run(before: Row, after: Row) -> Bool {
+  sung(before.pieces + after.pieces).is_empty()
+    and (before.cues + after.cues).is_empty()
+    and after.jumps.is_empty()
+    and (before.visit, before.meter, before.tempo) == (after.visit, after.meter, after.tempo)
+}
+
+fn cells(group: [Row]) -> List<Text> {
+  row = group[0]
+  numbers = if group.size > 1 {
+    "{row.number}-{group[group.size - 1].number}"
+  } else {
+    "{row.number}"
+  }
+
+  all_passes = group.map(one => one.slot.passes.map(pass_text).join(", "))
+  passes = if Set.of(all_passes).size == 1 { all_passes[0] } else { "" }
+  [numbers, clock(row.start), "{row.meter.beats}/{row.meter.unit}", row.tempo.text, passes]
 }
 
 fn pass_text(pass: Pass) -> Text {
@@ -380,4 +409,35 @@ test "the generated songs often have recalls, among repeats, endings and jumps" 
   expect recalls.count(rows => not rows.is_empty()) >= 40
   expect recalls.count(rows => rows.any(has_nested_ending)) >= 5
   expect recalls.count(rows => rows.any(row => not row.jumps.is_empty())) >= 5
+}
+
+test "the generated quiet songs often have runs, and each thing that ends one" {
+  charts = List
+    .filled_by(
+      200,
+      seed => perform(composer.compose(u64(seed), 4, has_recalls: true, is_quiet: true)),
+    )
+    .filter_map(outcome => if outcome is :rows(rows) { some(runs(rows)) } else { none })
+  long = charts.flat_map(groups => groups.filter(group => group.size > 1))
+  expect long.count(run => cells(run)[4] != "") >= 20
+  expect long.count(run => run.any(row => row.slot.passes != run[0].slot.passes)) >= 20
+  expect long.count(run => run[0].is_recalled()) >= 20
+
+  // Each pair is a run's last bar, and a bar with no words and no fill that comes straight after.
+  var ends = List<(Row, Row)>()
+  for groups in charts {
+    for at in 1..groups.size {
+      (before, next) = (groups[at - 1], groups[at][0])
+      if before.size > 1 and sung(next.pieces).is_empty() and next.cues.is_empty() {
+        ends.push((before[before.size - 1], next))
+      }
+    }
+  }
+
+  expect ends.count(((a, b)) => a.visit != b.visit) >= 5
+  expect ends.count(((_, b)) => not b.jumps.is_empty()) >= 5
+  expect ends.count(((a, b)) => a.visit == b.visit and a.tempo == b.tempo and a.meter != b.meter)
+    >= 5
+  expect ends.count(((a, b)) => a.visit == b.visit and a.meter == b.meter and a.tempo != b.tempo)
+    >= 5
 }
