@@ -14,6 +14,14 @@ expect_total() {
 echo '[7/8] [tempo 97] |: on and on [fill] :|x970000' > sheet
 expect_total '970000 bars, 6790000 beats, 35000:00.0'
 
+# As many bars with no words are one row, and the fill after them keeps its number, time and cue.
+echo '[7/8] [tempo 97] go |: - :|x969999 [fill] |' > sheet
+expect_total '970001 bars, 6790007 beats, 35000:02.2' --compact
+[ "$(wc -l < chart)" -eq 7 ]
+grep -q '^2-970000 .* (969999 bars)$' chart
+grep -q '^  970001  35000:00.0 ' chart
+grep -qF '* fill after "go", sung 970000 bars earlier' chart
+
 # Each section has four bars with its endings, and is played twice.
 awk 'BEGIN {
   for (i = 0; i < 10000; i++) print "[Verse] |: a | [1.] b :| [2.] c [return to verse] ||"
