@@ -218,7 +218,8 @@ tested. So is that a valid sheet isn't refused.
 | Loops | The search covers every direction on the sheet, and always finishes. It finds a loop exactly when those jumps never end, and blames just the jumps of that loop. | What's only tested of jumps, above. |
 | Totals | A bar's length follows exactly from its meter and tempo. Its number and start count all the bars played before it, and the total adds up just the stretch's bars. A time is rounded only to show it, by at most 0.05 s. | |
 | Cues | Each fill has one cue. It's the last five words, or fewer, of the latest phrase in playing order, with how many bars ago they ended. | What counts as a word. |
-| Stretches | A stretch has a row for each of its bars, with the number, time and cues that the bar has in the whole chart. An end that's given as a number is that bar. | Finding a section's bars, and which stretches are refused. |
+| Stretches | Each of a stretch's bars is in exactly one row. A row has the number, time and cues that its first bar has in the whole chart. An end that's given as a number is that bar. | Finding a section's bars, and which stretches are refused. |
+| Compact charts | A bar with a word or a fill has a row to itself, so it keeps its number, time and cues. The total is the same. A run's bars all have the meter and the tempo that it shows, with no jump between them. Without `--compact`, every row is one bar. | That bars are joined wherever they can be, that a heading ends a run, and a run's Pass. What counts as a word. |
 | Words like marks | Their warnings come only after the chart is written or its stretch is refused, and leave the exit code as it was. | Which words get a warning, and that looking for them leaves the chart as it was. |
 
 src/places.stet defines the written-out song, and src/performance.stet the bars that it asks for.
@@ -226,8 +227,8 @@ That the player itself finishes is only tested. Indexes and arithmetic that aren
 checked at run time.
 
 The tests have worked examples and a song of nearly a million bars. They also compare all that the
-command prints with a slow model, for generated songs and stretches of them, with recalls and without.
-Those songs nest up to three deep, with their endings in order and spelled so that they can be read in
-only one way.
+command prints with a slow model, for generated songs and stretches of them, with and without recalls and
+`--compact`. Those songs nest up to three deep, with their endings in order and spelled so that they
+can be read in only one way.
 Another model gives the order or the refusal for every sheet of three lines, each with or without a
 section, a `|:`, a `:|`, a count and a pair of endings.

@@ -15,7 +15,8 @@ pub fn write<E>(plan: Plan, chosen: Stretch, is_compact: Bool, print_line: fn(St
   // The rows are the whole chart's, numbered on from the stretch's first bar.
   claim before row_line(row, _) {
     is_next_to_print(row.first.number, chosen)
-      and any bars: Bars { stretch.is_in_whole_chart(row.first, bars.played, plan) }
+      and any bars: Bars { row.is_in_whole_chart(bars.played, plan) }
+      and (is_compact or row.bars == 1)
   }
 
   // Every bar of the stretch has been in a row, and the total is their sum.
@@ -34,6 +35,10 @@ pub fn write<E>(plan: Plan, chosen: Stretch, is_compact: Bool, print_line: fn(St
 
   var shown = Rows(plan, chosen, is_compact), totals = Totals(), visit: Visit? = none
   while shown.next() is some(row) {
+    invariant shown.is_of(plan, chosen, is_compact)
+    invariant is_next_to_print(chosen.first + totals.bars, chosen)
+    invariant timeline.is_total_of(totals, chosen.part_of(shown.so_far()))
+
     entry = row.first
     if entry.number > chosen.first {
       for jump in entry.played.jumps { print_line(remark(widths, "-> {jump.text}")) }
@@ -47,7 +52,12 @@ pub fn write<E>(plan: Plan, chosen: Stretch, is_compact: Bool, print_line: fn(St
 
     print_line(row_line(row, widths))
     for cue in entry.cues { print_line(remark(widths, cue_text(cue))) }
-    for _ in 0..row.bars {
+    for added in 0..row.bars {
+      invariant timeline.is_total_of(
+        totals,
+        shown.so_far()[chosen.first - 1..entry.number - 1 + added],
+      )
+
       totals.add_bar(entry.played.setting.meter, entry.played.setting.tempo)
     }
   }

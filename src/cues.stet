@@ -8,6 +8,8 @@ const cue_length = 5
 pub data Cue { fill: Text, words: List<Text>, bars_ago: Int }
 
 spec fn sung_in(bar: [Piece]) -> [Text] {
+  claim (result.size == 0) == every piece in bar { not (piece is :word(word) and is_sung(word)) }
+
   last = bar.last() else return []
   before = sung_in(bar[..bar.size - 1])
   if last is :word(word) and is_sung(word) { before + [word] } else { before }
@@ -94,8 +96,13 @@ fn Phrase.add(edit self, word: Str) {
   @bars_ago = 0
 }
 
-// True for a bar with no words and no fill.
+pub spec fn has_no_word_or_fill(bar: [Piece]) -> Bool {
+  sung_in(bar).size == 0 and fills_in(bar) == 0
+}
+
 pub fn is_bare(bar: [Piece]) -> Bool {
+  claim result == has_no_word_or_fill(bar)
+
   bar.all(piece => piece is :word(word) and not is_sung(word))
 }
 

@@ -121,6 +121,16 @@ pub fn Excerpt.next(edit self) -> Entry? {
       and @stretch.part_of(@so_far()) == @stretch.part_of((old self).so_far())
   }
 
+  // Once the stretch has begun, no bar is passed over.
+  claim if (old self).so_far().size >= @stretch.first - 1 {
+    @so_far()
+      == if result is some(entry) {
+        (old self).so_far() + [entry.played]
+      } else {
+        (old self).so_far()
+      }
+  }
+
   while @latest_number != @stretch.last and @timeline.next() is some(entry) {
     @latest_number = entry.number
     if entry.number >= @stretch.first { return entry }
