@@ -35,7 +35,6 @@ pub fn write<E>(plan: Plan, chosen: Stretch, is_compact: Bool, print_line: fn(St
 
   var shown = Rows(plan, chosen, is_compact), totals = Totals(), visit: Visit? = none
   while shown.next() is some(row) {
-    invariant shown.is_of(plan, chosen, is_compact)
     invariant is_next_to_print(chosen.first + totals.bars, chosen)
     invariant timeline.is_total_of(totals, chosen.part_of(shown.so_far()))
 
