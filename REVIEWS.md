@@ -1,0 +1,59 @@
+# Reviews
+
+## 2027-01-08, at a8c45e8
+I ran the built program on about 170 hand-written sheets, where repeats, endings, jumps, recalls and
+counts meet, or where lyrics look like marks. I also tried odd characters and line ends, the edges of
+a stretch, a link, a folder, two songs in one file, and a chart piped back in.
+
+Of 30,000 random sheets, 4,654 were accepted, and their times, stretches, compact charts and warnings
+of unplayed bars all matched my own working. None crashed, and nor did 15,000 of random characters.
+Of 20,000 nested repeats, all came out right with a count on each first ending, and 296 didn't without
+one (see "A repeat in a middle ending" below). 3,000 codas took 0.3 s, and a million bars under 2 s.
+
+### Bugs, worst first
+1. **A direction in a repeat is silently ignored if a jump leaves the last pass before it.**
+
+       |: [Verse] v | [go to Outro] [Chorus] c | [go to Tag] [Bridge] b | [Tag] t :| [Outro] o
+
+   - Right: v c t v o, with a warning that the bridge is never played. README.md says that a direction
+     "waits for the last pass that reaches it". Pass 2 leaves at `[go to Outro]`, so the last pass that
+     reaches `[go to Tag]` is pass 1.
+   - Seen: v c b t v o, exit 0 and no warning. `[go to Tag]` is passed and never taken.
+   - A return is lost in the same way. `|: [Verse] v | [go to Outro] [Chorus] c [return to Chorus] :| [Outro] o`
+     should play v c c v o, and plays v c v o.
+2. **Some dots and slashes count as words.** Run `a | · · | · · | [fill]` with `--compact`.
+   - Right: a row `2-3` of `(2 bars)`, and the cue `"a", sung 3 bars earlier`. README.md says that
+     "dashes, slashes, dots and `%` aren't words", and `…` is already taken for dots.
+   - Seen: bars 2 and 3 have a row each, and the cue is `"a · · · ·"`. `•`, `\` and `⁄` are words too.
+3. **A jump can't name a section with the word "Al" before another word.**
+   `[Verse] a | [section Al Solo] b | [return to Al Solo]`
+   - Right: a b b. README.md allows an unusual name, and `[repeat Al Solo]` finds this one.
+   - Seen: exit 1, with "leads to a section or a sign that isn't on the sheet". `[go to Al Solo]` and
+     `[return to Weird Al Solo]` fail in the same way.
+
+### For the owner to decide
+These follow the written rules, or no rule covers them, but each can give a drummer the wrong chart.
+There's no warning unless one is mentioned.
+- **A count that ends a phrase in round brackets repeats the section.** `[Verse] a | b (oh yeah x2) |`
+  plays both bars twice, and prints `b (oh yeah`. `(Chorus x2)` after a verse doubles the verse too,
+  while its warning, like README.md, says that it's read as words. `(Chorus x 2)` doubles nothing.
+- **A recall before a `:|` isn't a recall if bars follow with no section's name.** The four lines
+  `[Chorus] | c |`, `|: [Verse] a |`, `[Chorus] :|` and `| d |` play c a a d, and not c a c a c d.
+- **Anything after a section's mark is a bar.** `[Verse 1]:` above a line of bars adds a bar of `:`.
+  `[Chorus]:` or `[Chorus] # as before` is a new chorus of one bar, and not a recall. A line of `-----`
+  between sections is a bar too.
+- **A direction between `:|` and `[2.]` belongs to the first ending.** After the D.C. in
+  `[Verse] |: a | [1.] b :| [to coda] [2.] c | [D.C. al coda] [Coda] d`, it plays a b d, and not a b a d.
+- **A count beside a return repeats the section that it's in.**
+  `[Chorus] a | [Verse 2] b | [return to chorus] [repeat twice]` doubles the verse, and not the chorus.
+- **A `[to coda]` in a recalled chorus acts the first time through,** unless a jump goes back over the
+  written one. `[Chorus] a | [to coda] [Verse] b | [Chorus] [Coda] c` plays a c, and warns of unplayed bars.
+- **A repeat in a middle ending** is read as a second repeat, as README.md says. Its example plays
+  a b a c d e d f d g, where the nested reading ends in a g.
+- **A tempo beside a recall does nothing for it.** A closing `[tempo 60] [Chorus]` is played at the old
+  tempo. And a meter in a first ending holds for the second: in `|: a | [1.] [3/4] b :| [2.] c`, c is in 3/4.
+- **A blank beside a repeat sign isn't a bar.** `a |   |: b :|   | c` has four bars, and not six.
+- **A lone CR or a Unicode line separator (U+2028) doesn't end a line.** Bars that follow a comment and
+  a U+2028 are lost. With CR line ends, a `[D.C.]` in a later line's comment is taken.
+- **Two songs in one file are one song.** The second takes the first's meter, and its `[D.C.]` goes to the
+  top of the first.
