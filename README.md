@@ -203,28 +203,31 @@ above. A meter or a tempo beside a recall affects only the written bars below it
 slower, write it out. Nor does a recall change them for those bars: the outro above is still in 6/8.
 
 ## What's proved, and what's tested
-The proofs cover every sheet, from its bars and marks once they've been read, up to the values that
-go into the chart. Reading the sheet and the options, and turning those values into text, is only
-tested. So is that a valid sheet isn't refused.
+The proofs cover every sheet. They start from its bars, marks and repeats once those have been read,
+and end at the values that go into the chart. So these jobs are only tested, for every rule below:
+- Reading the sheet and the options. That includes what counts as a word, which names match, which
+  signs pair up, each repeat's count, and each ending's bars and passes.
+- Which sheets and stretches are refused, and that a valid one isn't.
+- Printing the chart, with its Pass column, its section headings and the warning of unplayed bars.
 
 | Rule | Proved | Only tested |
 |-|-|-|
-| Endings | A bar in an ending is played on every pass that the ending lists, unless a jump skips it, and on no other. A repeat has all the passes that its endings list, and only its last can be without one. | Which signs pair up, which counts are refused as unclear, where an ending stops, that a repeat has its written count, and that no pass has two endings. |
-| Order | From the start, and from each jump to the next, every bar of the written-out song is played once, in order, and no other bar is. No jump of the route is missed. | The Pass column, the section headings, and the warning of unplayed bars. |
-| Jumps | A direction is heeded on the last pass that reaches it. It leads to the first bar of what it names, or for `[fine]`, to the end. It lands on a pass that plays that bar, or on pass 1 if the mark is ahead of an ending that opens a repeat. A return always leads back in playing order. | Which of several marks with one name it picks, and which of the passes that play the bar. |
-| Ways out | A way out waits for nothing but a jump back over it. One that leads ahead waits for each such jump that names it with "al". Once a jump that it waits for is taken, it acts the next time that it's reached. | Which jump it waits for when none names it. |
-| Recalls | Each time that a recall is reached, it plays every bar of its section and no other, with just the repeats that hold no other bars. What's proved in the other rows holds with recalls too, but a recall heeds only the endings of those repeats. | Which marks are recalls, which section each names, its count, and that one is refused if a longer repeat's ending splits its section. |
-| Meter | Each bar has the meter and the tempo last written before it, however it was reached, even by a recall. | |
-| Loops | The search covers every direction on the sheet, and always finishes. It finds a loop exactly when those jumps never end, and blames just the jumps of that loop. | What's only tested of jumps, above. |
-| Totals | A bar's length follows exactly from its meter and tempo. Its number and start count all the bars played before it, and the total adds up just the stretch's bars. A time is rounded only to show it, by at most 0.05 s. | |
-| Cues | Each fill has one cue. It's the last five words, or fewer, of the latest phrase in playing order, with how many bars ago they ended. | What counts as a word. |
-| Stretches | Each of a stretch's bars is in exactly one row. A row has the number, time and cues that its first bar has in the whole chart. An end that's given as a number is that bar. | Finding a section's bars, and which stretches are refused. |
-| Compact charts | A bar with a word or a fill has a row to itself, so it keeps its number, time and cues. The total is the same. A run's bars all have the meter and the tempo that it shows, with no jump between them. Without `--compact`, every row is one bar. | That bars are joined wherever they can be, that a heading ends a run, and a run's Pass. What counts as a word. |
+| Endings | A bar in an ending is played on every pass that the ending lists, unless a jump skips it, and on no other. A repeat has all the passes that its endings list, and only its last pass can be without an ending. | That no pass has two endings. |
+| Order | Take the song with its repeats written out in full. From the start, and from each jump to the next, each of its bars is played once, in order, and no other bar is. | |
+| Jumps | In a repeat, a direction acts only on the last pass, or in an ending, on that ending's last. If a jump skips it on that pass, it doesn't act on an earlier one (bug 1 in REVIEWS.md). It leads to the first bar of what it names, or for `[fine]`, to the end. It lands on a pass that plays that bar, or on pass 1 if the mark that it names stands before a repeat's opening ending. A return always leads back in playing order. | Which of several marks with one name it picks, and which of the passes that play the bar. |
+| `[to coda]` and `[fine]` | Such a mark waits for nothing but a jump back over it. If it leads ahead, it waits for each such jump that names it with "al". Once a jump that it waits for is taken, it acts the next time that it's reached, on the pass given under Jumps. | That a jump without that "al" doesn't set it off as well. If no jump names it, whether it waits at all, and for which. |
+| Recalls | Each time that a recall is reached, it plays every bar of its section and no other. It heeds just the repeats that hold no other bars, with their endings, and none of the section's directions. Apart from that, the other rows hold with recalls too. | Which marks are recalls, and which section each names. |
+| Meter | Each bar has the meter and the tempo last written before it on the page, however it was reached, even by a recall. | |
+| Loops | The search for a loop covers every direction on the sheet, and always finishes. It finds one exactly when the jumps never end, and blames just the jumps of that loop. | The choices that are only tested under Jumps and `[to coda]`, which can make or break a loop. |
+| Totals | A bar's length follows exactly from its meter and tempo. Its number and time count all the bars played before it, and the total adds up just the stretch's bars. A time is rounded only to show it, by at most 0.05 s. | |
+| Cues | Each fill has one cue: the last five words sung before it, in playing order, and how many bars ago they ended. It has fewer only if the song's start or a bar without words cuts them short. | |
+| Stretches | Each of a stretch's bars is in exactly one row. A row has the number, time and cues that its first bar has in the whole chart. A stretch that's given by bar numbers starts and ends at those bars. | Finding a section's bars. |
+| Compact charts | A bar with a word or a fill has a row to itself, so it keeps its number, time and cues. The total is the same. A run's bars all have the meter and the tempo that it shows, with no jump between them. Without `--compact`, every row is one bar. | That bars are joined wherever they can be, and that a heading ends a run. |
 | Words like marks | Their warnings come only after the chart is written or its stretch is refused, and leave the exit code as it was. | Which words get a warning, and that looking for them leaves the chart as it was. |
 
 src/places.stet defines the written-out song, and src/performance.stet the bars that it asks for.
-That the player itself finishes is only tested. Indexes and arithmetic that aren't proved safe are
-checked at run time.
+That the command always finishes printing is only tested. Indexes and arithmetic that aren't proved
+safe are checked at run time.
 
 The tests have worked examples and a song of nearly a million bars. They also compare all that the
 command prints with a slow model, for generated songs and stretches of them, with and without recalls and
