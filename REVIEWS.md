@@ -57,3 +57,65 @@ There's no warning unless one is mentioned.
   a U+2028 are lost. With CR line ends, a `[D.C.]` in a later line's comment is taken.
 - **Two songs in one file are one song.** The second takes the first's meter, and its `[D.C.]` goes to the
   top of the first.
+
+## 2027-01-08, a second look at 25c162e
+The code is the same as above, so I looked elsewhere. I ran about 120 hand-written sheets and commands:
+several ways out in one song, jumps from an early ending, names and lyrics in other scripts, invisible
+characters, lyrics that look like counts, the gaps that NOTES.md names, and odd options and paths.
+
+I built 10,000 songs from a known playing order, with nested repeats, endings and recalls, and varied
+their spelling, spacing and comments. All came out right but 52, which have a count between two `:|`
+(see below). I also joined 15,000 pairs of accepted sheets. None changed the other's order, though 2,293
+were refused, nearly all for a count that closes a `|:`, or a section that opens with an ending.
+5,000 tempos, 5,000 returns in one repeat and repeats 3,000 deep each took under half a second.
+
+### Bugs, worst first
+None of these is likely on an ordinary sheet.
+
+4. **A `[to coda]` or `[fine]` in a repeat doesn't see a jump back from an early ending.**
+
+       |: a | [fine] b | [1.] c [D.C. al fine] :| [2.] d
+
+   - Right: a b c a b c a, as with a plain `[D.C.]`. README.md says that "al fine" makes this the jump
+     that `[fine]` waits for, and it does go back over the `[fine]`.
+   - Seen: exit 1, with "doesn't go back over the way out that it names". A `[D.S. al coda]` in the
+     second of three endings is refused in the same way.
+   - A song that ends can also be called a loop, against rule 5 in NOTES.md. This may be bug 1 again.
+     `|: [Verse] a | [to Outro] b | [1.] c [go to Verse] :| [2.] d | [Outro] o` should play a b c a o,
+     since pass 1 is the last that reaches `[to Outro]`. It exits 1, with "would loop forever".
+5. **Some invisible characters make a bar.** U+2800 is the blank that's often pasted for an empty line.
+
+       printf '| a | b |\n\342\240\200\n| c |\n' | tmp/main -
+
+   - Right: three bars. NOTES.md says that an invisible character "never makes a bar".
+   - Seen: four bars, of which the third looks empty, with exit 0 and no warning. On the line after a
+     bare `[Chorus]`, it turns the recall into one empty bar, so the chorus is lost. U+FFFC, a NUL and
+     a closing Ctrl-Z make a bar too.
+6. **An invisible character after a non-ASCII one changes a word or a name.** After an ASCII one, it's
+   ignored, as it should be. Below, `<200E>` stands for U+200E, and so on.
+   - `a | –<200E> | –<200E> | [fill]`, with en dashes and `--compact`, should have a row of `(2 bars)` and
+     the cue "a", since dashes aren't words. It has a row for each bar, and the cue `"a –� –�"`.
+   - `[section Café<200B>] a | [Verse] b | [repeat Café]` should play a b a, as it does with "Cafe". It
+     exits 1, with "names no section". If an earlier section has the name without that character, it's
+     played in place of the later one, with no warning.
+   - `| שלום<200F> |` should print just the word, and prints a `�` after it, in cues too. Pasted Hebrew and
+     Arabic often have that right-to-left mark.
+
+### For the owner to decide
+Each of these gives a chart with no warning.
+- **A count written before a repeat goes to what's above it.** The lines `[Verse] |: a :|` and
+  `4x |: b :|` play a four times and b twice.
+- **A lyric that's spelled like a count is one.** `I told you 100x | b` plays "I told you" 100 times.
+- **A count between two `:|` goes to the inner repeat.** `|: a |: b :| x3 :|` plays b three times in each
+  of two passes.
+- **Some counts in round brackets are a bar of words.** `| a | b | (twice)` has three bars. So it is with
+  `(3 times)`, `(repeat three times)` and `(back to chorus)`, though `(x 2)` gets a warning.
+- **A `[fill]` after a line's last bar line is a bar of its own.** The lines `| a | b | [fill]` and `| c |`
+  have four bars. `[Chorus] [fill]` is a new chorus of one bar, which later recalls then play.
+- **A plain title, or `Capo 2`, above the first section is bar 1,** so every number and time is a bar late.
+- **A line that starts with `#1` is a comment,** so its bars are lost. And the lines `a | b` and `c | d`
+  are three bars, and not four.
+- **A `:|:` after a last ending adds a pass.** `|: a | [1.] b :| [2.] c :|: d :|` plays a b a c a d d.
+- **With numbered sections, `[repeat 1]` recalls section 1, but `[repeat 2]` doubles the one that it's in.**
+- **A recall plays the bars that its section cuts.** `[Chorus] a | [go to Verse] cut | [Verse] v | [Chorus]`
+  plays a v a cut.
