@@ -1,10 +1,5 @@
 # Notes
 
-## Open questions
-- **Should a change of meter or tempo end a run in `--compact`?** The ticket ends a run only at a heading
-  or a `->` line. But a row has one meter and one tempo, so `|: - | [3/4] - :|` as one row would put me
-  in the wrong meter, against rule 4. So a change ends the run.
-
 ## Rules that must always hold
 1. I play each alternate ending only on its own pass.
 2. The chart has the bars in the order that the marks ask for, with none lost or added.
@@ -94,7 +89,7 @@
 - `--to Chorus` means the first chorus that ends at or after the stretch's start. A stretch that goes
   past the end of the song is refused. A section whose name is a number, or has a colon, needs its
   count too, as in `--only 2:1`.
-- With `--compact`, a meter or a tempo that's only written again doesn't end a run. The blank line where
-  a repeat goes back to before the first section does, like a heading.
+- With `--compact`, a change of meter or tempo ends a run, but one that's only written again doesn't.
+  The blank line where a repeat goes back to before the first section ends one, like a heading.
 - A run's Pass is the same only if it reads the same, so `1 of 2` and `ending 1 of 2` leave it blank.
 - If there are several titles, the first is printed.
