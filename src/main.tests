@@ -1049,3 +1049,51 @@ test "a generated song's compact chart is just what the model gives, whole or in
       == CommandResult { stdout: model.chart(rows[start..end], is_compact: true), stderr }
   })
 }
+
+test "a count that ends a phrase in round brackets is a word" with scenarios {
+  input = """
+    [Chorus] | home |
+    [Verse] | a | b (oh yeah x2) |
+    (Chorus x2)
+    """
+  chart = """
+    Bar    Time  Meter  Tempo  Pass  Words
+
+    Chorus
+      1  0:00.0    4/4    120        home
+
+    Verse
+      2  0:02.0    4/4    120        a
+      3  0:04.0    4/4    120        b (oh yeah x2)
+      4  0:06.0    4/4    120        (Chorus x2)
+
+    Total: 4 bars, 16 beats, 0:08.0
+    """
+  with_tool(() => {
+    expect run_command("-", input: input)
+      == CommandResult { ..printed(chart), stderr: read_as_words("(Chorus x2)", 3, 1) }
+  })
+}
+
+test "a count needs both round brackets, or neither" with scenarios {
+  input = """
+    [Verse] | a (oh yeah) (x2)
+    [Chorus] | b (2x the | fun ×3) | [fill] |
+    """
+  chart = """
+    Bar    Time  Meter  Tempo    Pass  Words
+
+    Verse
+      1  0:00.0    4/4    120  1 of 2  a (oh yeah)
+      2  0:02.0    4/4    120  2 of 2  a (oh yeah)
+
+    Chorus
+      3  0:04.0    4/4    120          b (2x the
+      4  0:06.0    4/4    120          fun ×3)
+      5  0:08.0    4/4    120          [FILL]
+                                         * fill after "b (2x the fun ×3)"
+
+    Total: 5 bars, 20 beats, 0:10.0
+    """
+  with_tool(() => { expect run_command("-", input: input) == printed(chart) })
+}
