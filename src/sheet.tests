@@ -107,3 +107,19 @@ test "a times sign that isn't in a count stays as it was typed" {
   expect outline("| {words} |") == "({words})"
   expect parse("[title {words}] a |").items[0] is :mark(mark) and mark.meaning == :title(words)
 }
+
+test "a count has both its round brackets or neither, and anything else keeps all its words" {
+  count = each("x2", "2x", "X12", "×3", "3×")
+  for before in ["", "(", "((", "(oh ", "(oh (", ")"] {
+    for after in ["", ")", "))", " yeah)", "), oh", "("] {
+      words = "{before}{count}{after}"
+      if (before, after) is ("", "") | ("(", ")") | ("(oh ", "") | ("(oh (", ")") {
+        expect (words, counts_in("| a {words} |").size) == (words, 1)
+      } else if (before, after) is ("" | "(oh ", " yeah)") {
+        expect parse("| a {words} |") fails Problem { .. }  // It's a count between a bar's words.
+      } else {
+        expect outline("| a {words} |") == "(a {words})"
+      }
+    }
+  }
+}
