@@ -79,8 +79,8 @@
 - Words that look like a mark get one warning for each place, in page order, after any other message.
   That's so whatever the stretch, even one that's refused. A sheet that's refused gets none.
 - For that warning, "return to the top" is a D.C., and a fill doesn't divide a bar's words.
-  `(repeat x2)` gets one too, though its `x2)` is read as a count. So do `(Chorus x2)`,
-  `(Chorus twice)` and `(repeat chorus)`, if that section is anywhere on the sheet.
+  `(repeat x2)` gets one too. So do `(Chorus x2)`, `(Chorus twice)` and `(repeat chorus)`, if that
+  section is anywhere on the sheet.
 - A cue is the last five words sung, and doesn't join words across a bar that has none. Dashes,
   slashes, dots and `%` aren't words.
 - A bar's time is when it starts, to the nearest tenth of a second.

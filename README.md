@@ -99,6 +99,9 @@ every other mark beside a bar line. Case doesn't matter, and a line that starts 
 
 Inside a repeat, every direction, even `[go to]`, waits for the last pass that reaches it.
 
+A count can have both round brackets, as in `(x2)`, or neither. With only one it's a word, so
+`(oh yeah x2)` repeats nothing.
+
 A count at a line's end repeats the section so far, and not just that line. To repeat just the line,
 give it its own signs, as in `|: home to me :| x2`. A second count with no `|:` in one section could
 be read both ways, so it's refused.

@@ -18,12 +18,7 @@ fn lyric_of(bar: [Token], line: [Char]) -> Lyric? {
   :word(first) = try bar.first_where(token => token is :word(_)) else return none
   var words = "", column = first.column
   for token in bar {
-    word = match token {
-      :word(written) => written
-      :mark(mark) if closes_bracket(mark, words) => mark.written
-      else => continue
-    }
-
+    :word(word) = token else continue
     for _ in column..word.column { words.push(' ') }
     words.add(word.text)
     column = word.column + word.text.char_count()
@@ -31,12 +26,6 @@ fn lyric_of(bar: [Token], line: [Char]) -> Lyric? {
 
   typed = Text.from_chars(line[first.column - 1..column - 1])
   Lyric { written: Written { ..first, text: tokens.printable(typed) }, words }
-}
-
-// In (repeat x2), the end is read as a count, and the rest as a word.
-fn closes_bracket(mark: Mark, words: Str) -> Bool {
-  text = mark.written.text
-  text.ends_with(")") and not text.starts_with("(") and words.count("(") > words.count(")")
 }
 
 // Returns them in page order.

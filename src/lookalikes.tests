@@ -1,9 +1,10 @@
 fn found_in(text: Str) -> List<Text> { find(sheet.parse(text)).map(written => "{written}") }
 
-test "a count that's read as a mark gets no warning, unless it leaves words behind" {
+test "a count gets a warning only if it's read as words, though the words before one may" {
   expect found_in("| (oh (x2) | b (×3) |") == []
   expect found_in("| a | (repeat x2)") == ["(repeat x2) (line 1, column 7)"]
-  expect found_in("| Chorus {each("x2", "(x2)", "x2)")}") == ["Chorus (line 1, column 3)"]
+  expect found_in("| Chorus {each("x2", "(x2)")}") == ["Chorus (line 1, column 3)"]
+  expect found_in("| Chorus x2)") == []
   expect found_in("| a(x2) (2×), | x3:")
     == ["(x2) (line 1, column 4)", "(2×) (line 1, column 9)", "x3: (line 1, column 17)"]
 }

@@ -63,6 +63,6 @@ fn classify(written: Written) -> Token {
 
   if text.has(']') { fail written.problem("has no opening [") }
   if text.has('|') { return :bar_line(BarLine { written }) }
-  bare = text.trim_prefix("(").trim_suffix(")")
+  bare = text.strip_prefix("(")?.strip_suffix(")") else text
   if marks.is_multiplier(bare) { :mark(marks.parse(bare, written)) } else { :word(written) }
 }
