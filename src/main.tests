@@ -1097,3 +1097,49 @@ test "a count needs both round brackets, or neither" with scenarios {
     """
   with_tool(() => { expect run_command("-", input: input) == printed(chart) })
 }
+
+test "a colon after a section's mark or a recall isn't a bar" with scenarios {
+  input = """
+    [Verse 1]:
+    | a | b |
+    [Chorus]: c |
+    [Verse 2]: | d |
+    [Chorus]:
+    [Bridge]: |: e | [Chorus]:|
+    [repeat Verse 2]:
+    """
+  chart = """
+    Bar    Time  Meter  Tempo    Pass  Words
+
+    Verse 1
+      1  0:00.0    4/4    120          a
+      2  0:02.0    4/4    120          b
+
+    Chorus
+      3  0:04.0    4/4    120          c
+
+    Verse 2
+      4  0:06.0    4/4    120          d
+
+    Chorus (2nd time)
+      5  0:08.0    4/4    120          c
+
+    Bridge
+      6  0:10.0    4/4    120  1 of 2  e
+
+    Chorus (3rd time)
+      7  0:12.0    4/4    120  1 of 2  c
+
+    Bridge (2nd time)
+      8  0:14.0    4/4    120  2 of 2  e
+
+    Chorus (4th time)
+      9  0:16.0    4/4    120  2 of 2  c
+
+    Verse 2 (2nd time)
+     10  0:18.0    4/4    120          d
+
+    Total: 10 bars, 40 beats, 0:20.0
+    """
+  with_tool(() => { expect run_command("-", input: input) == printed(chart) })
+}
