@@ -232,7 +232,13 @@ test "a stretch doesn't wait for the rest of the song to be played" with scenari
 test "a generated song's chart or refusal is just what the model gives" (seed: u64, length: Length)
     with scenarios {
   composed = composer.compose(seed, length, has_recalls: each(false, true))
-  expected = match model.perform(composed) {
+  with_tool(() => {
+    expect run_command("-", input: composed.sheet()) == modeled(composed)
+  })
+}
+
+fn modeled(composed: composer.Composition) -> CommandResult {
+  match model.perform(composed) {
     :rows(rows) => charted(composed, rows, rows)
     :endless(jumps) => endless(jumps)
     :split_recall(mark) => refused(
@@ -244,8 +250,20 @@ test "a generated song's chart or refusal is just what the model gives" (seed: u
       "{mark} doesn't go back over the way out that it names, such as [to coda] or [fine]",
     )
   }
+}
 
-  with_tool(() => { expect run_command("-", input: composed.sheet()) == expected })
+test "a colon after each section's mark and recall changes nothing" (seed: u64, length: Length)
+    with scenarios {
+  composed = composer.compose(seed, length, has_recalls: true)
+  lines = composed.lines.map(line => if line.content is :section(_) | :recall(_) {
+    "{line.text}:"
+  } else {
+    line.text
+  })
+
+  with_tool(() => {
+    expect run_command("-", input: lines.join("\n")) == modeled(composed)
+  })
 }
 
 fn charted(composed: composer.Composition, all: [model.Row], shown: [model.Row]) -> CommandResult {

@@ -123,3 +123,21 @@ test "a count has both its round brackets or neither, and anything else keeps al
     }
   }
 }
+
+test "a colon straight after a section's mark or a recall is skipped, whatever follows it" {
+  mark = each("[Verse 1]", "[section Big Finish]", "[Chorus x2]", "[repeat the chorus]")
+  for rest in ["", "b |", " b |", " | b |", "\n| b |", " |: b :|", ":|", "[3/4] b |", "x2"] {
+    expect outline("a |\n{mark}:{rest}") == outline("a |\n{mark} {rest}")
+  }
+}
+
+test "any other colon is a word, or part of a repeat sign" {
+  sign = each(":|", ":||", ":|:")
+  expect outline("a | [Chorus]{sign}") == outline("a | [Chorus] {sign}")
+  expect outline("[Chorus] : | [3/4]: | [fill]: | [x2]: |")
+    == "[Chorus] (:) [3/4] (:) (* :) [x2] (:)"
+}
+
+test "a colon that's skipped still has its column" {
+  expect parse("[Verse]: a] |") fails Problem { message: "a] (line 1, column 10) has no opening [" }
+}
