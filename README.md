@@ -97,6 +97,9 @@ every other mark beside a bar line. Case doesn't matter, and a line that starts 
 | `[to coda]` `[to Outro]` `[fine]` | Leave for the closing section, or stop, after the last jump back over this mark. |
 | `[D.S. al coda]` `[return to Verse al fine]` | Make this the jump that `[to coda]` or `[fine]` waits for. |
 
+A colon straight after a section's mark or a recall is ignored, as in `[Verse 1]:`. The one in
+`[Chorus]:|` is part of the repeat sign.
+
 Inside a repeat, every direction, even `[go to]`, waits for the last pass that reaches it.
 
 A count can have both round brackets, as in `(x2)`, or neither. With only one it's a word, so

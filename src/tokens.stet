@@ -21,8 +21,13 @@ pub fn split(text: Str, line: Int) -> List<Token> {
     start = scanner.offset()
     skip_token(edit scanner)
     typed = uncover_count(scanner.text_since(start))
-    tokens.push(classify(Written { text: printable(typed), line, column }))
+    token = classify(Written { text: printable(typed), line, column })
     column += typed.char_count()
+
+    // A heading may end in a colon, as in [Verse]: unless that's part of a repeat sign.
+    is_heading = token is :mark(Mark { meaning: :section(_) | :recall(_), .. })
+    if is_heading and not scanner.rest.starts_with(":|") and scanner.eat(":") { column += 1 }
+    tokens.push(token)
   }
 }
 
