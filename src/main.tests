@@ -1161,3 +1161,54 @@ test "a colon after a section's mark or a recall isn't a bar" with scenarios {
     """
   with_tool(() => { expect run_command("-", input: input) == printed(chart) })
 }
+
+fn skipped_on_last_pass(direction: Str) -> CommandResult {
+  refused(1, "{direction} can't act, since a jump skips it on its last pass. Write the repeat out")
+}
+
+test "a direction that a jump skips on its last pass is refused" with scenarios {
+  go_to =
+    "|: [Verse] v | [go to Outro] [Chorus] c | [go to Tag] [Bridge] b | [Tag] t :| [Outro] o\n"
+  return_to = "|: [Verse] v | [go to Outro]\n[Chorus] c [return to Chorus] :|\n[Outro] o\n"
+  with_tool(() => {
+    expect run_command("-", input: go_to) == skipped_on_last_pass("[go to Tag] (line 1, column 43)")
+    expect run_command("-", input: return_to)
+      == skipped_on_last_pass("[return to Chorus] (line 2, column 12)")
+  })
+}
+
+test "a direction isn't refused if a later jump brings its last pass round" with scenarios {
+  input = """
+    |: [Verse] a | [go to Bridge]
+    [Chorus] b [to coda] :|
+    [Bridge] c | [return to Chorus]
+    [Coda] d
+    """
+  chart = """
+    Bar    Time  Meter  Tempo    Pass  Words
+
+    Verse
+      1  0:00.0    4/4    120  1 of 2  a
+
+    Chorus
+      2  0:02.0    4/4    120  1 of 2  b
+
+    Verse (2nd time)
+      3  0:04.0    4/4    120  2 of 2  a
+                                         -> [go to Bridge]
+
+    Bridge
+      4  0:06.0    4/4    120          c
+                                         -> [return to Chorus]
+
+    Chorus (2nd time)
+      5  0:08.0    4/4    120  2 of 2  b
+                                         -> [to coda]
+
+    Coda
+      6  0:10.0    4/4    120          d
+
+    Total: 6 bars, 24 beats, 0:12.0
+    """
+  with_tool(() => { expect run_command("-", input: input) == printed(chart) })
+}
