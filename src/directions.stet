@@ -52,6 +52,9 @@ pub fn follow(song: Song) -> Plan {
       and every at, id in ids { found.get(id) == blamed[at] }
   }
 
+  // Every direction that the song comes to is also reached on the pass where it acts.
+  claim if succeeds { miss_no_last_pass(result.jumps, song) }
+
   recalled = passages.find(song)
   links = in_playing_order(find_links(song), song)
   forks = find_forks(links, song)
@@ -66,6 +69,29 @@ pub fn follow(song: Song) -> Plan {
     settings: settings.find(song.items),
     passages: recalled,
     jumps: taken.map(id => links[id].jump),
+  }
+}
+
+// The song comes to `place` on the leg after that many jumps, or leaves that leg from it.
+spec fn is_on_leg(place: Place, leg: Int, jumps: [Jump], song: Song) -> Bool {
+  0 <= leg <= jumps.size
+    and place.is_due(song)
+    and (leg == 0 or not place.is_before(jumps[leg - 1].to, song))
+    and (leg == jumps.size or not jumps[leg].from.is_before(place, song))
+}
+
+spec fn is_reached(place: Place, jumps: [Jump], song: Song) -> Bool {
+  any leg in 0..jumps.size + 1 { is_on_leg(place, leg, jumps, song) }
+}
+
+spec fn miss_no_last_pass(jumps: [Jump], song: Song) -> Bool {
+  every place: Place {
+    if is_reached(place, jumps, song)
+        and song.items[place.at] is :mark(Mark { meaning: :direction(_), .. }) {
+      any last: Place {
+        last.at == place.at and last.is_last_time(song) and is_reached(last, jumps, song)
+      }
+    }
   }
 }
 

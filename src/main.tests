@@ -241,6 +241,7 @@ fn modeled(composed: composer.Composition) -> CommandResult {
   match model.perform(composed) {
     :rows(rows) => charted(composed, rows, rows)
     :endless(jumps) => endless(jumps)
+    :skipped(mark) => skipped_on_last_pass(mark)
     :split_recall(mark) => refused(
       1,
       "{mark} recalls a section that's partly in an ending of a longer repeat. Write it out",

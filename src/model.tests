@@ -7,6 +7,7 @@ pub type Outcome =
   | endless(List<Text>)   // a line for each jump of the loop
   | misses_way_out(Text)  // the mark whose "al" names nothing that it goes back over
   | split_recall(Text)    // the recall whose section is partly in a longer repeat's ending
+  | skipped(Text)         // the first direction that's come to, but never in its last slot
 
 // A bar of the whole chart.
 pub data Row {
@@ -36,7 +37,9 @@ pub fn perform(song: Composition) -> Outcome {
 
   jumps = find_jumps(song)
   var rows = List<Row>(), taken = List<Jump>(), since_bar = List<Text>(), at = 0
+  var reached = Set<Int>()
   while song.slots.get(at) is some(slot) {
+    reached.add(at)
     if jumps.first_where(jump => jump.from == at) is some(jump) and is_taken(jump, jumps, taken) {
       taken.push(jump)
       if closed_loop(jumps, taken) is some(cycle) {
@@ -58,6 +61,13 @@ pub fn perform(song: Composition) -> Outcome {
   for jump in jumps {
     if jump.direction.until is not none and not jumps.any(out => awaited(out, jumps).has(jump)) {
       return :misses_way_out(mark(song, song.slots[jump.from].line))
+    }
+  }
+
+  for line in 0..song.lines.size {
+    jump = jumps.first_where(one => song.slots[one.from].line == line) else continue
+    if not reached.has(jump.from) and reached.any(slot => song.slots[slot].line == line) {
+      return :skipped(mark(song, line))
     }
   }
 
@@ -390,6 +400,7 @@ test "the generated songs often have each thing that the model is there to check
   expect charts.size >= 100
   expect outcomes.count(outcome => outcome is :endless(jumps) and jumps.size > 1) >= 3
   expect outcomes.count(outcome => outcome is :misses_way_out(_)) >= 3
+  expect outcomes.count(outcome => outcome is :skipped(_)) >= 3
   expect charts.count(rows => rows.any(has_nested_ending)) >= 10
   for text in ["[D.C.", "[D.S.", " al ", "[to ", "[go to "] {
     expect charts.count(rows => rows.any(row => row.jumps.any(jump => jump.contains(text)))) >= 5

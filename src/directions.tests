@@ -1,0 +1,44 @@
+import ./composer
+import ./model
+import ./song
+
+// Few generated songs skip a direction, so this tries many more than the tests of whole charts do.
+test "a song is refused for a skipped direction just when the model's is, and at the same one" {
+  set_time_limit(120s)
+  has_recalls = each(false, true)
+  for seed in u64(0)..1000 {
+    composed = composer.compose(seed, 3, has_recalls: has_recalls)
+    expected = if model.perform(composed) is :skipped(mark) { some(mark) } else { none }
+    expect (seed, skipped_in(composed.sheet())) == (seed, expected)
+  }
+}
+
+fn skipped_in(text: Str) -> Text? {
+  parsed = song.parse(text)
+  _ = follow(parsed) catch problem {
+    (mark, some(_)) = problem.message.cut_text(" can't act, since a jump skips it") else return none
+    return mark
+  }
+
+  none
+}
+
+test "the direction that's blamed is the first on the page, even if another would act sooner" {
+  expect skipped_in("|: a [fine] | [1.] |: b [go to tag] | c [D.C.] :| d :| [2.] e | [Tag] f")
+    == "[fine] (line 1, column 6)"
+}
+
+test "a direction needn't be taken to count as come to, on its last pass or on another" {
+  expect skipped_in("|: a [go to tag] | b [to coda] :| [Tag] c [D.C. al coda] | [Coda] d")
+    == "[to coda] (line 1, column 22)"
+  expect skipped_in("|: a [to coda] :| b [go to coda] | c [D.C. al coda] | [Coda] d") is none
+}
+
+test "a direction that's never reached, or that only a recall plays through, isn't refused" {
+  expect skipped_in("a [go to tag] | [Verse] |: b [D.C.] :| [Tag] c | {each("", "[Verse]")}")
+    is none
+}
+
+test "a song that loops isn't refused for a direction that it skips" {
+  expect skipped_in("|: a [go to top] | b [D.C.] :|") is none
+}
