@@ -14,6 +14,7 @@
    written. All the rules above hold with recalls too. The endings that a recall heeds are those of
    its section's own repeats.
 10. With `--compact`, every word and fill keeps its bar number, time and cue, and the total is the same.
+11. If I get a chart, every direction that the song comes to is also reached on the pass where it acts.
 
 ## Other rules
 - "Repeat twice" is two plays, like `x2`.
@@ -22,6 +23,8 @@
 - A bar of 6/8 has six beats. A plain tempo counts quarter notes in every meter.
 - `[go to]` inside a repeat waits for the last pass, so `|: a [go to tag] | b | [Tag] c :|` plays
   a b c a c.
+- A loop, or an "al" that names no way out, is reported in place of a direction that's skipped on its
+  last pass.
 - A line that starts with `#` is a comment, even if it's a lyric.
 - A repeat with endings that starts partway through a middle ending is a second repeat, unless a
   count on the first ending nests it.

@@ -100,7 +100,15 @@ every other mark beside a bar line. Case doesn't matter, and a line that starts 
 A colon straight after a section's mark or a recall is ignored, as in `[Verse 1]:`. The one in
 `[Chorus]:|` is part of the repeat sign.
 
-Inside a repeat, every direction, even `[go to]`, waits for the last pass that reaches it.
+A direction, even `[go to]`, acts only on the last pass of each repeat around it, or in an ending, on
+that ending's last. If the song comes to a direction on other passes, but never on that one, the sheet
+is refused at the first such direction on the page:
+
+    $ echo '|: v | [go to Outro] [Chorus] c [return to Chorus] :| [Outro] o' | out/roadmap -
+    roadmap: [return to Chorus] (line 1, column 33) can't act, since a jump skips it on its last pass. Write the repeat out
+
+Coming to a direction is enough, even if it isn't taken then, like a `[to coda]` that's still waiting.
+One that's never reached, or that only a recall plays through, isn't refused.
 
 A count can have both round brackets, as in `(x2)`, or neither. With only one it's a word, so
 `(oh yeah x2)` repeats nothing.
@@ -220,7 +228,7 @@ and end at the values that go into the chart. So these jobs are only tested, for
 |-|-|-|
 | Endings | A bar in an ending is played on every pass that the ending lists, unless a jump skips it, and on no other. A repeat has all the passes that its endings list, and only its last pass can be without an ending. | That no pass has two endings. |
 | Order | Take the song with its repeats written out in full. From the start, and from each jump to the next, each of its bars is played once, in order, and no other bar is. | |
-| Jumps | In a repeat, a direction acts only on the last pass, or in an ending, on that ending's last. If a jump skips it on that pass, it doesn't act on an earlier one (bug 1 in REVIEWS.md). It leads to the first bar of what it names, or for `[fine]`, to the end. It lands on a pass that plays that bar, or on pass 1 if the mark that it names stands before a repeat's opening ending. A return always leads back in playing order. | Which of several marks with one name it picks, and which of the passes that play the bar. |
+| Jumps | In a repeat, a direction acts only on the last pass, or in an ending, on that ending's last. If there's a chart, every direction that the song comes to, outside a recall, is also reached on that pass. It leads to the first bar of what it names, or for `[fine]`, to the end. It lands on a pass that plays that bar, or on pass 1 if the mark that it names stands before a repeat's opening ending. A return always leads back in playing order. | Which of several marks with one name it picks, and which of the passes that play the bar. That a sheet is refused only if a direction really is skipped, and which one is blamed. |
 | `[to coda]` and `[fine]` | Such a mark waits for nothing but a jump back over it. If it leads ahead, it waits for each such jump that names it with "al". Once a jump that it waits for is taken, it acts the next time that it's reached, on the pass given under Jumps. | That a jump without that "al" doesn't set it off as well. If no jump names it, whether it waits at all, and for which. |
 | Recalls | Each time that a recall is reached, it plays every bar of its section and no other. It heeds just the repeats that hold no other bars, with their endings, and none of the section's directions. Apart from that, the other rows hold with recalls too. | Which marks are recalls, and which section each names. |
 | Meter | Each bar has the meter and the tempo last written before it on the page, however it was reached, even by a recall. | |

@@ -182,7 +182,7 @@ pub spec fn Place.is_last_time(self, song: Song) -> Bool {
   }
 }
 
-// A direction inside a repeat waits for the last pass that reaches it.
+// A direction acts only on the last pass of each repeat around it, or on its ending's last.
 pub fn last_time(song: Song, at: Size) -> Place {
   claim result.at == at and result.is_last_time(song)
 
@@ -196,6 +196,59 @@ pub fn last_time(song: Song, at: Size) -> Place {
   }
 
   place
+}
+
+// The first time that the item `at` comes round, leaving out those whose keys are less than `from`.
+pub fn next_time(song: Song, at: Size, from: [Int]) -> Place? {
+  claim every other: Place {
+    if other.is_due(song) and other.at == at and not (key_of(song, at, other.passes) < from) {
+      result is some(next)
+        and next.at == at
+        and not (key_of(song, at, other.passes) < key_of(song, at, next.passes))
+    }
+  }
+
+  Place { at, passes: try next_passes(song, at, song.around[at].size, from) }
+}
+
+// The same for just the innermost `depth` repeats around the item.
+fn next_passes(song: Song, at: Size, depth: Size, from: [Int]) -> List<Pass>? {
+  require at < song.items.size and depth <= song.around[at].size
+  claim every other: Place {
+    if other.is_due(song)
+        and other.at == at
+        and not (key_of(song, at, other.passes[..depth]) < from) {
+      result is some(passes)
+        and not (key_of(song, at, other.passes[..depth]) < key_of(song, at, passes))
+    }
+  }
+
+  prove every other: Place {
+    if other.is_due(song) and other.at == at {
+      every pass in other.passes { song.repeats[pass.repeat].plays(at, pass.number) }
+    }
+  } by {
+    passes_are_in_range(song, other)
+  }
+
+  if depth == 0 {
+    return if [Int(at)] < from { none } else { [] }
+  }
+
+  id = song.around[at][depth - 1]
+  repeat = song.repeats[id]
+  if from.size > 0 and from[0] > repeat.start { return none }
+
+  // If `from` is inside this repeat, the item may yet come on the same pass.
+  current = if from.size > 1 and from[0] == repeat.start { from[1] } else { 0 }
+  if Count.of(current) is some(number)
+      and (repeat.ending_at(at)?.is_for(number) else true)
+      and next_passes(song, at, depth - 1, from[2..]) is some(inner) {
+    return inner + [Pass { repeat: id, number }]
+  }
+
+  number = try repeat.next_pass_at(at, current)
+  (try next_passes(song, at, depth - 1, [])) + [Pass { repeat: id, number }]
 }
 
 // It's at the label's bar, on a pass that plays it, unless the label's mark is ahead of an ending

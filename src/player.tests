@@ -189,7 +189,7 @@ test "of sections with one name, a return picks the last before it, and other ju
   expect order("[Tag] a [go to tag] | b | [Tag] c | [Tag] d") == "acd"
 }
 
-test "a direction inside a repeat waits for the last pass that reaches it" {
+test "a direction inside a repeat acts only on the last pass, or on its ending's last" {
   expect order("|: a [to coda] | b :| c [D.C.] | [Coda] d") == "ababcabad"
   expect order("i |: a {each("[D.C.] :|", ":| [D.C.]")} b") == "iaaiaab"
   expect order("i |: a | [1.] b [D.C.] :| [2.] c") == "iabiabac"

@@ -124,6 +124,10 @@ pub fn Repeat.last_pass_at(self, at: Size) -> Count {
 
 // The first pass after `pass` that plays the item `at`.
 pub fn Repeat.next_pass_at(self, at: Size, pass: Int) -> Count? {
+  claim every later in pass + 1..@times + 1 {
+    if @plays(at, later) { result is some(next) and next <= later }
+  }
+
   if pass >= @times { return none }
   ending = @ending_at(at) else return pass + 1
   ending.passes.filter(range => range.last > pass).map(range => max(range.first, pass + 1)).min()

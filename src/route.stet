@@ -206,6 +206,31 @@ pub fn find(forks: [Fork]) -> Route {
   :ends(taken)
 }
 
+// For each fork, whether a song that takes just `jumps` comes to it.
+pub fn forks_reached(forks: [Fork], jumps: [Size]) -> List<Bool> {
+  proved require are_chained(forks, jumps)
+  claim result.size == forks.size and every id in 0..forks.size {
+    if result[id] {
+      any leg in 0..jumps.size + 1 { is_on_leg(id, leg, forks, jumps) }
+    }
+  }
+
+  var is_reached = List.filled(forks.size, false)
+  for leg in 0..jumps.size + 1 {
+    first = if leg == 0 { 0 } else { forks[jumps[leg - 1]].resume }
+    end = if leg == jumps.size { forks.size } else { jumps[leg] + 1 }
+    for id in first..end { is_reached[id] = true }
+  }
+
+  is_reached
+}
+
+pub spec fn is_on_leg(id: Int, leg: Int, forks: [Fork], jumps: [Size]) -> Bool {
+  (leg == 0
+      or (jumps.get(leg - 1) is some(jump) and forks.get(jump) is some(fork) and fork.resume <= id))
+    and id <= (jumps.get(leg) else id)
+}
+
 // What's owed once the fork that it's at has been taken.
 fn State.still_owed(self, forks: [Fork]) -> List<Size> {
   claim result == owed_after_jump(forks, self)

@@ -36,12 +36,11 @@ fn mark_played(edit is_played: [Bool], song: Song, start: Place, end: Place) {
   // Another pass can bring round any part of a repeat that's around either end.
   low = outermost_repeat(song, start)?.start else start.at
   high = outermost_repeat(song, end)?.end else end.at
-  end_key = end.order_key(song)
+  (start_key, end_key) = (start.order_key(song), end.order_key(song))
   for at in low..high {
     if is_played[at] or song.items[at] is :mark(_) { continue }
-    if next_time(song, at, song.around[at], start.at, start.passes) is some(passes) {
-      is_played[at] = Place { at, passes }.order_key(song) < end_key
-    }
+    is_played[at] =
+      places.next_time(song, at, start_key) is some(next) and next.order_key(song) < end_key
   }
 }
 
@@ -59,28 +58,4 @@ fn mark_recalled(edit is_played: [Bool], plan: Plan) {
 
 fn outermost_repeat(song: Song, place: Place) -> read Repeat? {
   song.repeats[(try place.passes.last()).repeat]
-}
-
-// The passes of the repeats `around` the item `at`, when it's next reached from `from` on `passes`.
-fn next_time(song: Song, at: Size, around: [Size], from: Size, passes: [Pass]) -> List<Pass>? {
-  if passes.last() is some(outer) and around.last() == outer.repeat {
-    repeat = song.repeats[outer.repeat]
-    inner = around[..around.size - 1]
-    if (repeat.ending_at(at)?.is_for(outer.number) else true)
-        and next_time(song, at, inner, from, passes[..passes.size - 1]) is some(found) {
-      return found + [outer]
-    }
-
-    number = try repeat.next_pass_at(at, outer.number)
-    return first_time(song, at, inner) + [Pass { ..outer, number }]
-  }
-
-  if at >= from { first_time(song, at, around) } else { none }
-}
-
-fn first_time(song: Song, at: Size, around: [Size]) -> List<Pass> {
-  around.map(repeat => Pass {
-    repeat,
-    number: song.repeats[repeat].next_pass_at(at, 0) else panic("every item has a pass"),
-  })
 }

@@ -47,6 +47,17 @@ code=0
 [ ! -s chart ]
 grep -qF '[go to top] (line 10001, column 1) leads to the top' errors
 
+# A skipped direction is found without playing its repeat, among many that are never reached.
+awk 'BEGIN {
+  for (i = 0; i < 5000; i++) print "[Verse] a [go to verse] |: b [D.C.] :|"
+  print "[Verse] |: a [go to tag] | b [fine] :|x1000000000000 [Tag] c"
+}' > sheet
+code=0
+"$PROGRAM" sheet > chart 2> errors || code=$?
+[ "$code" = 1 ]
+[ ! -s chart ]
+grep -qF '[fine] (line 5001, column 30) can' errors
+
 # Recalls don't copy their section, so a stretch needn't wait for their 400 million bars.
 awk 'BEGIN {
   print "[Chorus]"
