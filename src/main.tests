@@ -1213,3 +1213,34 @@ test "a direction isn't refused if a later jump brings its last pass round" with
     """
   with_tool(() => { expect run_command("-", input: input) == printed(chart) })
 }
+
+test "pasted invisible characters make no bar or word, and hide no name" with scenarios {
+  input = """
+    [section Café\u{200b}] | שלום\u{200f} |
+    \u{2800}
+    [Solo] | –\u{200e} | –\u{200e} | [fill] |
+    \u{fffc}
+    [repeat Café]
+    \u{2800}
+    \u{1a}
+    """
+  chart = """
+    Bar    Time  Meter  Tempo  Pass  Words
+
+    Café
+      1  0:00.0    4/4    120        שלום
+
+    Solo
+    2-3  0:02.0    4/4    120        (2 bars)
+      4  0:06.0    4/4    120        [FILL]
+                                       * fill after "שלום", sung 3 bars earlier
+
+    Café (2nd time)
+      5  0:08.0    4/4    120        שלום
+
+    Total: 5 bars, 20 beats, 0:10.0
+    """
+  with_tool(() => {
+    expect run_command("- --compact", input: input) == printed(chart)
+  })
+}
