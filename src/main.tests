@@ -1244,3 +1244,27 @@ test "pasted invisible characters make no bar or word, and hide no name" with sc
     expect run_command("- --compact", input: input) == printed(chart)
   })
 }
+
+test "a joiner or a variation selector makes no word, and hides no name or count" with scenarios {
+  // The character goes in place of each @.
+  marked = """
+    [section Café@] é@ | –@ | …@ | [fill] | ×@2 | b (to Café)
+    | [section ❤] c | [return to Caf@é@] [repeat Café 2×@] [repeat ❤@]
+    """
+  unseen = each("\u{34f}", "\u{180b}", "\u{200c}", "\u{200d}", "\u{fe0f}", "\u{e0100}")
+  options = each("- --compact", "- --only Café:2", "- --only ❤@")
+  with_tool(() => {
+    without = run_command(options.replace("@", ""), input: marked.replace("@", ""))
+    ran = run_command(options.replace("@", unseen), input: marked.replace("@", unseen))
+    expect (ran.exit_code, ran.stdout.replace(unseen, "")) == (0, without.stdout)
+    expect ran.stderr == read_as_words("(to Café)", 1, 49)
+  })
+}
+
+test "a section's name can be pasted into an option" with scenarios {
+  name = each("Le Café\u{200b}", "\u{200f}Le Café", "Le\u{2800}Café")
+  with_tool(() => {
+    expect run_command("- --only '{name}'", input: "a | [section {name}] b")
+      == run_command("- --only 2", input: "a | [section Le Café] b")
+  })
+}

@@ -1,3 +1,5 @@
+import unicode
+
 // Shows each bar in parentheses, with a fill as *, and each mark as it was typed.
 fn outline(text: Str) -> Text {
   parse(text).items
@@ -37,8 +39,54 @@ test "a sheet that looks the same is read the same" {
 }
 
 test "a word keeps the invisible characters that shape its letters" {
-  word = each("می\u{200c}خوانم", "❤\u{fe0f}")
+  word = each(
+    "می\u{200c}خوانم",
+    "क्\u{200d}ष",
+    "ᠭ\u{180b}ᠠ\u{180e}ᠠ",
+    "葛\u{e0100}",
+    "ᄀ\u{1160}",
+    "❤\u{fe0f}",
+    "❤\u{fe0f}\u{200d}🔥",
+    "1\u{fe0f}\u{20e3}",
+    "🏴\u{e0067}\u{e0062}\u{e0077}\u{e006c}\u{e0073}\u{e007f}",
+  )
   expect outline("| {word} |") == "({word})"
+  expect outline("| {interleaved(word, '\u{200b}')} |") == "({word})"
+}
+
+// Puts `c` before, between and after all the characters of `text`.
+fn interleaved(text: Str, c: Char) -> Text {
+  text.char_list().map(own => "{c}{own}").join("") + "{c}"
+}
+
+fn chars_with(property: Str) -> List<Char> {
+  ranges = unicode.property_ranges(property) else panic("it's a property")
+  var chars = List<Char>()
+  for range in ranges.chunks(2) {
+    for code in range[0]..=range[1] {
+      chars.push(Char.of(u32(code)) else panic("it's a character"))
+    }
+  }
+
+  chars
+}
+
+test "no invisible character changes how a sheet is read, wherever it stands" {
+  text = "# é |\n[section Café]: |: שלום – 노래 [fill: ❤] :|×3\n\n| (2×), | [repeat Café]\n"
+  shapers = chars_with("Join_Control") + chars_with("Variation_Selector") + ['\u{34f}', '\u{180e}']
+  controls = chars_with("Control").filter(c => not c.is_space())
+  anchors: List<Char> = ['\u{fff9}', '\u{fffa}', '\u{fffb}', '\u{fffc}']
+  for c in chars_with("Default_Ignorable_Code_Point") + controls + anchors {
+    expect (Int(c), outline("| a |\n{c}\n| {c}b |{c}{c}")) == (Int(c), "(a) (b)")
+    if not shapers.has(c) {
+      expect (Int(c), parse(interleaved(text, c))) == (Int(c), parse(text))
+    }
+  }
+}
+
+test "a braille blank is read just as a space is" {
+  text = " # a |\n[section Big Finish] | é b | \n \n[repeat Big Finish x 2] "
+  expect parse(text.replace(" ", "\u{2800}")) == parse(text)
 }
 
 test "a mark after a bar's words acts at its end, but a fill stays where it is" {
