@@ -76,7 +76,11 @@
 - These are refused, with their line and column: an unknown mark, a mark between a bar's words, and a
   blank between two bar lines on one line. A blank is allowed if it holds a recall, just outside a
   repeat, or where neither bar line is a plain `|`, and it isn't a bar.
-- An invisible character, such as a zero-width space, never makes a bar.
+- The invisible characters are those that Unicode says to ignore, the control characters that aren't
+  spaces, and a few more, such as U+FFFC. One that's ignored has no column.
+- A joiner or a variation selector is taken to shape its word, and is printed, if it follows any visible
+  character that isn't ASCII, or is in a keycap emoji. One that belongs to a single script, such as
+  Mongolian, is printed only after that script's characters, and a tag only in a flag emoji.
 - Bars that are never played get a warning on standard error. The chart is still printed. A bar that
   only a recall plays gets none, and a recall that's never reached gets one for its own line.
 - Words that look like a mark get one warning for each place, in page order, after any other message.

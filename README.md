@@ -100,6 +100,11 @@ every other mark beside a bar line. Case doesn't matter, and a line that starts 
 A colon straight after a section's mark or a recall is ignored, as in `[Verse 1]:`. The one in
 `[Chorus]:|` is part of the repeat sign.
 
+Invisible characters that come with pasted text, such as a zero-width space, a right-to-left mark or a
+NUL, are ignored wherever they stand, and a braille blank (U+2800) is a space. Joiners and variation
+selectors that shape an emoji or a script's letters are printed, but never make a word on their own or
+stop a name from matching.
+
 A direction, even `[go to]`, acts only on the last pass of each repeat around it, or in an ending, on
 that ending's last. If the song comes to a direction on other passes, but never on that one, the sheet
 is refused at the first such direction on the page:

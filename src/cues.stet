@@ -1,5 +1,6 @@
 // Finds the words that are sung just before each fill, by listening to the bars as they're played.
 import unicode
+import ./invisible
 import ./sheet { Piece }
 
 const cue_length = 5
@@ -111,5 +112,5 @@ fn is_sung(word: Str) -> Bool { unicode.nfkc(word).chars.any(c => not holds_plac
 
 fn holds_place(c: Char) -> Bool {
   is_dash = unicode.category(c) == :dash_punctuation or c is '−' | '⁓'
-  is_dash or c is '/' | '.' | '%' or unicode.is_default_ignorable(c)
+  is_dash or c is '/' | '.' | '%' or invisible.is_one(c)
 }

@@ -38,7 +38,7 @@ test "a D.C. or a D.S. gets a warning whatever way out it names" {
 }
 
 test "a warning has no control characters" {
-  expect found_in("| D.C.\tal \u{1b}c |") == ["D.C. al \u{fffd}c (line 1, column 3)"]
+  expect found_in("| D.C.\tal \u{b}\u{1b}c |") == ["D.C. al \u{fffd}c (line 1, column 3)"]
 }
 
 table Scrap | text: Str {

@@ -1248,16 +1248,16 @@ test "pasted invisible characters make no bar or word, and hide no name" with sc
 test "a joiner or a variation selector makes no word, and hides no name or count" with scenarios {
   // The character goes in place of each @.
   marked = """
-    [section Café@] é@ | –@ | …@ | [fill] | ×@2 | b (to Café)
+    [section Café@] é@ | –@ | …@ | [fill] ×@2 | b (to Café)
     | [section ❤] c | [return to Caf@é@] [repeat Café 2×@] [repeat ❤@]
     """
-  unseen = each("\u{34f}", "\u{180b}", "\u{200c}", "\u{200d}", "\u{fe0f}", "\u{e0100}")
+  unseen = each("\u{34f}", "\u{fe0e}", "\u{200c}", "\u{200d}", "\u{fe0f}", "\u{e0100}")
   options = each("- --compact", "- --only Café:2", "- --only ❤@")
   with_tool(() => {
     without = run_command(options.replace("@", ""), input: marked.replace("@", ""))
     ran = run_command(options.replace("@", unseen), input: marked.replace("@", unseen))
     expect (ran.exit_code, ran.stdout.replace(unseen, "")) == (0, without.stdout)
-    expect ran.stderr == read_as_words("(to Café)", 1, 49)
+    expect ran.stderr == read_as_words("(to Café)", 1, 47)
   })
 }
 

@@ -1,5 +1,6 @@
 // What each mark on a sheet means, and how a mistake in one is reported.
 import unicode
+import ./invisible
 import ./timing { Count, Meter, Tempo }
 
 // Something on the sheet, as it was typed.
@@ -151,8 +152,10 @@ const times_signs: List<Text> = ["x", "X", "×"]
 
 // Such as x3, 3x or × 3.
 pub fn is_multiplier(text: Str) -> Bool {
+  if not text.bytes.any(byte => byte.is_digit()) { return false }  // Most words stop here.
+  visible = invisible.dropped_from(text)
   times_signs.any(sign => {
-    number = text.strip_prefix(sign) else text.strip_suffix(sign) else return false
+    number = visible.strip_prefix(sign) else visible.strip_suffix(sign) else return false
     is_number(number.trim())
   })
 }
@@ -161,13 +164,13 @@ pub fn is_multiplier(text: Str) -> Bool {
 // count may also be like "twice", "3 times" or "x 3".
 pub fn cut_count(text: Str) -> (Str, Text)? {
   (rest, last_word) = text.cut_last(' ')
-  last = visible(try last_word)
+  last = invisible.dropped_from(try last_word)
   if is_multiplier(last) or last.equals_no_case_ascii("twice") { return (rest, last) }
   is_times = last.equals_no_case_ascii("times")
   if not is_times and not is_number(last) { return none }
 
   (name, word_before) = rest.cut_last(' ')
-  first = visible(try word_before)
+  first = invisible.dropped_from(try word_before)
   is_count = if is_times { is_number(first) } else { times_signs.has(first) }
   if is_count { (name, "{first} {last}") } else { none }
 }
@@ -176,14 +179,10 @@ fn is_number(text: Str) -> Bool {
   not text.is_empty() and text.bytes.all(byte => byte.is_digit())
 }
 
-pub fn visible(text: Str) -> Text {
-  Text.from_chars(text.char_list().filter(c => not unicode.is_default_ignorable(c)))
-}
-
 pub const count_hint = "needs the number of plays in all, from 2 up, as in [repeat twice] or x3"
 
 pub fn parse_times(text: Str) -> Count? {
-  lower = text.lower_ascii().replace("×", "x")
+  lower = invisible.dropped_from(text).lower_ascii().replace("×", "x")
   if lower is "" | "twice" { return 2 }
   times = try parse_count(lower.trim_suffix("times").trim_chars("x"))
   if times >= 2 { times } else { none }
@@ -223,9 +222,9 @@ fn parse_direction(text: Str) -> Direction? {
   Direction { kind: :return_once, target, until }
 }
 
-// Names match whatever their case, and with or without "the".
+// Names match whatever their case and their invisible characters, and with or without "the".
 pub fn parse_target(name: Str) -> Target {
-  key = unicode.name_key(name)
+  key = unicode.name_key(invisible.dropped_from(name))
   match key.trim_prefix("the ") {
     "top" => :top
     "segno" => :segno

@@ -1,5 +1,6 @@
 // Reads a sheet into its bars and the marks between them, in the order that they're written.
 import unicode
+import ./invisible
 import ./lookalikes { Lyric }
 import ./marks { Mark, Problem, Written }
 import ./tokens { BarLine }
@@ -19,7 +20,7 @@ pub data Recall { section: Size, written: Written }
 pub fn parse(text: Str) -> Sheet {
   var reader = Reader {}, lyrics = List<Lyric>()
   for index, typed in text.lines() {
-    line = as_seen(typed)
+    line = invisible.as_seen(typed)
     if unicode.trim(line).starts_with("#") { continue }
     line_tokens = tokens.split(line, index + 1)
     lyrics.append(lookalikes.lyrics_in(line, line_tokens))
@@ -41,19 +42,6 @@ pub fn parse(text: Str) -> Sheet {
   }
 
   Sheet { items: take reader.items, lyrics }
-}
-
-// Drops invisible characters, such as a byte-order mark, which would make bars that nobody wrote.
-// Those that may shape an emoji or another script's letters are kept.
-fn as_seen(line: Str) -> Text {
-  var seen = "", may_be_shaped = false
-  for c in line.chars {
-    if unicode.is_default_ignorable(c) and not may_be_shaped { continue }
-    seen.push_char(c)
-    may_be_shaped = c.utf8_size() > 1 and not c.is_space()
-  }
-
-  seen
 }
 
 // A recall counts as bars.

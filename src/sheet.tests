@@ -73,7 +73,7 @@ fn chars_with(property: Str) -> List<Char> {
 
 test "no invisible character changes how a sheet is read, wherever it stands" {
   text = "# é |\n[section Café]: |: שלום – 노래 [fill: ❤] :|×3\n\n| (2×), | [repeat Café]\n"
-  shapers = chars_with("Join_Control") + chars_with("Variation_Selector") + ['\u{34f}', '\u{180e}']
+  shapers = chars_with("Join_Control") + chars_with("Variation_Selector") + ['\u{34f}']
   controls = chars_with("Control").filter(c => not c.is_space())
   anchors: List<Char> = ['\u{fff9}', '\u{fffa}', '\u{fffb}', '\u{fffc}']
   for c in chars_with("Default_Ignorable_Code_Point") + controls + anchors {
@@ -94,7 +94,7 @@ test "a mark after a bar's words acts at its end, but a fill stays where it is" 
 }
 
 test "control characters never reach the terminal" {
-  expect outline("| a\u{1b}b |") == "(a\u{fffd}b)"
+  expect outline("| a\u{1b}b | [title c\u{b}d]") == "(ab) [title c\u{fffd}d]"
 }
 
 test "a mistake is reported with its place" {

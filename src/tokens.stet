@@ -20,7 +20,7 @@ pub fn split(text: Str, line: Int) -> List<Token> {
     if scanner.is_at_end() { return tokens }
     start = scanner.offset()
     skip_token(edit scanner)
-    typed = uncover_count(scanner.text_since(start))
+    typed = scanner.text_since(start)
     token = classify(Written { text: printable(typed), line, column })
     column += typed.char_count()
 
@@ -48,15 +48,6 @@ fn skip_token(edit scanner: Scanner) {
     // A colon that touches a bar line is part of a repeat sign.
     _ = scanner.eat(if ahead.peek() == '|' { word.trim_suffix(":") } else { word })
   }
-}
-
-const brackets = ascii_set("[]()")
-
-// A word keeps an invisible character that follows its ×, but one mustn't hide a count.
-fn uncover_count(token: Str) -> Text {
-  if not token.contains("×") { return token }
-  visible = marks.visible(token)
-  if marks.meaning_of(visible.trim_chars(brackets)) is some(:repeat(_)) { visible } else { token }
 }
 
 fn classify(written: Written) -> Token {
