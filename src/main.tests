@@ -1268,3 +1268,25 @@ test "a section's name can be pasted into an option" with scenarios {
       == run_command("- --only 2", input: "a | [section Le Café] b")
   })
 }
+
+test "a second repeat's endings can be in any order" with scenarios {
+  input = "|: a | [1.] b :| [2.] c || |: d | [3.] e :| [1,2.] f :| [4.] g ||\n"
+  chart = """
+    Bar    Time  Meter  Tempo           Pass  Words
+      1  0:00.0    4/4    120         1 of 2  a
+      2  0:02.0    4/4    120  ending 1 of 2  b
+      3  0:04.0    4/4    120         2 of 2  a
+      4  0:06.0    4/4    120  ending 2 of 2  c
+      5  0:08.0    4/4    120         1 of 4  d
+      6  0:10.0    4/4    120  ending 1 of 4  f
+      7  0:12.0    4/4    120         2 of 4  d
+      8  0:14.0    4/4    120  ending 2 of 4  f
+      9  0:16.0    4/4    120         3 of 4  d
+     10  0:18.0    4/4    120  ending 3 of 4  e
+     11  0:20.0    4/4    120         4 of 4  d
+     12  0:22.0    4/4    120  ending 4 of 4  g
+
+    Total: 12 bars, 48 beats, 0:24.0
+    """
+  with_tool(() => { expect run_command("-", input: input) == printed(chart) })
+}
