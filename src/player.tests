@@ -124,6 +124,57 @@ test "an ending that has to go back doesn't stop at a section or a repeat" {
   expect order("|: a | [1,3.] b :| [2.] c |: d | [1.] e :| [2.] f :|x2 :| [4.] g") == "abacdedfabag"
 }
 
+// Sets of endings, in and out of order, with the last one left to run on.
+const ending_orders: List<Text> = [
+  "[1.] p :| [2.] q",
+  "[1.] p :| [2.] q :| [3.] r",
+  "[2.] q :| [1.] p :| [3.] r",
+  "[1,2.] p :| [3.] r :| [4.] s",
+  "[3.] r :| [1,2.] p :| [4.] s",
+  "[4.] s :| [2.] q :| [1,3.] p :| [5.] t",
+  "[5.] t :| [1-4.] p :| [6.] u",
+]
+
+test "two repeats in a row each play as they do alone, whatever the order of their endings" {
+  first = "|: a | {ending_orders[each(0..ending_orders.size)]} {each("||", "|")}"
+  starts: List<Text> = [
+    "|: b |",
+    "|:",
+    "|: b |: c :|",
+    "|: b | [Tag] c |",
+    "[Tag] b |",
+    "[Tag] |: b :|x3 |: c |",
+    "[Tag] b :| [Coda] |: c |",
+    "[Tag] b x2 | [Tag x2] [Coda] c |",
+  ]
+  for start in starts {
+    for endings in ending_orders {
+      second = "{start} {endings} ||"
+      both = "{first}\n{second}"
+      expect (both, order(both)) == (both, bars_of(first) + bars_of(second))
+    }
+  }
+}
+
+fn bars_of(text: Str) -> Text { play(text).map(first_word).join("") }
+
+test "a repeat's endings play as they do alone, whatever the order of those around them" {
+  inner = "|: a | [1.] b :| [2.] c ||"
+  outer = ending_orders[each(0..ending_orders.size)]
+  expect order("|: {inner} {outer}") == bars_of("|: i | {outer}").replace("i", "abac")
+  expect order("|: {inner} |: d | {outer} || :|") == "abac{bars_of("|: d | {outer}")}".repeat(2)
+}
+
+test "a repeat whose first ending isn't for pass 1 can still be in a middle ending" {
+  nested = "|: a | [1.] b :| [2.] c |: d | [3.] e :| [1,2.] f :| [4.] g ||"
+  expect order("{nested} :| [3.] h") == "abacdfdfdedgah"
+}
+
+test "an ending that's left open before the next is still the one that's blamed" {
+  expect order("|: a | [1.] b :| [2.] c | {each("", "[Tag] x |", "|: x :|")} [3.] d")
+    == "[2.] (line 1, column 18) needs a :| at its end"
+}
+
 test "endings that don't fit together are refused" {
   expect order("|: a | [1.] b | [2.] c") == "[1.] (line 1, column 8) needs a :| at its end"
   expect order("|: a | [1.] b") == "[1.] (line 1, column 8) needs a :| at its end"
