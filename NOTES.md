@@ -1,5 +1,10 @@
 # Notes
 
+## Open questions
+- **Should a later repeat's `[3.]` be able to keep an earlier last ending open, if the sheet has a `:|`
+  for it?** I took it that it shouldn't. So `|: a | [1.] b :| [2.] c | [Tag] d :|` plays a b a c d d,
+  whatever repeat follows. The other reading is a b a c d a, which a count on the first ending gives.
+
 ## Rules that must always hold
 1. I play each alternate ending only on its own pass.
 2. The chart has the bars in the order that the marks ask for, with none lost or added.
@@ -47,6 +52,10 @@
   asks for more, and the next ending on the page can't be that repeat's. Unless a `:|` comes first,
   it stops at the next `||`, `|:`, section or ending. A `||` stops only the innermost such ending,
   and the others stop them all.
+- The next ending on the page can be a repeat's if it's for other passes, and comes straight after that
+  repeat's own `:|`. If the sheet can't be read that way, it's read again with just the first condition.
+  So `|: a | [1.] b :| [2.] c |: d | [3.] e :| [1,2.] f :| [4.] g ||` is two repeats in a row, but with
+  `:| [3.] h` after it, the second is inside the first.
 - An ending belongs to the innermost open repeat that lacks its passes. But if it could be an outer
   repeat's next, a `||` before it closes the inner repeat.
 - A count joins a `:|` at the same bar line, whatever meters, directions or `||` stand between them.

@@ -91,7 +91,7 @@ every other mark beside a bar line. Case doesn't matter, and a line that starts 
 | `[fill]` `[fill: toms]` | A fill. |
 | `\|:` … `:\|` | Play twice. Repeats can nest. |
 | `[repeat twice]` `[repeat 3 times]` `x3` | Play that many times in all. Write it beside a `:\|` or in place of one. With no `\|:` it goes back to the start of the section. `×` is the same as `x`, and in square brackets a space is allowed, as in `[x 3]`. |
-| `[1.]` `[2.]` `[1,3.]` `[1-3.]` | An ending for those passes. Close each but the last with `:\|`. |
+| `[1.]` `[2.]` `[1,3.]` `[1-3.]` | An ending for those passes. They can be in any order. Close each but the last with `:\|`. |
 | `[return to Chorus]` `[D.C.]` `[D.S.]` | Jump back once: to a section, to the top, or to `[segno]`. |
 | `[go to Outro]` | Jump every time, either way. |
 | `[to coda]` `[to Outro]` `[fine]` | Leave for the closing section, or stop, after the last jump back over this mark. |

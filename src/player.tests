@@ -165,6 +165,11 @@ test "a repeat's endings play as they do alone, whatever the order of those arou
   expect order("|: {inner} |: d | {outer} || :|") == "abac{bars_of("|: d | {outer}")}".repeat(2)
 }
 
+test "a :| in a later section repeats that section, whatever repeat follows" {
+  second = "|: e | {ending_orders[each(0..ending_orders.size)]}"
+  expect order("|: a | [1.] b :| [2.] c | [Tag] d :| {second}") == "abacdd{bars_of(second)}"
+}
+
 test "a repeat whose first ending isn't for pass 1 can still be in a middle ending" {
   nested = "|: a | [1.] b :| [2.] c |: d | [3.] e :| [1,2.] f :| [4.] g ||"
   expect order("{nested} :| [3.] h") == "abacdfdfdedgah"

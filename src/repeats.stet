@@ -139,7 +139,17 @@ pub fn find(items: [Item]) -> List<Repeat> {
     are_nested(result) and every repeat in result { repeat.end <= items.size }
   }
 
-  var finder = Finder { items }
+  // The second reading finds a repeat with endings inside a middle ending. It also reports a
+  // forgotten :| at the ending that lacks it, where the first would blame the ending after.
+  read_all(items, keeps_endings_open: false) catch _ { read_all(items, keeps_endings_open: true) }
+}
+
+fn read_all(items: [Item], keeps_endings_open: Bool) -> List<Repeat> {
+  claim if succeeds {
+    are_nested(result) and every repeat in result { repeat.end <= items.size }
+  }
+
+  var finder = Finder { items, keeps_endings_open }
   for at, item in items {
     // Nothing that's found cuts across an open repeat's parts, so each one nests when it closes.
     invariant finder.is_sound(at)
@@ -184,6 +194,7 @@ type Stage = body | early_ending | between_endings | last_ending
 
 type Finder {
   items: [Item],
+  keeps_endings_open: Bool,  // an ending waits for the next, even if no :| leads straight to that
   found: List<Repeat> = [],
   open: List<Open> = [],
   section_start: Size = 0,
@@ -295,9 +306,27 @@ fn Finder.begin_ending(edit self, at: Size, written: Written, passes: [Passes]) 
   @open.push(open)
 }
 
-// The sheet's next ending belongs to another repeat if this one already has any of its passes.
+// The sheet's next ending belongs to another repeat if this one already has any of its passes, or
+// if this one's own :| doesn't lead to it.
 fn Finder.has_later_ending(self, open: Open, at: Size) -> Bool {
-  @next_ending(at) is some(passes) and not open.has_any(passes)
+  if @next_ending(at) is not some(passes) or open.has_any(passes) { return false }
+  @keeps_endings_open or (@closing_sign(at) is some(close) and @is_own_ending_next(open, close))
+}
+
+// The :| or the count that would close the ending at `start`, if it comes before the next ending.
+fn Finder.closing_sign(self, start: Size) -> Size? {
+  var depth = 0
+  for at in start + 1..@items.size {
+    :mark(mark) = @items[at] else continue
+    match mark.meaning {
+      :ending(_) => return none
+      :repeat_start => depth += 1
+      :repeat_end(_) | :repeat(_) => if depth == 0 { return at } else { depth -= 1 }
+      else => {}
+    }
+  }
+
+  none
 }
 
 fn Finder.next_ending(self, at: Size) -> List<Passes>? {
