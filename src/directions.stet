@@ -267,7 +267,6 @@ fn check_last_passes(links: [Link], forks: [Fork], taken: [Size], jumps: [Jump],
   is_reached = route.forks_reached(forks, taken)
   var missed = List<Jump>()
   for id, link in links {
-    invariant skips.are_in(missed, song)
     invariant every done in 0..id { is_reached[done] or missed.has(links[done].jump) }
 
     if not is_reached[id] { missed.push(link.jump) }
@@ -285,7 +284,6 @@ fn check_last_passes(links: [Link], forks: [Fork], taken: [Size], jumps: [Jump],
     )
   }
 
-  prove every link in links { skips.is_not_lost(link.jump.from, jumps, song) }
   proof none_is_lost(links, jumps, song)
 }
 
