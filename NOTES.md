@@ -26,8 +26,6 @@
 - "Return to" is a jump that's taken once, like D.S. The song goes on from where it lands.
 - Repeats are played in full after a jump, with all their endings.
 - A bar of 6/8 has six beats. A plain tempo counts quarter notes in every meter.
-- `[go to]` inside a repeat waits for the last pass, so `|: a [go to tag] | b | [Tag] c :|` plays
-  a b c a c.
 - A loop, or an "al" that names no way out, is reported in place of a direction that's skipped on its
   last pass.
 - A line that starts with `#` is a comment, even if it's a lyric.

@@ -251,6 +251,6 @@ safe are checked at run time.
 The tests have worked examples and a song of nearly a million bars. They also compare all that the
 command prints with a slow model, for generated songs and stretches of them, with and without recalls and
 `--compact`. Those songs nest up to three deep, with their endings in order and spelled so that they
-can be read in only one way.
+can be read in only one way. Endings that are out of order are tested on pairs of repeats.
 Another model gives the order or the refusal for every sheet of three lines, each with or without a
 section, a `|:`, a `:|`, a count and a pair of endings.

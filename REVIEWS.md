@@ -1,4 +1,6 @@
 # Reviews
+Since these reviews, bugs 1, 5 and 6 have been fixed, bug 1 by refusing the sheet. So have a count that
+ends a phrase in round brackets, and a colon after a section's mark. The other cases are as described.
 
 ## 2027-01-08, at a8c45e8
 I ran the built program on about 170 hand-written sheets, where repeats, endings, jumps, recalls and

@@ -27,7 +27,7 @@ pub spec fn are_in(jumps: [Jump], song: Song) -> Bool {
   every jump in jumps { jump.from.is_last_time(song) and jump.to.is_in(song) }
 }
 
-// Returns the first such on the page. `missed` are the directions whose last pass the song doesn't
+// Returns the first lost direction on the page. `missed` are those whose last pass the song doesn't
 // come to.
 pub fn first_lost(missed: [Jump], taken: [Jump], song: Song) -> Jump? {
   proved require are_in(missed, song) and are_in(taken, song)
