@@ -1,6 +1,7 @@
 // A sheet's bars and marks, with its repeats worked out.
 import ./lookalikes
 import ./marks { Mark, Written }
+import ./pairing
 import ./recalls
 import ./repeats { Repeat }
 import ./sheet { Item }
@@ -20,7 +21,7 @@ pub fn parse(text: Str) -> Song {
   parsed.items = recalls.resolve(take parsed.items)
   in_doubt = lookalikes.find(parsed)
   items = take parsed.items
-  found = repeats.find(items)
+  found = pairing.find(items)
   Song {
     around: repeats.around_each(found, items.size),
     repeats: found,
