@@ -1,7 +1,9 @@
 // Finds a sheet's repeats, by pairing up its repeat signs, counts and alternate endings.
 import ./endings { Ending }
 import ./marks { Mark, Meaning, Passes, Written }
-import ./repeats { Repeat, are_apart, are_nested }
+import ./next_ending { NextEnding, Reading }
+import ./open_repeats { Open, Stage }
+import ./repeats { Repeat, are_nested }
 import ./sheet { Item }
 import ./timing { Count }
 
@@ -11,17 +13,15 @@ pub fn find(items: [Item]) -> List<Repeat> {
     are_nested(result) and every repeat in result { repeat.end <= items.size }
   }
 
-  // The second reading finds a repeat with endings inside a middle ending. It also reports a
-  // forgotten :| at the ending that lacks it, where the first would blame the ending after.
-  read_all(items, keeps_endings_open: false) catch _ { read_all(items, keeps_endings_open: true) }
+  read_all(items, :first) catch _ { read_all(items, :second) }
 }
 
-fn read_all(items: [Item], keeps_endings_open: Bool) -> List<Repeat> {
+fn read_all(items: [Item], reading: Reading) -> List<Repeat> {
   claim if succeeds {
     are_nested(result) and every repeat in result { repeat.end <= items.size }
   }
 
-  var finder = Finder { items, keeps_endings_open }
+  var finder = Finder { items, reading }
   for at, item in items {
     // Nothing that's found cuts across an open repeat's parts, so each one nests when it closes.
     invariant finder.is_sound(at)
@@ -41,35 +41,13 @@ fn read_all(items: [Item], keeps_endings_open: Bool) -> List<Repeat> {
   take finder.found
 }
 
-// A repeat whose end hasn't been reached yet.
-data Open {
-  start: Size,
-  written: Written,
-  has_start_sign: Bool,
-  sign_taken_by: Written? = none,  // if it has no |:, an earlier count that may have taken it
-  times: Count? = none,
-  endings: List<Ending> = [],
-  stage: Stage = :body,
-}
-
-fn Open.has_any(self, passes: [Passes]) -> Bool {
-  @endings.any(ending => ending.shares_pass(passes))
-}
-
-// True if `passes` go straight on from those of its endings so far.
-fn Open.is_continued_by(self, passes: [Passes]) -> Bool {
-  not @has_any(passes) and @endings.any(ending => ending.leads_on_to(passes))
-}
-
-// An early ending has to be closed by :| but the last one may just run on into the song.
-type Stage = body | early_ending | between_endings | last_ending
-
 type Finder {
   items: [Item],
-  keeps_endings_open: Bool,  // an ending waits for the next, even if no :| leads straight to that
+  reading: Reading,
   found: List<Repeat> = [],
   open: List<Open> = [],
   section_start: Size = 0,
+  next: NextEnding? = none,        // the ending after the latest that's been read
   counted_section: Size? = none,   // the start of the latest repeat with a count and no |:
   closing_count: Written? = none,  // the latest count with no :| that closed a |:
 }
@@ -91,26 +69,6 @@ spec fn Finder.admits(self, open: Open, at: Int) -> Bool {
   open.is_sound(@found)
     and open.latest() <= at
     and every outer in @open { outer.latest() <= open.start }
-}
-
-// Where the part of it that's being read began.
-spec fn Open.latest(self) -> Int {
-  if @endings.size == 0 { @start } else { @endings[@endings.size - 1].start }
-}
-
-spec fn Open.is_sound(self, found: [Repeat]) -> Bool {
-  is_clear(found, @start)
-    and are_apart(@endings)
-    and (@stage == :body) == (@endings.size == 0)
-    and every ending in @endings {
-      @start <= ending.start <= ending.end <= @latest()
-        and is_clear(found, ending.start)
-        and is_clear(found, ending.end)
-    }
-}
-
-spec fn is_clear(found: [Repeat], at: Int) -> Bool {
-  every repeat in found { not repeat.straddles(at) }
 }
 
 fn Finder.stage(self) -> Stage? { @open.last()?.stage }
@@ -141,17 +99,13 @@ fn Finder.stops_last_ending(self, at: Size, meaning: Meaning) -> Bool {
   ending = open.endings.last() else return false
   can_stop = match (open.stage, meaning) {
     (:last_ending, :double_bar | :section(_) | :repeat_start | :ending(_)) => true
-    (:early_ending, :double_bar) =>
-      endings.may_run_on(open.endings, open.times) and @could_outer_take_next_ending(at)
+    (:early_ending, :double_bar) => endings.may_run_on(open.endings, open.times)
+      and @next is some(next)
+      and next.is_left_to(@open[..@open.size - 1])
     else => false
   }
 
   can_stop and sheet.has_bar(@items[ending.start..at])
-}
-
-fn Finder.could_outer_take_next_ending(self, at: Size) -> Bool {
-  @next_ending(at) is some(passes)
-    and @open[..@open.size - 1].any(outer => outer.is_continued_by(passes))
 }
 
 fn Finder.leave_last_ending(edit self, at: Size) {
@@ -173,40 +127,11 @@ fn Finder.begin_ending(edit self, at: Size, written: Written, passes: [Passes]) 
   }
 
   open.endings.push(Ending { start: at, end: at, passes, written })
-  is_early = not endings.may_run_on(open.endings, open.times) or @has_later_ending(open, at)
+  @next = next_ending.after(@items, at)
+  is_early = not endings.may_run_on(open.endings, open.times)
+    or (@next is some(next) and next.is_awaited_by(open, @reading))
   open.stage = if is_early { :early_ending } else { :last_ending }
   @open.push(open)
-}
-
-// The sheet's next ending belongs to another repeat if this one already has any of its passes, or
-// if this one's own :| doesn't lead to it.
-fn Finder.has_later_ending(self, open: Open, at: Size) -> Bool {
-  if @next_ending(at) is not some(passes) or open.has_any(passes) { return false }
-  @keeps_endings_open or (@closing_sign(at) is some(close) and @is_own_ending_next(open, close))
-}
-
-// The :| or the count that would close the ending at `start`, if it comes before the next ending.
-fn Finder.closing_sign(self, start: Size) -> Size? {
-  var depth = 0
-  for at in start + 1..@items.size {
-    :mark(mark) = @items[at] else continue
-    match mark.meaning {
-      :ending(_) => return none
-      :repeat_start => depth += 1
-      :repeat_end(_) | :repeat(_) => if depth == 0 { return at } else { depth -= 1 }
-      else => {}
-    }
-  }
-
-  none
-}
-
-fn Finder.next_ending(self, at: Size) -> List<Passes>? {
-  for item in @items[at + 1..] {
-    if item is :mark(Mark { meaning: :ending(passes), .. }) { return passes }
-  }
-
-  none
 }
 
 fn Finder.close(edit self, at: Size, written: Written, times: Count?, has_end_sign: Bool) {
@@ -233,24 +158,12 @@ fn Finder.close(edit self, at: Size, written: Written, times: Count?, has_end_si
   }
 
   if edit open.endings.last() is some(ending) { ending.goes_back = true }
-  if open.stage != :body and @is_own_ending_next(open, at) {
+  if open.stage != :body and @next is some(next) and next.is_taken_by(open, @open, at) {
     open.stage = :between_endings
     @open.push(open)
   } else {
     @finish(open, at + 1)
   }
-}
-
-// An ending for a pass that `open` already has belongs to the repeat around it, if there is one.
-fn Finder.is_own_ending_next(self, open: Open, at: Size) -> Bool {
-  for item in @items[at + 1..] {
-    if item is :mark(Mark { meaning: :section(_), .. }) { continue }
-    if not sheet.shapes_repeats(item) { continue }
-    :mark(Mark { meaning: :ending(passes), .. }) = item else return false
-    return @open.is_empty() or not open.has_any(passes)
-  }
-
-  false
 }
 
 // With no |: a repeat goes back to the start of its section. That's refused if it would land inside

@@ -120,7 +120,7 @@ fn Reader.join_count(edit self, mark: Mark) -> Bool {
 }
 
 // False for a mark that makes no difference to what's repeated, such as a meter.
-pub fn shapes_repeats(item: Item) -> Bool {
+fn shapes_repeats(item: Item) -> Bool {
   :mark(mark) = item else return true
   mark.meaning is :section(_)
     | :recall(_)
