@@ -1,18 +1,13 @@
 // Turns a song's directions into the list of jumps that are taken.
-import ./labels { Label }
-import ./marks { Direction, Mark, Problem, Written }
+import ./legs { Jump }
+import ./links { Link, are_in_order, are_links, find_links, in_playing_order }
+import ./marks { Mark, Problem }
 import ./passages { Passage }
 import ./places { Place }
 import ./route { Fork, When }
 import ./settings { Setting }
-import ./sheet { Item }
 import ./skips
 import ./song { Song }
-
-pub data Jump { from: Place, to: Place, written: Written }
-
-// `key` sorts it by where its jump starts.
-data Link { jump: Jump, direction: Direction, label: Label, key: List<Int> }
 
 // A song that's ready to play.
 pub type Plan {
@@ -81,45 +76,6 @@ spec fn miss_no_last_pass(jumps: [Jump], song: Song) -> Bool {
   }
 }
 
-// It starts on the last pass over a direction, and leads to the bar after a mark that it names.
-// A return goes back in playing order, so it can't skip a bar.
-spec fn Link.is_written_in(self, song: Song) -> Bool {
-  @jump.from.is_last_time(song)
-    and song.items[@jump.from.at]
-      == :mark(Mark { meaning: :direction(@direction), written: @jump.written })
-    and @key == places.key_of(song, @jump.from.at, @jump.from.passes)
-    and @jump.to.is_in(song)
-    and @jump.to.reaches(@label, song)
-    and @label.is_for(@direction.target, song.items)
-    and (@direction.kind != :return_once or @jump.to.is_before(@jump.from, song))
-}
-
-// No direction is left out, and none is made up.
-spec fn are_links(links: [Link], song: Song) -> Bool {
-  cover(links, song.items) and every link in links { link.is_written_in(song) }
-}
-
-spec fn cover(links: [Link], items: [Item]) -> Bool {
-  every at, item in items {
-    if item is :mark(Mark { meaning: :direction(_), .. }) {
-      links.count(link => link.jump.from.at == at) == 1
-    }
-  }
-}
-
-spec fn are_in_order(links: [Link]) -> Bool {
-  every later in 0..links.size {
-    every earlier in 0..later { not (links[later].key < links[earlier].key) }
-  }
-}
-
-fn in_playing_order(links: [Link], song: Song) -> List<Link> {
-  proved require are_links(links, song)
-  claim are_links(result, song) and are_in_order(result)
-
-  links.sorted_by(link => link.key)
-}
-
 fn find_forks(links: [Link], song: Song) -> List<Fork> {
   proved require are_links(links, song) and are_in_order(links)
   claim result.size == links.size
@@ -177,40 +133,6 @@ fn count_before(links: [Link], place: Place, song: Song) -> Size {
   }
 
   links.partition_point(link => link.key < key)
-}
-
-fn find_links(song: Song) -> List<Link> {
-  claim if succeeds { are_links(result, song) }
-
-  by_target = labels.find(song.items)
-  var links = List<Link>()
-  for at, item in song.items {
-    invariant every link in links { link.is_written_in(song) and link.jump.from.at < at }
-    invariant cover(links, song.items[..at])
-
-    :mark(Mark { meaning: :direction(direction), written }) = item else continue
-    named = by_target.get(direction.target)
-      else fail written.problem("leads to a section or a sign that isn't on the sheet")
-    before = named.last_where(label => label.at < at)
-    after = named.first_where(label => label.at > at)
-    nearest = if direction.kind == :return_once { before } else { after else before }
-    label = nearest else fail too_early(written)
-    from = places.last_time(song, at)
-    to = places.landing(song, from, label, direction.kind)
-    proof places.keys_are_in_order(song, to, from)
-    if direction.kind == :return_once and not (to.order_key(song) < from.order_key(song)) {
-      fail too_early(written)
-    }
-
-    jump = Jump { from, to, written }
-    links.push(Link { key: jump.from.order_key(song), jump, direction, label })
-  }
-
-  links
-}
-
-fn too_early(written: Written) -> Problem {
-  written.problem("returns to a place that hasn't come yet. To jump ahead, write [go to NAME]")
 }
 
 fn when_taken(links: [Link], resumes: [Size], id: Size) -> When {
@@ -321,7 +243,7 @@ proof fn is_reached_with_its_fork(
 
   prove every leg in 0..taken.size + 1 {
     if route.is_on_leg(id, leg, forks, taken) {
-      skips.is_on_leg(links[id].jump.from, leg, jumps, song)
+      skips.is_reached_on(links[id].jump.from, leg, jumps, song)
     }
   } by {
     if leg < taken.size {

@@ -1,12 +1,13 @@
 // Says which bars a song asks for, and in what order. The player is proved to play just these.
 import ./directions { Plan }
+import ./legs
 import ./marks { Written }
 import ./passages
 import ./places { Place }
 import ./settings { Setting }
 import ./sheet { Piece }
 
-// A place, on the leg of the song that comes after `leg` jumps. If there's a recall at that place,
+// A place on one of the song's legs. If there's a recall at that place,
 // `recalled` is a place in its passage.
 pub data Turn { leg: Size, place: Place, recalled: Place? = none }
 
@@ -34,10 +35,7 @@ pub spec fn Turn.is_asked_for(self, plan: Plan) -> Bool {
 }
 
 pub spec fn Turn.is_on_its_leg(self, plan: Plan) -> Bool {
-  @leg <= plan.jumps.size
-    and @place.is_due(plan.song)
-    and (@leg == 0 or not @place.is_before(plan.jumps[@leg - 1].to, plan.song))
-    and (@leg == plan.jumps.size or @place.is_before(plan.jumps[@leg].from, plan.song))
+  legs.is_on_leg(@place, @leg, plan.jumps, plan.song)
 }
 
 pub spec fn Turn.is_before(self, other: Turn, plan: Plan) -> Bool {

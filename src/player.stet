@@ -17,7 +17,8 @@ pub type Player {
 }
   // The bars so far are the song's first, in order, with none lost or added.
   claim performance.is_opening(@so_far, @plan)
-  claim is_on_leg(@cursor, @leg, @plan) and has_passed_just(@so_far, @cursor, @detour, @leg, @plan)
+  claim keeps_to_leg(@cursor, @leg, @plan)
+    and has_passed_just(@so_far, @cursor, @detour, @leg, @plan)
   claim is_under_way(@detour, @cursor, @leg, @plan)
   claim @leg == (@so_far.last()?.turn.leg else 0)
     or (@detour is none and @cursor.place().is_end(@plan.song))
@@ -25,7 +26,8 @@ pub type Player {
 // A recall that's being played, and a cursor in its passage.
 data Detour { recall: Place, cursor: Cursor }
 
-spec fn is_on_leg(cursor: Cursor, leg: Size, plan: Plan) -> Bool {
+// The cursor hasn't passed the mark that ends the leg, and all that's before the leg is behind it.
+spec fn keeps_to_leg(cursor: Cursor, leg: Size, plan: Plan) -> Bool {
   cursor.song == plan.song
     and leg <= plan.jumps.size
     and (leg == plan.jumps.size or not plan.jumps[leg].from.is_before(cursor.place(), plan.song))
@@ -120,7 +122,7 @@ pub fn Player.next_bar(edit self) -> Played? {
   song = plan.song
   var jumps = List<Written>()
   loop {
-    invariant is_on_leg(@cursor, @leg, @plan) and is_under_way(@detour, @cursor, @leg, @plan)
+    invariant keeps_to_leg(@cursor, @leg, @plan) and is_under_way(@detour, @cursor, @leg, @plan)
     invariant has_passed_just(@so_far, @cursor, @detour, @leg, @plan)
     invariant @so_far == old @so_far and @plan == old @plan
     invariant old @leg <= @leg and jumps == performance.marks_of_jumps(@plan, old @leg, @leg)

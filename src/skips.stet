@@ -1,11 +1,11 @@
 // Finds a direction that's lost, because the song comes to it only on passes where it can't act.
 // It doesn't play the song, so a repeat's count costs nothing.
-import ./directions { Jump }
+import ./legs { Jump }
 import ./places { Place }
 import ./song { Song }
 
 // The song comes to `place` on the leg after that many jumps, or leaves that leg from it.
-pub spec fn is_on_leg(place: Place, leg: Int, jumps: [Jump], song: Song) -> Bool {
+pub spec fn is_reached_on(place: Place, leg: Int, jumps: [Jump], song: Song) -> Bool {
   0 <= leg <= jumps.size
     and place.is_due(song)
     and (leg == 0 or not place.is_before(jumps[leg - 1].to, song))
@@ -13,7 +13,7 @@ pub spec fn is_on_leg(place: Place, leg: Int, jumps: [Jump], song: Song) -> Bool
 }
 
 pub spec fn is_reached(place: Place, jumps: [Jump], song: Song) -> Bool {
-  any leg in 0..jumps.size + 1 { is_on_leg(place, leg, jumps, song) }
+  any leg in 0..jumps.size + 1 { is_reached_on(place, leg, jumps, song) }
 }
 
 // If the song comes to the item of `last` at all, it comes to it on that pass.
@@ -76,8 +76,8 @@ fn is_cut_off(last: Place, jumps: [Jump], song: Song) -> Bool {
 // The leg has `place`, but not the last time that its item comes round.
 spec fn skips_last(place: Place, last: Place, leg: Int, jumps: [Jump], song: Song) -> Bool {
   place.at == last.at
-    and is_on_leg(place, leg, jumps, song)
-    and not is_on_leg(last, leg, jumps, song)
+    and is_reached_on(place, leg, jumps, song)
+    and not is_reached_on(last, leg, jumps, song)
 }
 
 spec fn key(place: Place, song: Song) -> [Int] { places.key_of(song, place.at, place.passes) }
