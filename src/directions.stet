@@ -1,7 +1,7 @@
 // Turns a song's directions into the list of jumps that are taken.
 import ./legs { Jump }
 import ./links { Link, are_in_order, are_links, find_links, in_playing_order }
-import ./marks { Mark, Problem }
+import ./marks { Problem }
 import ./passages { Passage }
 import ./places { Place }
 import ./route { Fork, When }
@@ -49,7 +49,7 @@ pub fn follow(song: Song) -> Plan {
   }
 
   // Every direction that the song comes to is also reached on the pass where it acts.
-  claim if succeeds { miss_no_last_pass(result.jumps, song) }
+  claim if succeeds { skips.none_is_skipped(result.jumps, song) }
 
   recalled = passages.find(song)
   links = in_playing_order(find_links(song), song)
@@ -61,19 +61,8 @@ pub fn follow(song: Song) -> Plan {
 
   check_ways_out(links, forks)
   jumps = taken.map(id => links[id].jump)
-  check_last_passes(links, forks, taken, jumps, song)
+  skips.check(links, forks, taken, jumps, song)
   Plan { song, settings: settings.find(song.items), passages: recalled, jumps }
-}
-
-spec fn miss_no_last_pass(jumps: [Jump], song: Song) -> Bool {
-  every place: Place {
-    if skips.is_reached(place, jumps, song)
-        and song.items[place.at] is :mark(Mark { meaning: :direction(_), .. }) {
-      any last: Place {
-        last.at == place.at and last.is_last_time(song) and skips.is_reached(last, jumps, song)
-      }
-    }
-  }
 }
 
 fn find_forks(links: [Link], song: Song) -> List<Fork> {
@@ -177,77 +166,6 @@ fn check_ways_out(links: [Link], forks: [Fork]) {
       fail link.jump.written.problem(
         "doesn't go back over the way out that it names, such as [to coda] or [fine]"
       )
-    }
-  }
-}
-
-// `jumps` are those of the forks that are `taken`.
-fn check_last_passes(links: [Link], forks: [Fork], taken: [Size], jumps: [Jump], song: Song) {
-  proved require is_route(links, forks, taken, jumps, song)
-  claim if succeeds { miss_no_last_pass(jumps, song) }
-
-  is_reached = route.forks_reached(forks, taken)
-  var missed = List<Jump>()
-  for id, link in links {
-    invariant every done in 0..id { is_reached[done] or missed.has(links[done].jump) }
-
-    if not is_reached[id] { missed.push(link.jump) }
-  }
-
-  prove every id, link in links {
-    if is_reached[id] { skips.is_reached(link.jump.from, jumps, song) }
-  } by {
-    is_reached_with_its_fork(id, links, forks, taken, jumps, song)
-  }
-
-  if skips.first_lost(missed, jumps, song) is some(lost) {
-    fail lost.written.problem(
-      "can't act, since a jump skips it on its last pass. Write the repeat out"
-    )
-  }
-
-  proof none_is_lost(links, jumps, song)
-}
-
-proof fn none_is_lost(links: [Link], jumps: [Jump], song: Song) {
-  require are_links(links, song),
-    every link in links { skips.is_not_lost(link.jump.from, jumps, song) }
-  claim miss_no_last_pass(jumps, song)
-}
-
-spec fn is_route(links: [Link], forks: [Fork], taken: [Size], jumps: [Jump], song: Song) -> Bool {
-  are_links(links, song)
-    and are_in_order(links)
-    and forks.size == links.size
-    and (every id, fork in forks {
-      every other, link in links {
-        link.jump.from.is_before(links[id].jump.to, song) == (other < fork.resume)
-      }
-    })
-    and route.are_chained(forks, taken)
-    and jumps.size == taken.size
-    and every at, id in taken { jumps[at] == links[id].jump }
-}
-
-proof fn is_reached_with_its_fork(
-  id: Size,
-  links: [Link],
-  forks: [Fork],
-  taken: [Size],
-  jumps: [Jump],
-  song: Song,
-) {
-  require is_route(links, forks, taken, jumps, song), id < links.size
-  require any leg in 0..taken.size + 1 { route.is_on_leg(id, leg, forks, taken) }
-  claim skips.is_reached(links[id].jump.from, jumps, song)
-
-  prove every leg in 0..taken.size + 1 {
-    if route.is_on_leg(id, leg, forks, taken) {
-      skips.is_reached_on(links[id].jump.from, leg, jumps, song)
-    }
-  } by {
-    if leg < taken.size {
-      places.keys_are_in_order(song, jumps[leg].from, links[id].jump.from)
     }
   }
 }

@@ -105,7 +105,7 @@ spec fn is_owed(forks: [Fork], id: Int, jumps: [Size], count: Int) -> Bool {
 }
 
 // No fork is passed by while it's owed, from one jump to the next, or from the last up to `end`.
-spec fn miss_none(forks: [Fork], jumps: [Size], end: Int) -> Bool {
+spec fn pass_none_owed(forks: [Fork], jumps: [Size], end: Int) -> Bool {
   every at, jump in jumps {
     forks.get(jump) is some(fork) and every id in fork.resume..(jumps.get(at + 1) else end) {
       not is_owed(forks, id, jumps, at + 1)
@@ -120,7 +120,7 @@ pub fn find(forks: [Fork]) -> Route {
   }
 
   claim if result is :ends(jumps) {
-    are_chained(forks, jumps) and miss_none(forks, jumps, forks.size)
+    are_chained(forks, jumps) and pass_none_owed(forks, jumps, forks.size)
   }
 
   claim if result is :loops(_) {
@@ -142,7 +142,7 @@ pub fn find(forks: [Fork]) -> Route {
   while state.at < forks.size {
     invariant steps >= 0 and state == state_after(forks, steps) and taken == jumps_in(forks, steps)
     invariant if taken.last() is some(latest) { forks[latest].resume <= state.at }
-    invariant miss_none(forks, taken, state.at)
+    invariant pass_none_owed(forks, taken, state.at)
     invariant every id in 0..forks.size {
       if is_owed(forks, id, taken, taken.size) { state.owed.has(id) }
     }
@@ -204,31 +204,6 @@ pub fn find(forks: [Fork]) -> Route {
   }
 
   :ends(taken)
-}
-
-// For each fork, whether a song that takes just `jumps` comes to it.
-pub fn forks_reached(forks: [Fork], jumps: [Size]) -> List<Bool> {
-  proved require are_chained(forks, jumps)
-  claim result.size == forks.size and every id in 0..forks.size {
-    if result[id] {
-      any leg in 0..jumps.size + 1 { is_on_leg(id, leg, forks, jumps) }
-    }
-  }
-
-  var is_reached = List.filled(forks.size, false)
-  for leg in 0..jumps.size + 1 {
-    first = if leg == 0 { 0 } else { forks[jumps[leg - 1]].resume }
-    end = if leg == jumps.size { forks.size } else { jumps[leg] + 1 }
-    for id in first..end { is_reached[id] = true }
-  }
-
-  is_reached
-}
-
-pub spec fn is_on_leg(id: Int, leg: Int, forks: [Fork], jumps: [Size]) -> Bool {
-  (leg == 0
-      or (jumps.get(leg - 1) is some(jump) and forks.get(jump) is some(fork) and fork.resume <= id))
-    and id <= (jumps.get(leg) else id)
 }
 
 // What's owed once the fork that it's at has been taken.
