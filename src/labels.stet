@@ -38,7 +38,7 @@ pub spec fn has_no_bar(items: [Item], from: Int, to: Int) -> Bool {
 spec fn starts(target: Target, written: Written?, items: [Item], at: Int) -> Bool {
   if written is none { return target == :top and at == 0 }
   items.get(at) is some(:mark(mark)) and written == mark.written and match mark.meaning {
-    :section(name) => target == marks.parse_target(name)
+    :section(name) => target == :section(marks.name_key(name))
     :segno => target == :segno
     else => false
   }
@@ -59,7 +59,7 @@ pub fn find(items: [Item]) -> Map<Target, List<Label>> {
 
     match item {
       :mark(Mark { meaning: :section(name), written }) =>
-        waiting.push((marks.parse_target(name), written, at))
+        waiting.push((:section(marks.name_key(name)), written, at))
       :mark(Mark { meaning: :segno, written }) => waiting.push((:segno, written, at))
       :mark(_) => {}
       :bar(_) | :recall(_) => for (target, written, start) in replace(edit waiting, []) {

@@ -32,10 +32,7 @@ fn lyric_of(bar: [Token], line: [Char]) -> Lyric? {
 pub fn find(sheet: Sheet) -> List<Written> {
   var sections = Set<Text>()
   for item in sheet.items {
-    if item is :mark(Mark { meaning: :section(name), .. })
-        and marks.parse_target(name) is :section(key) {
-      sections.add(key)
-    }
+    if item is :mark(Mark { meaning: :section(name), .. }) { sections.add(marks.name_key(name)) }
   }
 
   most_in_a_name = sections.map(name => name.count("(")).max() else 0
@@ -98,6 +95,4 @@ fn looks_like_mark(words: Str, sections: Set<Text>) -> Bool {
   }
 }
 
-fn is_one_of(name: Str, sections: Set<Text>) -> Bool {
-  marks.parse_target(name) is :section(key) and sections.has(key)
-}
+fn is_one_of(name: Str, sections: Set<Text>) -> Bool { sections.has(marks.name_key(name)) }

@@ -42,6 +42,7 @@ pub type Kind =
   | go_always    // [go to X]
   | way_out      // [to X] and [fine]
 
+// A section is given by its name's key.
 pub type Target = top | segno | fine | section(Text)
 
 pub data Passes { first: Count, last: Count } where first <= last
@@ -118,17 +119,17 @@ fn section_name(name: Str) -> Text {
 // A usual name, and perhaps a number, as in "Verse 2".
 pub fn is_usual_section(text: Str) -> Bool {
   (name, number) = text.cut(' ')
-  if number is some(digits) and parse_count(digits) is none { return false }
+  if number is some(digits) and parse_positive(digits) is none { return false }
   section_names.has(name.lower_ascii())
 }
 
-pub fn parse_count(text: Str) -> Count? { Count.of(try text.trim().parse_digits(10)) }
+pub fn parse_positive(text: Str) -> Count? { Count.of(try text.trim().parse_digits(10)) }
 
 fn parse_meter(text: Str) -> Meter {
   (top, bottom) = text.cut('/')
-  if parse_count(top) is some(beats)
+  if parse_positive(top) is some(beats)
       and bottom is some(digits)
-      and parse_count(digits) is some(unit) {
+      and parse_positive(digits) is some(unit) {
     return Meter { beats, unit }
   }
 
@@ -137,7 +138,7 @@ fn parse_meter(text: Str) -> Meter {
 
 fn parse_tempo(text: Str) -> Tempo {
   (first, second) = text.cut('=')
-  per_minute = parse_count(second else first) else fail Unreadable {
+  per_minute = parse_positive(second else first) else fail Unreadable {
     hint: "needs a whole number from 1 up, as in [tempo 96] or [tempo 3/8=60]",
   }
 
@@ -184,7 +185,7 @@ pub const count_hint = "needs the number of plays in all, from 2 up, as in [repe
 pub fn parse_times(text: Str) -> Count? {
   lower = invisible.dropped_from(text).lower_ascii().replace("×", "x")
   if lower is "" | "twice" { return 2 }
-  times = try parse_count(lower.trim_suffix("times").trim_chars("x"))
+  times = try parse_positive(lower.trim_suffix("times").trim_chars("x"))
   if times >= 2 { times } else { none }
 }
 
@@ -192,8 +193,8 @@ fn parse_passes(text: Str) -> List<Passes> { text.split(',').map(range => parse_
 
 fn parse_range(text: Str) -> Passes {
   (low, high) = text.cut('-')
-  if parse_count(low) is some(first)
-      and parse_count(high else low) is some(last)
+  if parse_positive(low) is some(first)
+      and parse_positive(high else low) is some(last)
       and first <= last {
     return Passes { first, last }
   }
@@ -222,13 +223,19 @@ fn parse_direction(text: Str) -> Direction? {
   Direction { kind: :return_once, target, until }
 }
 
-// Names match whatever their case and their invisible characters, and with or without "the".
-pub fn parse_target(name: Str) -> Target {
-  key = unicode.name_key(invisible.dropped_from(name))
-  match key.trim_prefix("the ") {
+fn parse_target(name: Str) -> Target {
+  key = name_key(name)
+  match key[..] {
     "top" => :top
     "segno" => :segno
     "fine" => :fine
-    other => :section(other)
+    else => :section(key)
   }
+}
+
+// Two names match if their keys are equal: whatever their case and their invisible characters, and
+// with or without "the".
+pub fn name_key(name: Str) -> Text {
+  key = unicode.name_key(invisible.dropped_from(name))
+  key.trim_prefix("the ")
 }

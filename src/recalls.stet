@@ -1,5 +1,5 @@
 // Tells a recall from a written section, and finds the section that each recall names.
-import ./marks { Mark, Problem, Target, Written }
+import ./marks { Mark, Problem, Written }
 import ./settings { Section }
 import ./sheet { Item, Recall }
 import ./timing { Count }
@@ -7,11 +7,11 @@ import ./timing { Count }
 // Spells out each recall, so that the rest of the program can take it for a section with bars.
 pub fn resolve(take items: List<Item>) -> List<Item> {
   has_bars = List.filled_by(items.size, at => starts_bars(items, at))
-  var resolved = List<Item>(), above = Map<Target, Section>()
+  var resolved = List<Item>(), above = Map<Text, Section>()
   for at, item in take items {
     match item {
       :mark(Mark { meaning: :section(name), .. }) if has_bars[at] => {
-        above[marks.parse_target(name)] = Section { name, at: resolved.size }
+        above[marks.name_key(name)] = Section { name, at: resolved.size }
         resolved.push(item)
       }
       :mark(mark) if mark.meaning is :section(words) | :recall(words) => {
@@ -34,10 +34,10 @@ fn starts_bars(items: [Item], at: Size) -> Bool {
 }
 
 // A section's own name may end in what looks like a count, so all the words are tried first.
-fn look_up(words: Str, mark: Mark, above: Map<Target, Section>) -> (Section, Count?) {
-  if above.get(marks.parse_target(words)) is some(section) { return (section, none) }
+fn look_up(words: Str, mark: Mark, above: Map<Text, Section>) -> (Section, Count?) {
+  if above.get(marks.name_key(words)) is some(section) { return (section, none) }
   (name, count) = marks.cut_count(words) else fail not_found(words, mark)
-  section = above.get(marks.parse_target(name)) else fail not_found(words, mark)
+  section = above.get(marks.name_key(name)) else fail not_found(words, mark)
   times = marks.parse_times(count) else fail mark.written.problem(marks.count_hint)
   (section, times)
 }

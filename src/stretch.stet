@@ -22,9 +22,9 @@ pub Point is FromText {
   misfit = "has to be a bar from 1 up, or a section such as Chorus or Chorus:2"
 
   fn read(text: Str) -> Point? {
-    if text.bytes.all(byte => byte.is_digit()) { return :bar(try marks.parse_count(text)) }
+    if text.bytes.all(byte => byte.is_digit()) { return :bar(try marks.parse_positive(text)) }
     (name, some(visit)) = text.cut_last(':') else return :section(text, none)
-    :section(name, try marks.parse_count(visit))
+    :section(name, try marks.parse_positive(visit))
   }
 }
 
@@ -33,7 +33,7 @@ fn Point.includes(self, entry: Entry) -> Bool {
     :bar(number) => entry.number == number
     :section(name, number) => entry.visit is some(visit)
       and (number is none or number == visit.number)
-      and marks.parse_target(name) == marks.parse_target(visit.name)
+      and marks.name_key(name) == marks.name_key(visit.name)
   }
 }
 

@@ -1,7 +1,7 @@
 // Adds to each played bar what depends on the bars before it, such as its number and its time.
 import ./cues { Cue, Listener }
 import ./directions { Plan }
-import ./marks { Target }
+import ./marks
 import ./performance { Played }
 import ./player { Player }
 import ./settings { Section }
@@ -75,13 +75,13 @@ pub Timeline is Iterator {
   }
 }
 
-type Visits { current: Section? = none, counts: Map<Target, Int> = Map() }
+type Visits { current: Section? = none, counts: Map<Text, Int> = Map() }
 
 fn Visits.enter(edit self, played: Played) -> Visit? {
   is_new = played.setting.section != @current or not played.jumps.is_empty()
   @current = played.setting.section
   section = try played.setting.section
-  edit count = @counts.get_or_insert(marks.parse_target(section.name), 0)
+  edit count = @counts.get_or_insert(marks.name_key(section.name), 0)
   if is_new { count += 1 }
   Visit { name: section.name, number: count }
 }
