@@ -1,6 +1,8 @@
 // Finds the words that look like a mark without its square brackets. They might be sung, so they
 // only get a warning.
 import ./marks { Direction, Mark, Written }
+import ./recalls
+import ./settings { Section }
 import ./sheet { Sheet }
 import ./tokens { Token }
 
@@ -30,12 +32,13 @@ fn lyric_of(bar: [Token], line: [Char]) -> Lyric? {
 
 // Returns them in page order.
 pub fn find(sheet: Sheet) -> List<Written> {
-  var sections = Set<Text>()
-  for item in sheet.items {
-    if item is :mark(Mark { meaning: :section(name), .. }) { sections.add(marks.name_key(name)) }
+  var sections = Map<Text, Section>()
+  for at, item in sheet.items {
+    :mark(Mark { meaning: :section(name), .. }) = item else continue
+    sections[marks.name_key(name)] = Section { name, at }
   }
 
-  most_in_a_name = sections.map(name => name.count("(")).max() else 0
+  most_in_a_name = sections.map((key, _) => key.count("(")).max() else 0
   var found = List<Written>()
   for lyric in sheet.lyrics {
     if looks_like_mark(lyric.words.trim_suffix(":"), sections) { found.push(lyric.written) }
@@ -79,20 +82,15 @@ fn deciding_part(words: [Char], most_in_a_name: Int) -> Text {
 }
 
 // Other marks, such as [fine] or [fill my cup], are too much like lyrics.
-fn looks_like_mark(words: Str, sections: Set<Text>) -> Bool {
+fn looks_like_mark(words: Str, sections: Map<Text, Section>) -> Bool {
   meaning = marks.meaning_of(words) else return false
   match meaning {
     :repeat(_) | :meter(_) => true
     :fill(note) => note.is_empty()
     :section(name) => marks.is_usual_section(name)
-    :recall(text) => is_one_of(text, sections)
-      or (marks.cut_count(text) is some((name, count))
-        and marks.parse_times(count) is not none
-        and is_one_of(name, sections))
+    :recall(text) => recalls.look_up(text, sections) is :found(_, _)
     :direction(Direction { kind: :return_once, target: :top | :segno, .. }) => true
     :direction(Direction { target: :section(name), .. }) => sections.has(name)
     else => false
   }
 }
-
-fn is_one_of(name: Str, sections: Set<Text>) -> Bool { sections.has(marks.name_key(name)) }

@@ -1,5 +1,6 @@
 // What each mark on a sheet means, and how a mistake in one is reported.
 import unicode
+import ./counts
 import ./invisible
 import ./timing { Count, Meter, Tempo }
 
@@ -75,11 +76,11 @@ fn parse_meaning(text: Str) -> Meaning {
   if after(text, "fill") is some(note) { return :fill(note) }
   if after(text, "tempo") is some(tempo) { return :tempo(parse_tempo(tempo)) }
   if after(text, "repeat") is some(rest) {
-    return if parse_times(rest) is some(times) { :repeat(times) } else { :recall(rest) }
+    return if counts.read(rest)?.times is some(times) { :repeat(times) } else { :recall(rest) }
   }
 
-  if is_multiplier(text) {
-    return :repeat(parse_times(text) else fail Unreadable { hint: count_hint })
+  if counts.read_alone(text) is some(count) {
+    return :repeat(count.times else fail Unreadable { hint: counts.hint })
   }
 
   if after(text, "ending") is some(passes) { return :ending(parse_passes(passes)) }
@@ -90,7 +91,7 @@ fn parse_meaning(text: Str) -> Meaning {
   if text.equals_no_case_ascii("segno") { return :segno }
   if parse_direction(text.lower_ascii()) is some(direction) { return :direction(direction) }
   if is_usual_section(text) { return :section(text) }
-  if cut_count(text) is some((name, _)) and is_usual_section(name) { return :recall(text) }
+  if counts.cut(text) is some((name, _)) and is_usual_section(name) { return :recall(text) }
   if text.has('/') { return :meter(parse_meter(text)) }
   fail Unreadable { hint: "isn't a known mark. If it names a section, write [section NAME]" }
 }
@@ -147,46 +148,6 @@ fn parse_tempo(text: Str) -> Tempo {
   } else {
     Tempo { per_minute, click: parse_meter(first) }
   }
-}
-
-const times_signs: List<Text> = ["x", "X", "×"]
-
-// Such as x3, 3x or × 3.
-pub fn is_multiplier(text: Str) -> Bool {
-  if not text.bytes.any(byte => byte.is_digit()) { return false }  // Most words stop here.
-  visible = invisible.dropped_from(text)
-  times_signs.any(sign => {
-    number = visible.strip_prefix(sign) else visible.strip_suffix(sign) else return false
-    is_number(number.trim())
-  })
-}
-
-// Splits "Big Finish x3" into its name and its count, which an invisible character can't hide. The
-// count may also be like "twice", "3 times" or "x 3".
-pub fn cut_count(text: Str) -> (Str, Text)? {
-  (rest, last_word) = text.cut_last(' ')
-  last = invisible.dropped_from(try last_word)
-  if is_multiplier(last) or last.equals_no_case_ascii("twice") { return (rest, last) }
-  is_times = last.equals_no_case_ascii("times")
-  if not is_times and not is_number(last) { return none }
-
-  (name, word_before) = rest.cut_last(' ')
-  first = invisible.dropped_from(try word_before)
-  is_count = if is_times { is_number(first) } else { times_signs.has(first) }
-  if is_count { (name, "{first} {last}") } else { none }
-}
-
-fn is_number(text: Str) -> Bool {
-  not text.is_empty() and text.bytes.all(byte => byte.is_digit())
-}
-
-pub const count_hint = "needs the number of plays in all, from 2 up, as in [repeat twice] or x3"
-
-pub fn parse_times(text: Str) -> Count? {
-  lower = invisible.dropped_from(text).lower_ascii().replace("×", "x")
-  if lower is "" | "twice" { return 2 }
-  times = try parse_positive(lower.trim_suffix("times").trim_chars("x"))
-  if times >= 2 { times } else { none }
 }
 
 fn parse_passes(text: Str) -> List<Passes> { text.split(',').map(range => parse_range(range)) }

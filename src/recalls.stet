@@ -1,4 +1,5 @@
 // Tells a recall from a written section, and finds the section that each recall names.
+import ./counts
 import ./marks { Mark, Problem, Written }
 import ./settings { Section }
 import ./sheet { Item, Recall }
@@ -15,7 +16,12 @@ pub fn resolve(take items: List<Item>) -> List<Item> {
         resolved.push(item)
       }
       :mark(mark) if mark.meaning is :section(words) | :recall(words) => {
-        (section, times) = look_up(words, mark, above)
+        (section, times) = match look_up(words, above) {
+          :found(named, count) => (named, count)
+          :bad_count => fail mark.written.problem(counts.hint)
+          :no_section => fail not_found(words, mark)
+        }
+
         if has_bars[at] {
           fail mark.written.problem("is followed by bars that need a section's name")
         }
@@ -33,23 +39,24 @@ fn starts_bars(items: [Item], at: Size) -> Bool {
   sheet.starts_section(items[at]) and sheet.has_bar(items[at..sheet.section_end(items, at)])
 }
 
+// What a recall's words name.
+pub type Lookup = found(Section, Count?) | bad_count | no_section
+
 // A section's own name may end in what looks like a count, so all the words are tried first.
-fn look_up(words: Str, mark: Mark, above: Map<Text, Section>) -> (Section, Count?) {
-  if above.get(marks.name_key(words)) is some(section) { return (section, none) }
-  (name, count) = marks.cut_count(words) else fail not_found(words, mark)
-  section = above.get(marks.name_key(name)) else fail not_found(words, mark)
-  times = marks.parse_times(count) else fail mark.written.problem(marks.count_hint)
-  (section, times)
+// `sections` are given by their names' keys.
+pub fn look_up(words: Str, sections: Map<Text, Section>) -> Lookup {
+  if sections.get(marks.name_key(words)) is some(section) { return :found(section, none) }
+  (name, count) = counts.cut(words) else return :no_section
+  section = sections.get(marks.name_key(name)) else return :no_section
+  if count.times is none { :bad_count } else { :found(section, count.times) }
 }
 
 // [repeat once] or [repeat three times] is a slip in a count, and not in a name.
 fn not_found(words: Str, mark: Mark) -> Problem {
-  lower = words.lower_ascii()
-  is_like_count = lower is "once" | "thrice"
-    or (lower.ends_with(" times") and marks.cut_count(words) is none)
-    or marks.is_multiplier(lower)
-    or lower.get(0)?.is_digit() == true
-  if mark.meaning is :recall(_) and is_like_count { return mark.written.problem(marks.count_hint) }
+  if mark.meaning is :recall(_) and counts.is_likely_meant(words) {
+    return mark.written.problem(counts.hint)
+  }
+
   mark.written.problem("names no section that has bars written above it")
 }
 

@@ -1,6 +1,7 @@
 // Splits a line of a sheet into bar lines, marks and words.
 import printf
 import scan { Scanner }
+import ./counts
 import ./marks { Mark, Written }
 
 pub type Token = bar_line(BarLine) | mark(Mark) | word(Written)
@@ -60,5 +61,5 @@ fn classify(written: Written) -> Token {
   if text.has(']') { fail written.problem("has no opening [") }
   if text.has('|') { return :bar_line(BarLine { written }) }
   bare = text.strip_prefix("(")?.strip_suffix(")") else text
-  if marks.is_multiplier(bare) { :mark(marks.parse(bare, written)) } else { :word(written) }
+  if counts.read_alone(bare) is none { :word(written) } else { :mark(marks.parse(bare, written)) }
 }
