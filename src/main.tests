@@ -2,16 +2,23 @@ import random
 import server/scenarios { CommandResult, run_command }
 import ./composer { Length }
 import ./model
+import ./outputs { endless, printed, read_as_words, refused, skipped_on_last_pass }
 
-fn with_tool(scene: fn()) {
-  scenarios.run(main, autostart: false, files: [("plain.txt", plain), ("song.txt", example)], scene)
+with scenarios
+
+// Runs the command on a machine that has the files plain.txt and song.txt.
+pub fn run_with(arguments: Str, input: [u8] = []) -> CommandResult {
+  files: List<(Str, [u8])> = [("plain.txt", plain), ("song.txt", example)]
+  var ran = CommandResult {}
+  scenarios.run(main, autostart: false, files: files, () => {
+    ran = run_command(arguments, input: input)
+  })
+
+  ran
 }
 
-fn printed(chart: Str) -> CommandResult { CommandResult { stdout: "{chart}\n" } }
-
-fn refused(exit_code: u8, message: Str) -> CommandResult {
-  CommandResult { exit_code, stderr: "roadmap: {message}\n" }
-}
+// Runs it on a sheet that comes from standard input.
+pub fn run(sheet: Str, options: Str = "") -> CommandResult { run_with("- {options}", sheet) }
 
 const example: Str = embed "../examples/porch-light.txt"
 
@@ -22,7 +29,7 @@ const plain = """
   [verse] [tempo 3/8=50] [6/8] | four |
   """
 
-test "a sheet with no directions is charted as it's written" with scenarios {
+test "a sheet with no directions is charted as it's written" {
   chart = """
     Plain Song
 
@@ -38,22 +45,18 @@ test "a sheet with no directions is charted as it's written" with scenarios {
 
     Total: 4 bars, 17 beats, 0:07.9
     """
-  with_tool(() => {
-    expect run_command("plain.txt") == printed(chart)
-    expect run_command("-", input: plain) == printed(chart)
-  })
+  expect run_with("plain.txt") == printed(chart)
+  expect run(plain) == printed(chart)
 }
 
-test "a sheet that can't be read prints no chart" with scenarios {
-  with_tool(() => {
-    expect run_command("x") == refused(2, "\"x\": no such file or folder")
-    expect run_command("-", input: [0xff]) == refused(1, "the sheet isn't UTF-8 text")
-    expect run_command("-", input: "| a | [Chorus] [Bridge] b |")
-      == refused(1, "[Chorus] (line 1, column 7) names no section that has bars written above it")
-  })
+test "a sheet that can't be read prints no chart" {
+  expect run_with("x") == refused(2, "\"x\": no such file or folder")
+  expect run_with("-", [0xff]) == refused(1, "the sheet isn't UTF-8 text")
+  expect run("| a | [Chorus] [Bridge] b |")
+    == refused(1, "[Chorus] (line 1, column 7) names no section that has bars written above it")
 }
 
-test "each fill is printed with its cue" with scenarios {
+test "each fill is printed with its cue" {
   input = "| [fill] | here we [fill: toms] go | - | [fill] |"
   chart = """
     Bar    Time  Meter  Tempo  Pass  Words
@@ -67,51 +70,41 @@ test "each fill is printed with its cue" with scenarios {
 
     Total: 4 bars, 16 beats, 0:08.0
     """
-  with_tool(() => { expect run_command("-", input: input) == printed(chart) })
+  expect run(input) == printed(chart)
 }
 
-fn endless(lines: [Text]) -> CommandResult {
-  advice = "Use [return to NAME] to go back just once, or leave the loop by [fine] or [to coda]."
-  refused(1, "these directions would loop forever:\n  {lines.join("\n  ")}\n{advice}")
-}
-
-test "a loop is reported with just the marks that are responsible" with scenarios {
+test "a loop is reported with just the marks that are responsible" {
   input = """
     [Intro] | a | [D.C.]
     [Verse] |: b :|x1000000000000 [go to chorus]
     [Chorus] | c | [go to verse]
     [Outro] | d | [D.C.]
     """
-  with_tool(() => {
-    expect run_command("-", input: input) == endless([
-      "[go to chorus] (line 2, column 31) leads to [Chorus] (line 3, column 1)",
-      "[go to verse] (line 3, column 16) leads to [Verse] (line 2, column 1)",
-    ])
-    expect run_command("-", input: "a | [go to top]")
-      == endless(["[go to top] (line 1, column 5) leads to the top"])
-    expect run_command("-", input: "[Coda] a | [to coda] b | [D.C. al coda]")
-      == endless(["[to coda] (line 1, column 12) leads to [Coda] (line 1, column 1)"])
-  })
+  expect run(input) == endless([
+    "[go to chorus] (line 2, column 31) leads to [Chorus] (line 3, column 1)",
+    "[go to verse] (line 3, column 16) leads to [Verse] (line 2, column 1)",
+  ])
+  expect run("a | [go to top]") == endless(["[go to top] (line 1, column 5) leads to the top"])
+  expect run("[Coda] a | [to coda] b | [D.C. al coda]")
+    == endless(["[to coda] (line 1, column 12) leads to [Coda] (line 1, column 1)"])
 }
 
-test "every jump of a long loop is reported, in the order that they're taken" with scenarios {
+test "every jump of a long loop is reported, in the order that they're taken" {
   input = """
     [Intro] a | [go to bridge]
     [Verse] b | [go to outro]
     [Bridge] c | [go to verse]
     [Outro] d | [go to intro]
     """
-  with_tool(() => {
-    expect run_command("-", input: input) == endless([
-      "[go to outro] (line 2, column 13) leads to [Outro] (line 4, column 1)",
-      "[go to intro] (line 4, column 13) leads to [Intro] (line 1, column 1)",
-      "[go to bridge] (line 1, column 13) leads to [Bridge] (line 3, column 1)",
-      "[go to verse] (line 3, column 14) leads to [Verse] (line 2, column 1)",
-    ])
-  })
+  expect run(input) == endless([
+    "[go to outro] (line 2, column 13) leads to [Outro] (line 4, column 1)",
+    "[go to intro] (line 4, column 13) leads to [Intro] (line 1, column 1)",
+    "[go to bridge] (line 1, column 13) leads to [Bridge] (line 3, column 1)",
+    "[go to verse] (line 3, column 14) leads to [Verse] (line 2, column 1)",
+  ])
 }
 
-test "the example is unfolded in full" with scenarios {
+test "the example is unfolded in full" {
   chart = """
     Porch Light
 
@@ -156,10 +149,10 @@ test "the example is unfolded in full" with scenarios {
 
     Total: 19 bars, 80 beats, 0:46.3
     """
-  with_tool(() => { expect run_command("song.txt") == printed(chart) })
+  expect run_with("song.txt") == printed(chart)
 }
 
-test "a stretch keeps the song's numbers, times and cues, and has its own total" with scenarios {
+test "a stretch keeps the song's numbers, times and cues, and has its own total" {
   chart = """
     Porch Light
 
@@ -171,70 +164,56 @@ test "a stretch keeps the song's numbers, times and cues, and has its own total"
 
     Total: 1 bar, 4 beats, 0:02.5
     """
-  with_tool(() => { expect run_command("song.txt --from 19") == printed(chart) })
+  expect run_with("song.txt --from 19") == printed(chart)
 }
 
 fn bars_printed(options: Str) -> List<Int> {
-  run_command("song.txt {options}").stdout
-    .lines()
-    .filter_map(line => line.words().first()?.to_int())
+  run_with("song.txt {options}").stdout.lines().filter_map(line => line.words().first()?.to_int())
 }
 
-test "a stretch is chosen by bars or by sections" with scenarios {
-  with_tool(() => {
-    expect bars_printed("--from 4 --to 6") == [4, 5, 6]
-    expect bars_printed("--only 7") == [7]
-    expect bars_printed("--to intro") == [1, 2]
-    expect bars_printed("--only Chorus") == [9, 10, 11, 12]
-    expect bars_printed("--only chorus:2") == [15, 16, 17, 18]
-    expect bars_printed("--from 11 --to chorus") == [11, 12]
-    expect bars_printed("--from bridge --to chorus") == [13, 14, 15, 16, 17, 18]
-  })
+test "a stretch is chosen by bars or by sections" {
+  expect bars_printed("--from 4 --to 6") == [4, 5, 6]
+  expect bars_printed("--only 7") == [7]
+  expect bars_printed("--to intro") == [1, 2]
+  expect bars_printed("--only Chorus") == [9, 10, 11, 12]
+  expect bars_printed("--only chorus:2") == [15, 16, 17, 18]
+  expect bars_printed("--from 11 --to chorus") == [11, 12]
+  expect bars_printed("--from bridge --to chorus") == [13, 14, 15, 16, 17, 18]
 }
 
-test "a stretch that isn't in the song is refused" with scenarios {
-  with_tool(() => {
-    expect run_command("song.txt --to 20") == refused(2, "the chart has no bar 20")
-    expect run_command("song.txt --from 5 --to 3")
-      == refused(2, "the chart has no bar 3 from bar 5 on")
-    expect run_command("song.txt --only chorus:3")
-      == refused(2, "the chart has no section chorus:3")
-    expect run_command("song.txt --from 0") == refused(
-      2,
-      "--from has to be a bar from 1 up, or a section such as Chorus or Chorus:2 (see --help)",
-    )
-    expect run_command("song.txt --only 3 --to 4")
-      == refused(2, "--only can't go with --from or --to (see --help)")
-  })
+test "a stretch that isn't in the song is refused" {
+  expect run_with("song.txt --to 20") == refused(2, "the chart has no bar 20")
+  expect run_with("song.txt --from 5 --to 3") == refused(2, "the chart has no bar 3 from bar 5 on")
+  expect run_with("song.txt --only chorus:3") == refused(2, "the chart has no section chorus:3")
+  expect run_with("song.txt --from 0") == refused(
+    2,
+    "--from has to be a bar from 1 up, or a section such as Chorus or Chorus:2 (see --help)",
+  )
+  expect run_with("song.txt --only 3 --to 4")
+    == refused(2, "--only can't go with --from or --to (see --help)")
 }
 
-test "bars that are never played get a warning" with scenarios {
+test "bars that are never played get a warning" {
   chart = """
     Bar    Time  Meter  Tempo  Pass  Words
       1  0:00.0    4/4    120        a
 
     Total: 1 bar, 4 beats, 0:02.0
     """
-  stderr = "roadmap: warning: bars on lines 2, 3 are never played\n"
-  with_tool(() => {
-    expect run_command("-", input: "| a [fine] |\n| b | c |\n| d |")
-      == CommandResult { ..printed(chart), stderr }
-  })
+  warnings = "roadmap: warning: bars on lines 2, 3 are never played\n"
+  expect run("| a [fine] |\n| b | c |\n| d |") == printed(chart, warnings)
 }
 
-test "a stretch doesn't wait for the rest of the song to be played" with scenarios {
-  with_tool(() => {
-    expect run_command("- --to 2", input: "|: a :|x1000000000000").stdout
-      .ends_with("Total: 2 bars, 8 beats, 0:04.0\n")
-  })
+test "a stretch doesn't wait for the rest of the song to be played" {
+  expect run("|: a :|x1000000000000", "--to 2").stdout.ends_with("Total: 2 bars, 8 beats, 0:04.0\n")
 }
 
-test "a generated song's chart or refusal is just what the model gives" (seed: u64, length: Length)
-    with scenarios {
+test "a generated song's chart or refusal is just what the model gives" (
+  seed: u64,
+  length: Length,
+) {
   composed = composer.compose(seed, length, has_recalls: each(false, true))
-  with_tool(() => {
-    expect run_command("-", input: composed.sheet()) == modeled(composed)
-  })
+  expect run(composed.sheet()) == modeled(composed)
 }
 
 fn modeled(composed: composer.Composition) -> CommandResult {
@@ -253,8 +232,7 @@ fn modeled(composed: composer.Composition) -> CommandResult {
   }
 }
 
-test "a colon after each section's mark and recall changes nothing" (seed: u64, length: Length)
-    with scenarios {
+test "a colon after each section's mark and recall changes nothing" (seed: u64, length: Length) {
   composed = composer.compose(seed, length, has_recalls: true)
   lines = composed.lines.map(line => if line.content is :section(_) | :recall(_) {
     "{line.text}:"
@@ -262,9 +240,7 @@ test "a colon after each section's mark and recall changes nothing" (seed: u64, 
     line.text
   })
 
-  with_tool(() => {
-    expect run_command("-", input: lines.join("\n")) == modeled(composed)
-  })
+  expect run(lines.join("\n")) == modeled(composed)
 }
 
 fn charted(composed: composer.Composition, all: [model.Row], shown: [model.Row]) -> CommandResult {
@@ -276,22 +252,20 @@ test "any run of a generated song's bars is printed as it is in the model's whol
   length: Length,
   skipped: u8,
   shown: u8,
-) with scenarios {
+) {
   composed = composer.compose(seed, length, has_recalls: each(false, true))
   :rows(rows) = model.perform(composed) else return
   if rows.is_empty() { return }
   start = Int(skipped) % rows.size
   end = start + 1 + Int(shown) % (rows.size - start)
-  with_tool(() => {
-    expect run_command("- --from {start + 1} --to {end}", input: composed.sheet())
-      == charted(composed, rows, rows[start..end])
-  })
+  expect run(composed.sheet(), "--from {start + 1} --to {end}")
+    == charted(composed, rows, rows[start..end])
 }
 
 test "a generated song's first bar and warning don't wait for a huge repeat" (
   seed: u64,
   length: Length,
-) with scenarios {
+) {
   set_time_limit(120s)
   vamp: Text = each(
     "|: a :|x1000000000000",
@@ -307,10 +281,8 @@ test "a generated song's first bar and warning don't wait for a huge repeat" (
   composed.lines.push(composer.Line { text: vamp, content: :bar(["a"]) })
   :rows(rows) = model.perform(composed) else return
   if rows.is_empty() { return }
-  with_tool(() => {
-    ran = run_command("- --only 1", input: composed.sheet())
-    expect (ran.exit_code, ran.stderr) == (0, model.warning(composed, rows))
-  })
+  ran = run(composed.sheet(), "--only 1")
+  expect (ran.exit_code, ran.stderr) == (0, model.warning(composed, rows))
 }
 
 // Mostly a place that's in the song, and now and then one that's just past it.
@@ -347,8 +319,7 @@ fn not_found(point: model.Point, from_bar: Int) -> CommandResult {
   refused(2, "the chart has no {what} {point.option()}{where_from}")
 }
 
-test "a generated song's stretch is chosen as the model chooses it" (seed: u64, length: Length)
-    with scenarios {
+test "a generated song's stretch is chosen as the model chooses it" (seed: u64, length: Length) {
   composed = composer.compose(seed, length, has_recalls: each(false, true))
   :rows(rows) = model.perform(composed) else return
   var rng = random.new(~seed)
@@ -360,53 +331,37 @@ test "a generated song's stretch is chosen as the model chooses it" (seed: u64, 
     ("--only '{a.option()}'", a, a),
     ("--from '{a.option()}' --to '{b.option()}'", a, b),
   ]
-  with_tool(
-    () => for (options, from, to) in requests {
-      expect run_command("- {options}", input: composed.sheet())
-        == expected_stretch(composed, rows, from, to)
-    }
+  for (options, from, to) in requests {
+    expect run(composed.sheet(), options) == expected_stretch(composed, rows, from, to)
+  }
+}
+
+test "a mark that can't be read is refused with its place" {
+  expect run("a |\n b | [retrun to top]") == refused(
+    1,
+    "[retrun to top] (line 2, column 6) isn't a known mark. If it names a section, write [section NAME]",
+  )
+  expect run("[section Top] a |") == refused(
+    1,
+    "[section Top] (line 1, column 1) needs another name, since directions use this one",
   )
 }
 
-test "a mark that can't be read is refused with its place" with scenarios {
-  with_tool(() => {
-    expect run_command("-", input: "a |\n b | [retrun to top]") == refused(
-      1,
-      "[retrun to top] (line 2, column 6) isn't a known mark. If it names a section, write [section NAME]",
-    )
-    expect run_command("-", input: "[section Top] a |") == refused(
-      1,
-      "[section Top] (line 1, column 1) needs another name, since directions use this one",
-    )
-  })
+test "of several titles, the first is printed" {
+  expect run("[title One] a | [title Two]").stdout.starts_with("One\n\nBar")
 }
 
-test "of several titles, the first is printed" with scenarios {
-  with_tool(() => {
-    expect run_command("-", input: "[title One] a | [title Two]").stdout.starts_with("One\n\nBar")
-  })
+test "a count on each line of a section is refused" {
+  expect run("[Chorus]\n| a | x2\n| b | x2\n")
+    == refused(1, "x2 (line 3, column 7) needs a |: to show where its repeat starts")
 }
 
-test "a count on each line of a section is refused" with scenarios {
-  with_tool(() => {
-    expect run_command("-", input: "[Chorus]\n| a | x2\n| b | x2\n")
-      == refused(1, "x2 (line 3, column 7) needs a |: to show where its repeat starts")
-  })
+test "a count that may have taken another repeat's start sign is refused" {
+  expect run("|: [Verse] a | [Chorus] b | [repeat twice] [Bridge] c :|\n")
+    == refused(1, "[repeat twice] (line 1, column 29) needs its own |: and :|")
 }
 
-test "a count that may have taken another repeat's start sign is refused" with scenarios {
-  with_tool(() => {
-    expect run_command("-", input: "|: [Verse] a | [Chorus] b | [repeat twice] [Bridge] c :|\n")
-      == refused(1, "[repeat twice] (line 1, column 29) needs its own |: and :|")
-  })
-}
-
-fn read_as_words(text: Str, line: Int, column: Int) -> Text {
-  "roadmap: warning: {text} (line {line}, column {column}) is read as words. "
-    + "If it's a mark, put it in square brackets\n"
-}
-
-test "a count with no square brackets stays as words, and gets a warning" with scenarios {
+test "a count with no square brackets stays as words, and gets a warning" {
   chart = """
     Bar    Time  Meter  Tempo  Pass  Words
       1  0:00.0    4/4    120        a
@@ -415,26 +370,21 @@ test "a count with no square brackets stays as words, and gets a warning" with s
 
     Total: 3 bars, 12 beats, 0:06.0
     """
-  with_tool(() => {
-    expect run_command("-", input: "| a | b | (repeat twice)\n")
-      == CommandResult { ..printed(chart), stderr: read_as_words("(repeat twice)", 1, 11) }
-  })
+  expect run("| a | b | (repeat twice)\n") == printed(chart, read_as_words("(repeat twice)", 1, 11))
 }
 
-test "a section with no square brackets gets a warning, even outside the stretch" with scenarios {
+test "a section with no square brackets gets a warning, even outside the stretch" {
   chart = """
     Bar    Time  Meter  Tempo  Pass  Words
       1  0:00.0    4/4    120        return to sender
 
     Total: 1 bar, 4 beats, 0:02.0
     """
-  with_tool(() => {
-    expect run_command("- --only 1", input: "| return to sender |\nChorus:\n| come on home |\n")
-      == CommandResult { ..printed(chart), stderr: read_as_words("Chorus:", 2, 1) }
-  })
+  expect run("| return to sender |\nChorus:\n| come on home |\n", "--only 1")
+    == printed(chart, read_as_words("Chorus:", 2, 1))
 }
 
-test "a direction in round brackets among a bar's words gets a warning" with scenarios {
+test "a direction in round brackets among a bar's words gets a warning" {
   chart = """
     Bar    Time  Meter  Tempo  Pass  Words
 
@@ -446,10 +396,8 @@ test "a direction in round brackets among a bar's words gets a warning" with sce
 
     Total: 2 bars, 8 beats, 0:04.0
     """
-  with_tool(() => {
-    expect run_command("-", input: "[Chorus] | home |\n[Bridge] | rain (return to the chorus) |\n")
-      == CommandResult { ..printed(chart), stderr: read_as_words("(return to the chorus)", 2, 17) }
-  })
+  expect run("[Chorus] | home |\n[Bridge] | rain (return to the chorus) |\n")
+    == printed(chart, read_as_words("(return to the chorus)", 2, 17))
 }
 
 // These are for a sheet whose only sections are [Chorus] and [section Big Finish].
@@ -546,18 +494,18 @@ fn warnings_for(pattern: Str) -> Text {
 
 // The chart has to be that of the same sheet, with its words disguised so that none gets a warning.
 fn check_warnings(remarks: [Remark], options: Str) {
-  quiet = run_command("- {options}", input: without_angles(sheet_pattern(remarks, "~")))
+  quiet = run(without_angles(sheet_pattern(remarks, "~")), options)
   expect quiet.stderr
     == if options == "--to 9999" { "roadmap: the chart has no bar 9999\n" } else { "" }
   pattern = sheet_pattern(remarks)
-  expect run_command("- {options}", input: without_angles(pattern)) == CommandResult {
+  expect run(without_angles(pattern), options) == CommandResult {
     exit_code: quiet.exit_code,
     stdout: quiet.stdout.replace("~", ""),
     stderr: quiet.stderr + warnings_for(pattern),
   }
 }
 
-test "just the words that look like a mark get a warning, in any surroundings" with scenarios {
+test "just the words that look like a mark get a warning, in any surroundings" {
   surrounding = u8(each(0..surroundings.size))
   remarks = List.filled_by(like_marks.size + like_lyrics.size, words => Remark {
     words: u8(words),
@@ -565,23 +513,21 @@ test "just the words that look like a mark get a warning, in any surroundings" w
     ends_bar: words % 2 == 0,
   })
 
-  with_tool(() => check_warnings(remarks, ""))
+  check_warnings(remarks, "")
 }
 
 test "warnings come once each, in page order, and change no chart or exit code" (
   remarks: [Remark; 5],
-) with scenarios {
-  with_tool(() => for options in ["", "--only 1", "--to 9999"] { check_warnings(remarks, options) })
+) {
+  for options in ["", "--only 1", "--to 9999"] { check_warnings(remarks, options) }
 }
 
-test "words that are never played still get their warning" with scenarios {
-  with_tool(() => {
-    expect run_command("-", input: "a [fine] | D.C.").stderr
-      == "roadmap: warning: bars on line 1 are never played\n" + read_as_words("D.C.", 1, 12)
-  })
+test "words that are never played still get their warning" {
+  expect run("a [fine] | D.C.").stderr
+    == "roadmap: warning: bars on line 1 are never played\n" + read_as_words("D.C.", 1, 12)
 }
 
-test "a way out acts where it is written, and not in a recall" with scenarios {
+test "a way out acts where it is written, and not in a recall" {
   input = """
     [segno] [Chorus] | a | [to coda] b |
     [Verse] | c |
@@ -617,10 +563,10 @@ test "a way out acts where it is written, and not in a recall" with scenarios {
 
     Total: 9 bars, 36 beats, 0:18.0
     """
-  with_tool(() => { expect run_command("-", input: input) == printed(chart) })
+  expect run(input) == printed(chart)
 }
 
-test "a recalled bar shows the passes around the recall, and then its own" with scenarios {
+test "a recalled bar shows the passes around the recall, and then its own" {
   input = """
     [Chorus] | a | x2
     |: [Verse] b | [1.] [Chorus] :| [2.] [Bridge] c |
@@ -654,11 +600,10 @@ test "a recalled bar shows the passes around the recall, and then its own" with 
 
     Total: 11 bars, 44 beats, 0:22.0
     """
-  with_tool(() => { expect run_command("-", input: input) == printed(chart) })
+  expect run(input) == printed(chart)
 }
 
-test "a recall that's never reached gets a warning, and a bar that only a recall plays gets none"
-    with scenarios {
+test "a recall that's never reached gets a warning, and a bar that only a recall plays gets none" {
   input = """
     [Chorus] | old words | [go to Bridge]
     |: [Chorus] new words |
@@ -682,14 +627,11 @@ test "a recall that's never reached gets a warning, and a bar that only a recall
 
     Total: 3 bars, 12 beats, 0:06.0
     """
-  stderr = "roadmap: warning: bars on lines 3, 4 are never played\n"
-  with_tool(() => {
-    expect run_command("-", input: input) == CommandResult { ..printed(chart), stderr }
-  })
+  warnings = "roadmap: warning: bars on lines 3, 4 are never played\n"
+  expect run(input) == printed(chart, warnings)
 }
 
-test "a recall has its section's meter and tempo, and cues lead into it and out of it"
-    with scenarios {
+test "a recall has its section's meter and tempo, and cues lead into it and out of it" {
   input = """
     [Verse 1] | left the light | on all night |
     [Chorus] | [fill] come on | home to me |
@@ -736,10 +678,10 @@ test "a recall has its section's meter and tempo, and cues lead into it and out 
 
     Total: 13 bars, 56 beats, 0:26.0
     """
-  with_tool(() => { expect run_command("-", input: input) == printed(chart) })
+  expect run(input) == printed(chart)
 }
 
-test "a recall with a count is one visit, which a stretch can choose" with scenarios {
+test "a recall with a count is one visit, which a stretch can choose" {
   input = """
     [Chorus] |: hold on | [1.] to me :| [2.] tight [fill] |
     [Verse] [3/4] | long road |
@@ -762,30 +704,22 @@ test "a recall with a count is one visit, which a stretch can choose" with scena
 
     Total: 8 bars, 32 beats, 0:16.0
     """
-  with_tool(() => {
-    expect run_command("- --only Chorus:2", input: input) == printed(chart)
-  })
+  expect run(input, "--only Chorus:2") == printed(chart)
 }
 
-test "a recall that's refused is given with its place, and no chart" with scenarios {
-  with_tool(() => {
-    expect run_command(
-      "-",
-      input: "|: [Verse] a | [Chorus] b | [1.] c :| [2.] d |\n[Bridge] | e |\n[Chorus]\n",
+test "a recall that's refused is given with its place, and no chart" {
+  expect run("|: [Verse] a | [Chorus] b | [1.] c :| [2.] d |\n[Bridge] | e |\n[Chorus]\n")
+    == refused(
+      1,
+      "[Chorus] (line 3, column 1) recalls a section that's partly in an ending of a longer repeat. Write it out",
     )
-      == refused(
-        1,
-        "[Chorus] (line 3, column 1) recalls a section that's partly in an ending of a longer repeat. Write it out",
-      )
-    expect run_command("-", input: "[Chorus] | a |\n[Verse] | b | [repeat chorus]\n| c |\n")
-      == refused(
-        1,
-        "[repeat chorus] (line 2, column 15) is followed by bars that need a section's name",
-      )
-  })
+  expect run("[Chorus] | a |\n[Verse] | b | [repeat chorus]\n| c |\n") == refused(
+    1,
+    "[repeat chorus] (line 2, column 15) is followed by bars that need a section's name",
+  )
 }
 
-test "a recall in round brackets stays as words, and gets a warning" with scenarios {
+test "a recall in round brackets stays as words, and gets a warning" {
   input = """
     [Chorus] | repeat after me |
     [Verse] | b | (repeat chorus)
@@ -802,13 +736,11 @@ test "a recall in round brackets stays as words, and gets a warning" with scenar
 
     Total: 3 bars, 12 beats, 0:06.0
     """
-  stderr = read_as_words("(repeat chorus)", 2, 15)
-  with_tool(() => {
-    expect run_command("-", input: input) == CommandResult { ..printed(chart), stderr }
-  })
+  warnings = read_as_words("(repeat chorus)", 2, 15)
+  expect run(input) == printed(chart, warnings)
 }
 
-test "a recall's count can be in words, or have a space" with scenarios {
+test "a recall's count can be in words, or have a space" {
   input = """
     [Chorus] | a |
     [Verse 2] | b |
@@ -840,10 +772,10 @@ test "a recall's count can be in words, or have a space" with scenarios {
 
     Total: 9 bars, 36 beats, 0:18.0
     """
-  with_tool(() => { expect run_command("-", input: input) == printed(chart) })
+  expect run(input) == printed(chart)
 }
 
-test "a section with bars keeps a name that ends like a count" with scenarios {
+test "a section with bars keeps a name that ends like a count" {
   input = """
     [section Big Finish] | - | - |
     [section Big Finish x2] | - | - |
@@ -861,11 +793,10 @@ test "a section with bars keeps a name that ends like a count" with scenarios {
 
     Total: 4 bars, 16 beats, 0:08.0
     """
-  with_tool(() => { expect run_command("-", input: input) == printed(chart) })
+  expect run(input) == printed(chart)
 }
 
-test "a compact chart has one row for a run of bars with no words, but not for a lone one"
-    with scenarios {
+test "a compact chart has one row for a run of bars with no words, but not for a lone one" {
   input = """
     [tempo 96]
     [Intro] | - | - | - | - |
@@ -887,12 +818,10 @@ test "a compact chart has one row for a run of bars with no words, but not for a
 
     Total: 11 bars, 44 beats, 0:27.5
     """
-  with_tool(() => {
-    expect run_command("- --compact", input: input) == printed(chart)
-  })
+  expect run(input, "--compact") == printed(chart)
 }
 
-test "a fill ends a run, which shows its pass only if all its bars share it" with scenarios {
+test "a fill ends a run, which shows its pass only if all its bars share it" {
   input = """
     [Verse] | come on home |
     [Solo] |: - | - | - | - [fill] :|
@@ -917,12 +846,10 @@ test "a fill ends a run, which shows its pass only if all its bars share it" wit
 
     Total: 25 bars, 100 beats, 0:50.0
     """
-  with_tool(() => {
-    expect run_command("- --compact", input: input) == printed(chart)
-  })
+  expect run(input, "--compact") == printed(chart)
 }
 
-test "a heading or a jump ends a run" with scenarios {
+test "a heading or a jump ends a run" {
   input = """
     | - | - | hey | - | - | [D.C.]
     [Solo] | - | - |
@@ -946,12 +873,10 @@ test "a heading or a jump ends a run" with scenarios {
 
     Total: 13 bars, 52 beats, 0:26.0
     """
-  with_tool(() => {
-    expect run_command("- --compact", input: input) == printed(chart)
-  })
+  expect run(input, "--compact") == printed(chart)
 }
 
-test "a run has only the stretch's bars" with scenarios {
+test "a run has only the stretch's bars" {
   input = """
     [Intro] [3/4] | - | x8
     [Verse] | long road | - | - | - |
@@ -968,12 +893,10 @@ test "a run has only the stretch's bars" with scenarios {
 
     Total: 5 bars, 15 beats, 0:07.5
     """
-  with_tool(() => {
-    expect run_command("- --from 6 --to 10 --compact", input: input) == printed(chart)
-  })
+  expect run(input, "--from 6 --to 10 --compact") == printed(chart)
 }
 
-test "a run goes on through a recall's passes and endings" with scenarios {
+test "a run goes on through a recall's passes and endings" {
   input = """
     [Interlude] |: - | - | [1.] - :| [2.] - | [fill] ||
     [Verse] | miles of rain |
@@ -989,13 +912,10 @@ test "a run goes on through a recall's passes and endings" with scenarios {
 
     Total: 7 bars, 28 beats, 0:14.0
     """
-  with_tool(() => {
-    expect run_command("- --only Interlude:2 --compact", input: input) == printed(chart)
-  })
+  expect run(input, "--only Interlude:2 --compact") == printed(chart)
 }
 
-test "a change of meter or tempo ends a run, but one that's only written again doesn't"
-    with scenarios {
+test "a change of meter or tempo ends a run, but one that's only written again doesn't" {
   input = "|: - | [4/4] [tempo 120] - | [3/4] - | - :| [tempo 60] - | - |"
   chart = """
      Bar    Time  Meter  Tempo    Pass  Words
@@ -1007,12 +927,10 @@ test "a change of meter or tempo ends a run, but one that's only written again d
 
     Total: 10 bars, 34 beats, 0:20.0
     """
-  with_tool(() => {
-    expect run_command("- --compact", input: input) == printed(chart)
-  })
+  expect run(input, "--compact") == printed(chart)
 }
 
-test "a run's hidden passes and times don't widen its columns" with scenarios {
+test "a run's hidden passes and times don't widen its columns" {
   // Its first and last bars are both on pass 1 of 2.
   input = "[tempo 1] |: - :| |: - | a :|"
   chart = """
@@ -1021,12 +939,10 @@ test "a run's hidden passes and times don't widen its columns" with scenarios {
 
     Total: 3 bars, 12 beats, 12:00.0
     """
-  with_tool(() => {
-    expect run_command("- --compact --to 3", input: input) == printed(chart)
-  })
+  expect run(input, "--compact --to 3") == printed(chart)
 }
 
-test "a run ends where a repeat goes back to before the first section" with scenarios {
+test "a run ends where a repeat goes back to before the first section" {
   chart = """
     Bar    Time  Meter  Tempo    Pass  Words
 
@@ -1037,39 +953,30 @@ test "a run ends where a repeat goes back to before the first section" with scen
 
     Total: 3 bars, 12 beats, 0:06.0
     """
-  with_tool(() => {
-    expect run_command("- --compact --from 2 --to 4", input: "|: - | [Solo] - | - :|")
-      == printed(chart)
-  })
+  expect run("|: - | [Solo] - | - :|", "--compact --from 2 --to 4") == printed(chart)
 }
 
-test "the help shows --compact" with scenarios {
-  with_tool(() => {
-    expect run_command("--help").stdout.contains("\n  --compact ")
-  })
-}
+test "the help shows --compact" { expect run_with("--help").stdout.contains("\n  --compact ") }
 
 test "a generated song's compact chart is just what the model gives, whole or in a stretch" (
   seed: u64,
   length: Length,
   skipped: u8,
   shown: u8,
-) with scenarios {
+) {
   composed = composer.compose(seed, length, has_recalls: each(false, true), is_quiet: true)
   :rows(rows) = model.perform(composed) else return
   if rows.is_empty() { return }
   start = Int(skipped) % rows.size
   end = start + 1 + Int(shown) % (rows.size - start)
   stderr = model.warning(composed, rows)
-  with_tool(() => {
-    expect run_command("- --compact", input: composed.sheet())
-      == CommandResult { stdout: model.chart(rows, is_compact: true), stderr }
-    expect run_command("- --compact --from {start + 1} --to {end}", input: composed.sheet())
-      == CommandResult { stdout: model.chart(rows[start..end], is_compact: true), stderr }
-  })
+  expect run(composed.sheet(), "--compact")
+    == CommandResult { stdout: model.chart(rows, is_compact: true), stderr }
+  expect run(composed.sheet(), "--compact --from {start + 1} --to {end}")
+    == CommandResult { stdout: model.chart(rows[start..end], is_compact: true), stderr }
 }
 
-test "a count that ends a phrase in round brackets is a word" with scenarios {
+test "a count that ends a phrase in round brackets is a word" {
   input = """
     [Chorus] | home |
     [Verse] | a | b (oh yeah x2) |
@@ -1088,13 +995,10 @@ test "a count that ends a phrase in round brackets is a word" with scenarios {
 
     Total: 4 bars, 16 beats, 0:08.0
     """
-  with_tool(() => {
-    expect run_command("-", input: input)
-      == CommandResult { ..printed(chart), stderr: read_as_words("(Chorus x2)", 3, 1) }
-  })
+  expect run(input) == printed(chart, read_as_words("(Chorus x2)", 3, 1))
 }
 
-test "a count needs both round brackets, or neither" with scenarios {
+test "a count needs both round brackets, or neither" {
   input = """
     [Verse] | a (oh yeah) (x2)
     [Chorus] | b (2x the | fun ×3) | [fill] |
@@ -1114,10 +1018,10 @@ test "a count needs both round brackets, or neither" with scenarios {
 
     Total: 5 bars, 20 beats, 0:10.0
     """
-  with_tool(() => { expect run_command("-", input: input) == printed(chart) })
+  expect run(input) == printed(chart)
 }
 
-test "a colon after a section's mark or a recall isn't a bar" with scenarios {
+test "a colon after a section's mark or a recall isn't a bar" {
   input = """
     [Verse 1]:
     | a | b |
@@ -1160,25 +1064,18 @@ test "a colon after a section's mark or a recall isn't a bar" with scenarios {
 
     Total: 10 bars, 40 beats, 0:20.0
     """
-  with_tool(() => { expect run_command("-", input: input) == printed(chart) })
+  expect run(input) == printed(chart)
 }
 
-fn skipped_on_last_pass(direction: Str) -> CommandResult {
-  refused(1, "{direction} can't act, since a jump skips it on its last pass. Write the repeat out")
-}
-
-test "a direction that a jump skips on its last pass is refused" with scenarios {
+test "a direction that a jump skips on its last pass is refused" {
   go_to =
     "|: [Verse] v | [go to Outro] [Chorus] c | [go to Tag] [Bridge] b | [Tag] t :| [Outro] o\n"
   return_to = "|: [Verse] v | [go to Outro]\n[Chorus] c [return to Chorus] :|\n[Outro] o\n"
-  with_tool(() => {
-    expect run_command("-", input: go_to) == skipped_on_last_pass("[go to Tag] (line 1, column 43)")
-    expect run_command("-", input: return_to)
-      == skipped_on_last_pass("[return to Chorus] (line 2, column 12)")
-  })
+  expect run(go_to) == skipped_on_last_pass("[go to Tag] (line 1, column 43)")
+  expect run(return_to) == skipped_on_last_pass("[return to Chorus] (line 2, column 12)")
 }
 
-test "a direction isn't refused if a later jump brings its last pass round" with scenarios {
+test "a direction isn't refused if a later jump brings its last pass round" {
   input = """
     |: [Verse] a | [go to Bridge]
     [Chorus] b [to coda] :|
@@ -1211,10 +1108,10 @@ test "a direction isn't refused if a later jump brings its last pass round" with
 
     Total: 6 bars, 24 beats, 0:12.0
     """
-  with_tool(() => { expect run_command("-", input: input) == printed(chart) })
+  expect run(input) == printed(chart)
 }
 
-test "pasted invisible characters make no bar or word, and hide no name" with scenarios {
+test "pasted invisible characters make no bar or word, and hide no name" {
   input = """
     [section Café\u{200b}] | שלום\u{200f} |
     \u{2800}
@@ -1240,12 +1137,10 @@ test "pasted invisible characters make no bar or word, and hide no name" with sc
 
     Total: 5 bars, 20 beats, 0:10.0
     """
-  with_tool(() => {
-    expect run_command("- --compact", input: input) == printed(chart)
-  })
+  expect run(input, "--compact") == printed(chart)
 }
 
-test "a joiner or a variation selector makes no word, and hides no name or count" with scenarios {
+test "a joiner or a variation selector makes no word, and hides no name or count" {
   // The character goes in place of each @.
   marked = """
     [section Café@] é@ | –@ | …@ | [fill] ×@2 | b (to Café)
@@ -1253,23 +1148,19 @@ test "a joiner or a variation selector makes no word, and hides no name or count
     """
   unseen = each("\u{34f}", "\u{fe0e}", "\u{200c}", "\u{200d}", "\u{fe0f}", "\u{e0100}")
   options = each("- --compact", "- --only Café:2", "- --only ❤@")
-  with_tool(() => {
-    without = run_command(options.replace("@", ""), input: marked.replace("@", ""))
-    ran = run_command(options.replace("@", unseen), input: marked.replace("@", unseen))
-    expect (ran.exit_code, ran.stdout.replace(unseen, "")) == (0, without.stdout)
-    expect ran.stderr == read_as_words("(to Café)", 1, 47)
-  })
+  without = run_with(options.replace("@", ""), marked.replace("@", ""))
+  ran = run_with(options.replace("@", unseen), marked.replace("@", unseen))
+  expect (ran.exit_code, ran.stdout.replace(unseen, "")) == (0, without.stdout)
+  expect ran.stderr == read_as_words("(to Café)", 1, 47)
 }
 
-test "a section's name can be pasted into an option" with scenarios {
+test "a section's name can be pasted into an option" {
   name = each("Le Café\u{200b}", "\u{200f}Le Café", "Le\u{2800}Café")
-  with_tool(() => {
-    expect run_command("- --only '{name}'", input: "a | [section {name}] b")
-      == run_command("- --only 2", input: "a | [section Le Café] b")
-  })
+  expect run("a | [section {name}] b", "--only '{name}'")
+    == run("a | [section Le Café] b", "--only 2")
 }
 
-test "a second repeat's endings can be in any order" with scenarios {
+test "a second repeat's endings can be in any order" {
   input = "|: a | [1.] b :| [2.] c || |: d | [3.] e :| [1,2.] f :| [4.] g ||\n"
   chart = """
     Bar    Time  Meter  Tempo           Pass  Words
@@ -1288,5 +1179,5 @@ test "a second repeat's endings can be in any order" with scenarios {
 
     Total: 12 bars, 48 beats, 0:24.0
     """
-  with_tool(() => { expect run_command("-", input: input) == printed(chart) })
+  expect run(input) == printed(chart)
 }
