@@ -351,16 +351,6 @@ test "of several titles, the first is printed" {
   expect run("[title One] a | [title Two]").stdout.starts_with("One\n\nBar")
 }
 
-test "a count on each line of a section is refused" {
-  expect run("[Chorus]\n| a | x2\n| b | x2\n")
-    == refused(1, "x2 (line 3, column 7) needs a |: to show where its repeat starts")
-}
-
-test "a count that may have taken another repeat's start sign is refused" {
-  expect run("|: [Verse] a | [Chorus] b | [repeat twice] [Bridge] c :|\n")
-    == refused(1, "[repeat twice] (line 1, column 29) needs its own |: and :|")
-}
-
 test "a count with no square brackets stays as words, and gets a warning" {
   chart = """
     Bar    Time  Meter  Tempo  Pass  Words
@@ -1158,26 +1148,4 @@ test "a section's name can be pasted into an option" {
   name = each("Le Café\u{200b}", "\u{200f}Le Café", "Le\u{2800}Café")
   expect run("a | [section {name}] b", "--only '{name}'")
     == run("a | [section Le Café] b", "--only 2")
-}
-
-test "a second repeat's endings can be in any order" {
-  input = "|: a | [1.] b :| [2.] c || |: d | [3.] e :| [1,2.] f :| [4.] g ||\n"
-  chart = """
-    Bar    Time  Meter  Tempo           Pass  Words
-      1  0:00.0    4/4    120         1 of 2  a
-      2  0:02.0    4/4    120  ending 1 of 2  b
-      3  0:04.0    4/4    120         2 of 2  a
-      4  0:06.0    4/4    120  ending 2 of 2  c
-      5  0:08.0    4/4    120         1 of 4  d
-      6  0:10.0    4/4    120  ending 1 of 4  f
-      7  0:12.0    4/4    120         2 of 4  d
-      8  0:14.0    4/4    120  ending 2 of 4  f
-      9  0:16.0    4/4    120         3 of 4  d
-     10  0:18.0    4/4    120  ending 3 of 4  e
-     11  0:20.0    4/4    120         4 of 4  d
-     12  0:22.0    4/4    120  ending 4 of 4  g
-
-    Total: 12 bars, 48 beats, 0:24.0
-    """
-  expect run(input) == printed(chart)
 }

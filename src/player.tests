@@ -1,199 +1,14 @@
-import ./directions
+import ./playing { first_word, meters_and_tempos, order, play }
 import ./song
-
-fn play(text: Str) -> List<Played> {
-  parsed = song.parse(text)
-  plan = directions.follow(parsed)
-  var player = Player(plan), bars = List<Played>()
-  while player.next_bar() is some(played) { bars.push(played) }
-  bars
-}
-
-fn first_word(played: Played) -> Text {
-  if played.pieces[0] is :word(word) { word } else { "*" }
-}
-
-// The bars in playing order, or else why the sheet is refused.
-fn order(text: Str) -> Text {
-  play(text).map(first_word).join("") catch problem { problem.message }
-}
-
-fn meters_and_tempos(text: Str) -> Text {
-  play(text).map(played => "{played.setting.meter}@{played.setting.tempo}").join(" ")
-}
-
-test "a repeat is played twice unless it has a count" {
-  expect order("| a |: b | c :| d |") == "abcbcd"
-  expect order("|: a {each(":|x3", ":| (3x)", "[x3] :|", "| [repeat 3 times]", ":| [3/4] x3")} b |")
-    == "aaab"
-}
 
 test "a count can have a times sign" {
   expect order("| a | b | ×3") == "ababab"
   expect order("[Verse] | a | b | ×3\n[Chorus] | c | (2×)\n[Outro] | d | [x 2]\n") == "abababccdd"
 }
 
-test "repeats can follow each other and nest" {
-  expect order("|: a {each(":|:", ":||:", ":| |:", ":|\n|:")} b :|") == "aabb"
-  expect order("|: a |: b :| x3 c :|") == "abbbcabbbc"
-  expect order("|: |: a :| :| x3 b |") == "aaaaaab"
-}
-
-test "with no start sign, a repeat goes back to the start of its section" {
-  expect order("a | b :| c") == "ababc"
-  expect order("a | [Chorus] b | c | [repeat twice] [Outro] d") == "abcbcd"
-  expect order("a | [Chorus] |: b :| c | [repeat twice]") == "abbcbbc"
-}
-
-test "a single count repeats the section so far, even beside a repeat that has its own start sign" {
-  expect order("[Verse]\n| a | x2\n|: b | x2\n[Chorus] |: c :| d | [repeat twice]") == "aabbccdccd"
-}
-
-test "a count closes a start sign in an earlier section, if no later :| is left without one" {
-  expect order("|: [Verse] a | [Chorus] b | [repeat twice] [Bridge] c | x2") == "ababcc"
-}
-
 test "a repeat restores the meter and tempo at its start" {
   expect meters_and_tempos("[3/4] |: a | [7/8] [tempo 90] b :| c")
     == "3/4@120 7/8@90 3/4@120 7/8@90 7/8@90"
-}
-
-test "repeat signs that don't pair up are refused" {
-  expect order("|: a |") == "|: (line 1, column 1) has no :| to close it"
-  expect order("|: a :| b :|")
-    == ":| (line 1, column 11) needs a |: to show where its repeat starts"
-  expect order("|: a | [Tag] b :| c x2")
-    == "x2 (line 1, column 21) needs a |: to show where its repeat starts"
-  expect order("|: a :| [Tag] x2 b |")
-    == "x2 (line 1, column 15) has no bars to repeat. It goes after them"
-}
-
-test "each ending is played on its own pass" {
-  expect order("|: a | [1.] b :| [2.] c || d") == "abacd"
-  expect order("|: a | [1-3.] b :| [4.] | c |") == "abababac"
-  expect order("|: a | [1,3.] b :| [2.] c :| [4.] d |") == "abacabad"
-  expect order("i | [Verse] a | [1.] b :| [2.] c") == "iabac"
-}
-
-test "if every ending goes back, a last pass has none, unless the count says otherwise" {
-  expect order("|: a | [1.] b :| c") == "abac"
-  expect order("|: a | [1.] b :| [2.] c :| d") == "abacad"
-  expect order("|: a | [1,3.] b :| [2,4.] c :|x4 d") == "abacabacd"
-}
-
-test "the last ending stops at a double bar, a section or a repeat" {
-  expect order("|: a | [1.] b :| [2.] c {each("|| |:", "| [Tag]", "|:")} d | [1.] e :| [2.] f")
-    == "abacdedf"
-  expect order("|: |: a | [1.] b :| [2.] c || :| d") == "abacabacd"
-  expect order("|: |: a | [1.] b :| [2.] c | [1.] d :| [2.] e") == "abacdabace"
-}
-
-test "an ending can hold sections and repeats" {
-  expect order("|: a | [1.] b :| [2.] c | [Bridge] |: d :| e :| [Outro] [3.] f") == "abacddeaf"
-  expect order("|: a | [1.] |: b | [1.] c :| [2.] d || :| [2.] |: e :|") == "abcbdaee"
-}
-
-test "a last ending inside another stops both, except at a double bar" {
-  nested = "|: a | [1.] b :| [2.] |: c | [1.] d :| [2.] e"
-  expect order(nested) == "abacdce"
-  expect order("{nested} {each("| [Chorus]", "|:")} f :|") == "abacdceff"
-  expect order("|: {nested} | [1.] f :| [2.] g") == "abacdcefabacdceg"
-  expect order("{nested} || f :|") == "abacdcefa"
-}
-
-test "an outer repeat's endings can come straight after an inner one's" {
-  expect order("|: |: a | [1.] b :| [1.] c :| [2.] d") == "abacabad"
-  expect order("|: |: a | [1,3.] b :| [2,4.] c :|x4 [1.] d :| [2.] e") == "abacabacdabacabace"
-}
-
-test "after a double bar, an inner repeat doesn't take the outer one's next ending" {
-  expect order("|: a | [1.] b :| [2.] |: c | [1.] d :| [2.] e || :| [3.] f") == "abacdceaf"
-  expect order("|: a | [1,2.] |: b | [1.] c :| [2.] d || :| [3.] e") == "abcbdabcbdae"
-
-  // The outer repeat's next pass is 2, so this [3.] stays the inner one's.
-  expect order("|: a | [1.] |: b | [1.] c :| [2.] d || e :| [3.] f || :| [2.] g") == "abcbdebfag"
-}
-
-test "an ending doesn't stop early if its repeat's count says that more passes follow" {
-  expect order("|: a | [1.] b :|x3 [2.] c | [Bridge] d :| e") == "abacdae"
-  expect order("|: a | [1.] b :|x3 [2.] c |: d | [1.] e :| [2.] f || :| [3.] g") == "abacdedfag"
-}
-
-test "an ending that has to go back doesn't stop at a section or a repeat" {
-  expect order("|: a | [1,3.] b :| [2,4.] c | [Bridge] d :|x4") == "abacdabacd"
-  expect order("|: a | [1,3.] b :| [2.] c |: d | [1.] e :| [2.] f :|x2 :| [4.] g") == "abacdedfabag"
-}
-
-// Sets of endings, in and out of order, with the last one left to run on.
-const ending_orders: List<Text> = [
-  "[1.] p :| [2.] q",
-  "[1.] p :| [2.] q :| [3.] r",
-  "[2.] q :| [1.] p :| [3.] r",
-  "[1,2.] p :| [3.] r :| [4.] s",
-  "[3.] r :| [1,2.] p :| [4.] s",
-  "[4.] s :| [2.] q :| [1,3.] p :| [5.] t",
-  "[5.] t :| [1-4.] p :| [6.] u",
-]
-
-test "two repeats in a row each play as they do alone, whatever the order of their endings" {
-  first = "|: a | {ending_orders[each(0..ending_orders.size)]} {each("||", "|")}"
-  starts: List<Text> = [
-    "|: b |",
-    "|:",
-    "|: b |: c :|",
-    "|: b | [Tag] c |",
-    "[Tag] b |",
-    "[Tag] |: b :|x3 |: c |",
-    "[Tag] b :| [Coda] |: c |",
-    "[Tag] b x2 | [Tag x2] [Coda] c |",
-  ]
-  for start in starts {
-    for endings in ending_orders {
-      second = "{start} {endings} ||"
-      both = "{first}\n{second}"
-      expect (both, order(both)) == (both, bars_of(first) + bars_of(second))
-    }
-  }
-}
-
-fn bars_of(text: Str) -> Text { play(text).map(first_word).join("") }
-
-test "a repeat's endings play as they do alone, whatever the order of those around them" {
-  inner = "|: a | [1.] b :| [2.] c ||"
-  outer = ending_orders[each(0..ending_orders.size)]
-  expect order("|: {inner} {outer}") == bars_of("|: i | {outer}").replace("i", "abac")
-  expect order("|: {inner} |: d | {outer} || :|") == "abac{bars_of("|: d | {outer}")}".repeat(2)
-}
-
-test "a :| in a later section repeats that section, whatever repeat follows" {
-  second = "|: e | {ending_orders[each(0..ending_orders.size)]}"
-  expect order("|: a | [1.] b :| [2.] c | [Tag] d :| {second}") == "abacdd{bars_of(second)}"
-}
-
-test "a repeat whose first ending isn't for pass 1 can still be in a middle ending" {
-  nested = "|: a | [1.] b :| [2.] c |: d | [3.] e :| [1,2.] f :| [4.] g ||"
-  expect order("{nested} :| [3.] h") == "abacdfdfdedgah"
-}
-
-test "an ending that's left open before the next is still the one that's blamed" {
-  expect order("|: a | [1.] b :| [2.] c | {each("", "[Tag] x |", "|: x :|")} [3.] d")
-    == "[2.] (line 1, column 18) needs a :| at its end"
-}
-
-test "endings that don't fit together are refused" {
-  expect order("|: a | [1.] b | [2.] c") == "[1.] (line 1, column 8) needs a :| at its end"
-  expect order("|: a | [1.] b") == "[1.] (line 1, column 8) needs a :| at its end"
-  expect order("|: a | [1,3.] b :| [2.] c") == "[2.] (line 1, column 20) needs a :| at its end"
-  expect order("|: a | [1.] b :| [1.] c")
-    == "[1.] (line 1, column 18) is a second ending for pass 1"
-  expect order("|: a | [1.] b :| [3.] c")
-    == "[3.] (line 1, column 18) leaves pass 2 without an ending"
-  expect order("|: a [1.] :| [2.] c")
-    == "[1.] (line 1, column 6) has no bars. It goes just after a bar line"
-  expect order("|: a | [1.] b :|x3 [2.] c").ends_with("for 2 passes, but the repeat's count is 3")
-  expect order("|: a | [1.] b :|x3 [2.] c :|x2").ends_with("but an earlier ending has 3")
-  expect order("|: a | [1.] b :| [2.] c x2").contains("is inside a last ending")
-  expect order("|: a | [1-{Int.max_value()}.] b :|").ends_with("has too many passes to count")
 }
 
 test "a return is taken once" {
@@ -250,24 +65,6 @@ test "a direction inside a repeat acts only on the last pass, or on its ending's
   expect order("i |: a {each("[D.C.] :|", ":| [D.C.]")} b") == "iaaiaab"
   expect order("i |: a | [1.] b [D.C.] :| [2.] c") == "iabiabac"
   expect order("i |: a | [1.] b :| [D.C.] c") == "iabaiabac"
-}
-
-test "a count doesn't move a direction out of its ending" {
-  expect order("|: a | [1-2.] b [repeat 3 times] [to coda] :| c [D.C. al coda] | [Coda] d")
-    == "ababacababd"
-}
-
-test "a count means the same wherever it's written among the marks at its :|" {
-  others: List<Text> = ["", "[3/4]", "[segno]", "[to coda]", "[fine]", "[D.C.]", "||"]
-  written: List<Text> = [others[each(0..others.size)], ":|", others[each(0..others.size)]]
-  start = each("|: a | b", "|: a | [1-2.] b", "|: a | [1.] x :| [2.] b")
-  charts = List.filled_by(
-    written.size + 1,
-    at => order(
-      "{start} {written[..at].join(" ")} x3 {written[at..].join(" ")} c [D.C.] | [Coda] d"
-    ),
-  )
-  expect charts.all(chart => chart.starts_with("a") and chart == charts[0])
 }
 
 test "a jump to a repeat's first bar plays it all, and one into its middle joins the last pass" {
@@ -342,129 +139,6 @@ test "any jumble of signs is refused, or else loses no bar and plays no ending o
       expect first_word(played).contains("{played.turn.place.passes[0].number}")
     }
   }
-}
-
-// A line of a sheet, whose signs are all meant for that line.
-data SignedLine { starts_section: Bool, signs: Signs? }
-
-data Signs { has_start_sign: Bool, has_endings: Bool, close: Close }
-
-table Close | text: Str | has_end_sign: Bool | has_count: Bool {
-  end_sign  | ":|"      | true               | false
-  count     | "x2 |"    | false              | true
-  both      | ":|x2"    | true               | true
-}
-
-fn all_signed_lines() -> List<SignedLine> {
-  var choices: List<Signs?> = [none]
-  for has_start_sign in [false, true] {
-    for has_endings in [false, true] {
-      for close in Close.all { choices.push(Signs { has_start_sign, has_endings, close }) }
-    }
-  }
-
-  [false, true].flat_map(starts_section => choices.map(signs => SignedLine {
-    starts_section,
-    signs,
-  }))
-}
-
-fn SignedLine.typed(self, number: Int) -> Text {
-  section = if @starts_section { "[Tag] " } else { "" }
-  signs = @signs else return "{section}{number} |"
-  start = if signs.has_start_sign { "|: " } else { "" }
-  if signs.has_endings {
-    "{section}{start}{number} | [1.] a {signs.close.text} [2.] b ||"
-  } else {
-    "{section}{start}{number} {signs.close.text}"
-  }
-}
-
-fn SignedLine.place_of(self, mark: Str, number: Int) -> Text {
-  "{mark} (line {number}, column {@typed(number).cut_text(mark).0.size + 1})"
-}
-
-// What `order` should give, by the rules in README.md and NOTES.md.
-fn expected_order(lines: [SignedLine]) -> Text {
-  var above = "", section = "", repeats_in_section = List<Signs>()
-  var closing_count: Text? = none
-  for index, line in lines {
-    number = index + 1
-    if line.starts_section {
-      above += replace(edit section, "")
-      repeats_in_section.clear()
-    }
-
-    signs = line.signs else {
-      section += "{number}"
-      continue
-    }
-
-    if not signs.has_start_sign and not repeats_in_section.is_empty() {
-      first_mark = if signs.has_endings {
-        "[1.]"
-      } else if signs.close.has_count {
-        "x2"
-      } else {
-        ":|"
-      }
-
-      if first_mark != "x2"
-          or repeats_in_section.any(other => other.close.has_count and not other.has_start_sign) {
-        return "{line.place_of(first_mark, number)} needs a |: to show where its repeat starts"
-      }
-    }
-
-    if signs.close.has_end_sign and not signs.has_start_sign and closing_count is some(count) {
-      return "{count} needs its own |: and :|"
-    }
-
-    if signs.has_start_sign and not signs.close.has_end_sign and not signs.has_endings {
-      closing_count = line.place_of("x2", number)
-    }
-
-    body = if signs.has_start_sign { "{number}" } else { "{replace(edit section, "")}{number}" }
-    section += if signs.has_endings { "{body}a{body}b" } else { "{body}{body}" }
-    repeats_in_section.push(signs)
-  }
-
-  above + section
-}
-
-test "any three lines with their own signs are played as marked, or refused at the mark in doubt" {
-  set_time_limit(120s)
-  all = all_signed_lines()
-  first = all[each(0..all.size)]
-  for second in all {
-    for third in all {
-      text = "{first.typed(1)}\n{second.typed(2)}\n{third.typed(3)}"
-      expect (text, order(text)) == (text, expected_order([first, second, third]))
-    }
-  }
-}
-
-test "a repeat around whole sections plays them all twice, or else blames a count inside it" {
-  sections: List<Text> = [
-    "[Tag] a |",
-    "[Tag] b | x2",
-    "[Tag] |: c | [repeat 3 times]",
-    "[Tag] |: d :|",
-    "[Tag] |: e :|x3 f | (2x)",
-    "[Tag] |: g | [1.] h :| [2.] i ||",
-  ]
-  inside = "{sections[each(0..sections.size)]} {sections[each(0..sections.size)]} [Outro] z"
-  played = order("|: {inside} {each(":|", ":|x2")}")
-  expect played == order(inside).repeat(2) or played.ends_with("needs its own |: and :|")
-}
-
-test "the count that's blamed is the latest to close a start sign before the repeat that lacks one" {
-  later = each("d :|", "d | [1.] e x3 | [2.] f :| [3.] g", "d | [1.] |: e x4 | f :| [2.] g")
-  expect order("|: a x2 |: b x3 | [Tag] c x2 | [Outro] {later}")
-    == "x3 (line 1, column 14) needs its own |: and :|"
-}
-
-test "a start sign inside an ending can't have been meant for that ending's repeat" {
-  expect order("a | [1.] |: b x2 | c :| [2.] d") == "abbcad"
 }
 
 test "a section with no bars plays the last one of its name that has some" {
