@@ -1,44 +1,79 @@
-import ./composer
-import ./model
-import ./song
+// Which jumps are taken, and which loop forever.
+import server/scenarios
+import ./main { run }
+import ./outputs { loops_forever }
+import ./playing { order }
 
-// Few generated songs skip a direction, so this tries many more than the tests of whole charts do.
-test "a song is refused for a skipped direction just when the model's is, and at the same one" {
-  set_time_limit(120s)
-  has_recalls = each(false, true)
-  for seed in u64(0)..1000 {
-    composed = composer.compose(seed, 3, has_recalls: has_recalls)
-    expected = if model.perform(composed) is :skipped(mark) { some(mark) } else { none }
-    expect (seed, skipped_in(composed.sheet())) == (seed, expected)
-  }
+with scenarios
+
+test "a return is taken once" {
+  expect order("a | [Chorus] b | [Bridge] c [return to the chorus] | d") == "abcbcd"
+  expect order("a | b | {each("[D.C.]", "[da capo]", "[return to the top]")} c") == "ababc"
+  expect order("a | [segno] b | [D.S.] c") == "abbc"
 }
 
-fn skipped_in(text: Str) -> Text? {
-  parsed = song.parse(text)
-  _ = follow(parsed) catch problem {
-    (mark, some(_)) = problem.message.cut_text(" can't act, since a jump skips it") else return none
-    return mark
-  }
-
-  none
+test "a way out waits for the return" {
+  expect order("a [fine] | b {each("[D.C.]", "[D.C. al Fine]", "[go to top]")}") == "aba"
+  expect order("a | [segno] b [to coda] | c [D.S. al Coda] | [Coda] d") == "abcbd"
+  expect order("a [to the outro] | b [D.C.] | [Outro] c [fine]") == "abac"
 }
 
-test "the direction that's blamed is the first on the page, even if another would act sooner" {
-  expect skipped_in("|: a [fine] | [1.] |: b [go to tag] | c [D.C.] :| d :| [2.] e | [Tag] f")
-    == "[fine] (line 1, column 6)"
+test "of several returns, a way out waits for the one that names it, or else the last" {
+  expect order("a [to coda] | b [D.C.] | c [D.C.] | [Coda] d") == "ababcad"
+  expect order("a [to coda] | b [D.C. al coda] | c [D.C.] | [Coda] d") == "abad"
+  expect order("a [to coda] | b [D.C.] | [Coda] c [D.C.]") == "abacabc"
+  expect order(
+    "a [to coda] | b [to coda 2] | c [D.C. al coda] | [Coda] d [D.C. al coda 2] | [Coda 2] e"
+  ) == "abcadabe"
 }
 
-test "a direction needn't be taken to count as come to, on its last pass or on another" {
-  expect skipped_in("|: a [go to tag] | b [to coda] :| [Tag] c [D.C. al coda] | [Coda] d")
-    == "[to coda] (line 1, column 22)"
-  expect skipped_in("|: a [to coda] :| b [go to coda] | c [D.C. al coda] | [Coda] d") is none
+test "a way out waits for any return that names it, and for none that names another" {
+  expect order("a [to coda] | b [D.C. al coda] | c [D.C. al coda] | [Coda] d") == "abad"
+  expect order("a [to coda] | b [fine] | c [D.C.] | d [D.C. al fine] | [Coda] e") == "abcae"
 }
 
-test "a direction that's never reached, or that only a recall plays through, isn't refused" {
-  expect skipped_in("a [go to tag] | [Verse] |: b [D.C.] :| [Tag] c | {each("", "[Verse]")}")
-    is none
+test "a way out is still taken if another jump back comes between it and its return" {
+  expect order("[Intro] i [to verse] | j [go to intro] | [Verse] v [fine] | w [D.C. al fine]")
+    == "ijivwijiv"
+  expect order(
+    "i [go to verse] | [Solo] s [return to solo] | [Verse] v [fine] | w [return to solo al fine]"
+  ) == "ivwssv"
 }
 
-test "a song that loops isn't refused for a direction that it skips" {
-  expect skipped_in("|: a [go to top] | b [D.C.] :|") is none
+test "a song that reaches its coda by way of another jump back isn't called a loop" {
+  expect order(
+    "i [go to solo] | [Verse] v [to coda] | w [D.C. al coda] | [Solo] s [go to verse] | [Coda] c"
+  ) == "isvwisvc"
+}
+
+test "a loop is reported with just the marks that are responsible" {
+  input = """
+    [Intro] | a | [D.C.]
+    [Verse] |: b :|x1000000000000 [go to chorus]
+    [Chorus] | c | [go to verse]
+    [Outro] | d | [D.C.]
+    """
+  expect run(input) == loops_forever([
+    "[go to chorus] (line 2, column 31) leads to [Chorus] (line 3, column 1)",
+    "[go to verse] (line 3, column 16) leads to [Verse] (line 2, column 1)",
+  ])
+  expect run("a | [go to top]")
+    == loops_forever(["[go to top] (line 1, column 5) leads to the top"])
+  expect run("[Coda] a | [to coda] b | [D.C. al coda]")
+    == loops_forever(["[to coda] (line 1, column 12) leads to [Coda] (line 1, column 1)"])
+}
+
+test "every jump of a long loop is reported, in the order that they're taken" {
+  input = """
+    [Intro] a | [go to bridge]
+    [Verse] b | [go to outro]
+    [Bridge] c | [go to verse]
+    [Outro] d | [go to intro]
+    """
+  expect run(input) == loops_forever([
+    "[go to outro] (line 2, column 13) leads to [Outro] (line 4, column 1)",
+    "[go to intro] (line 4, column 13) leads to [Intro] (line 1, column 1)",
+    "[go to bridge] (line 1, column 13) leads to [Bridge] (line 3, column 1)",
+    "[go to verse] (line 3, column 14) leads to [Verse] (line 2, column 1)",
+  ])
 }

@@ -2,7 +2,7 @@ import random
 import server/scenarios { CommandResult, run_command }
 import ./composer { Length }
 import ./model
-import ./outputs { endless, printed, read_as_words, refused, skipped_on_last_pass }
+import ./outputs { loops_forever, printed, read_as_words, refused, skipped_on_last_pass }
 
 with scenarios
 
@@ -71,37 +71,6 @@ test "each fill is printed with its cue" {
     Total: 4 bars, 16 beats, 0:08.0
     """
   expect run(input) == printed(chart)
-}
-
-test "a loop is reported with just the marks that are responsible" {
-  input = """
-    [Intro] | a | [D.C.]
-    [Verse] |: b :|x1000000000000 [go to chorus]
-    [Chorus] | c | [go to verse]
-    [Outro] | d | [D.C.]
-    """
-  expect run(input) == endless([
-    "[go to chorus] (line 2, column 31) leads to [Chorus] (line 3, column 1)",
-    "[go to verse] (line 3, column 16) leads to [Verse] (line 2, column 1)",
-  ])
-  expect run("a | [go to top]") == endless(["[go to top] (line 1, column 5) leads to the top"])
-  expect run("[Coda] a | [to coda] b | [D.C. al coda]")
-    == endless(["[to coda] (line 1, column 12) leads to [Coda] (line 1, column 1)"])
-}
-
-test "every jump of a long loop is reported, in the order that they're taken" {
-  input = """
-    [Intro] a | [go to bridge]
-    [Verse] b | [go to outro]
-    [Bridge] c | [go to verse]
-    [Outro] d | [go to intro]
-    """
-  expect run(input) == endless([
-    "[go to outro] (line 2, column 13) leads to [Outro] (line 4, column 1)",
-    "[go to intro] (line 4, column 13) leads to [Intro] (line 1, column 1)",
-    "[go to bridge] (line 1, column 13) leads to [Bridge] (line 3, column 1)",
-    "[go to verse] (line 3, column 14) leads to [Verse] (line 2, column 1)",
-  ])
 }
 
 test "the example is unfolded in full" {
@@ -219,7 +188,7 @@ test "a generated song's chart or refusal is just what the model gives" (
 fn modeled(composed: composer.Composition) -> CommandResult {
   match model.perform(composed) {
     :rows(rows) => charted(composed, rows, rows)
-    :endless(jumps) => endless(jumps)
+    :endless(jumps) => loops_forever(jumps)
     :skipped(mark) => skipped_on_last_pass(mark)
     :split_recall(mark) => refused(
       1,
@@ -1053,50 +1022,6 @@ test "a colon after a section's mark or a recall isn't a bar" {
      10  0:18.0    4/4    120          d
 
     Total: 10 bars, 40 beats, 0:20.0
-    """
-  expect run(input) == printed(chart)
-}
-
-test "a direction that a jump skips on its last pass is refused" {
-  go_to =
-    "|: [Verse] v | [go to Outro] [Chorus] c | [go to Tag] [Bridge] b | [Tag] t :| [Outro] o\n"
-  return_to = "|: [Verse] v | [go to Outro]\n[Chorus] c [return to Chorus] :|\n[Outro] o\n"
-  expect run(go_to) == skipped_on_last_pass("[go to Tag] (line 1, column 43)")
-  expect run(return_to) == skipped_on_last_pass("[return to Chorus] (line 2, column 12)")
-}
-
-test "a direction isn't refused if a later jump brings its last pass round" {
-  input = """
-    |: [Verse] a | [go to Bridge]
-    [Chorus] b [to coda] :|
-    [Bridge] c | [return to Chorus]
-    [Coda] d
-    """
-  chart = """
-    Bar    Time  Meter  Tempo    Pass  Words
-
-    Verse
-      1  0:00.0    4/4    120  1 of 2  a
-
-    Chorus
-      2  0:02.0    4/4    120  1 of 2  b
-
-    Verse (2nd time)
-      3  0:04.0    4/4    120  2 of 2  a
-                                         -> [go to Bridge]
-
-    Bridge
-      4  0:06.0    4/4    120          c
-                                         -> [return to Chorus]
-
-    Chorus (2nd time)
-      5  0:08.0    4/4    120  2 of 2  b
-                                         -> [to coda]
-
-    Coda
-      6  0:10.0    4/4    120          d
-
-    Total: 6 bars, 24 beats, 0:12.0
     """
   expect run(input) == printed(chart)
 }

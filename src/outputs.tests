@@ -9,7 +9,7 @@ pub fn refused(exit_code: u8, message: Str) -> CommandResult {
   CommandResult { exit_code, stderr: "roadmap: {message}\n" }
 }
 
-pub fn endless(lines: [Text]) -> CommandResult {
+pub fn loops_forever(lines: [Text]) -> CommandResult {
   advice = "Use [return to NAME] to go back just once, or leave the loop by [fine] or [to coda]."
   refused(1, "these directions would loop forever:\n  {lines.join("\n  ")}\n{advice}")
 }
