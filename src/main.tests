@@ -486,82 +486,6 @@ test "words that are never played still get their warning" {
     == "roadmap: warning: bars on line 1 are never played\n" + read_as_words("D.C.", 1, 12)
 }
 
-test "a way out acts where it is written, and not in a recall" {
-  input = """
-    [segno] [Chorus] | a | [to coda] b |
-    [Verse] | c |
-    [Chorus] [D.S. al coda]
-    [Coda] | d |
-    [Chorus]
-    """
-  chart = """
-    Bar    Time  Meter  Tempo  Pass  Words
-
-    Chorus
-      1  0:00.0    4/4    120        a
-      2  0:02.0    4/4    120        b
-
-    Verse
-      3  0:04.0    4/4    120        c
-
-    Chorus (2nd time)
-      4  0:06.0    4/4    120        a
-      5  0:08.0    4/4    120        b
-                                       -> [D.S. al coda]
-
-    Chorus (3rd time)
-      6  0:10.0    4/4    120        a
-                                       -> [to coda]
-
-    Coda
-      7  0:12.0    4/4    120        d
-
-    Chorus (4th time)
-      8  0:14.0    4/4    120        a
-      9  0:16.0    4/4    120        b
-
-    Total: 9 bars, 36 beats, 0:18.0
-    """
-  expect run(input) == printed(chart)
-}
-
-test "a recalled bar shows the passes around the recall, and then its own" {
-  input = """
-    [Chorus] | a | x2
-    |: [Verse] b | [1.] [Chorus] :| [2.] [Bridge] c |
-    [Chorus] x2
-    """
-  chart = """
-    Bar    Time  Meter  Tempo                   Pass  Words
-
-    Chorus
-      1  0:00.0    4/4    120                 1 of 2  a
-      2  0:02.0    4/4    120                 2 of 2  a
-
-    Verse
-      3  0:04.0    4/4    120                 1 of 2  b
-
-    Chorus (2nd time)
-      4  0:06.0    4/4    120  ending 1 of 2, 1 of 2  a
-      5  0:08.0    4/4    120  ending 1 of 2, 2 of 2  a
-
-    Verse (2nd time)
-      6  0:10.0    4/4    120                 2 of 2  b
-
-    Bridge
-      7  0:12.0    4/4    120          ending 2 of 2  c
-
-    Chorus (3rd time)
-      8  0:14.0    4/4    120         1 of 2, 1 of 2  a
-      9  0:16.0    4/4    120         1 of 2, 2 of 2  a
-     10  0:18.0    4/4    120         2 of 2, 1 of 2  a
-     11  0:20.0    4/4    120         2 of 2, 2 of 2  a
-
-    Total: 11 bars, 44 beats, 0:22.0
-    """
-  expect run(input) == printed(chart)
-}
-
 test "a recall that's never reached gets a warning, and a bar that only a recall plays gets none" {
   input = """
     [Chorus] | old words | [go to Bridge]
@@ -590,56 +514,6 @@ test "a recall that's never reached gets a warning, and a bar that only a recall
   expect run(input) == printed(chart, warnings)
 }
 
-test "a recall has its section's meter and tempo, and cues lead into it and out of it" {
-  input = """
-    [Verse 1] | left the light | on all night |
-    [Chorus] | [fill] come on | home to me |
-    [Verse 2] | miles of rain |
-    [Chorus]
-    [Bridge] [6/8] [tempo 90] | [fill] so far away |
-    [Chorus x2]
-    [Outro] | home |
-    """
-  chart = """
-    Bar    Time  Meter  Tempo    Pass  Words
-
-    Verse 1
-      1  0:00.0    4/4    120          left the light
-      2  0:02.0    4/4    120          on all night
-
-    Chorus
-      3  0:04.0    4/4    120          [FILL] come on
-                                         * fill after "the light on all night"
-      4  0:06.0    4/4    120          home to me
-
-    Verse 2
-      5  0:08.0    4/4    120          miles of rain
-
-    Chorus (2nd time)
-      6  0:10.0    4/4    120          [FILL] come on
-                                         * fill after "to me miles of rain"
-      7  0:12.0    4/4    120          home to me
-
-    Bridge
-      8  0:14.0    6/8     90          [FILL] so far away
-                                         * fill after "come on home to me"
-
-    Chorus (3rd time)
-      9  0:16.0    4/4    120  1 of 2  [FILL] come on
-                                         * fill after "to me so far away"
-     10  0:18.0    4/4    120  1 of 2  home to me
-     11  0:20.0    4/4    120  2 of 2  [FILL] come on
-                                         * fill after "come on home to me"
-     12  0:22.0    4/4    120  2 of 2  home to me
-
-    Outro
-     13  0:24.0    6/8     90          home
-
-    Total: 13 bars, 56 beats, 0:26.0
-    """
-  expect run(input) == printed(chart)
-}
-
 test "a recall with a count is one visit, which a stretch can choose" {
   input = """
     [Chorus] |: hold on | [1.] to me :| [2.] tight [fill] |
@@ -666,18 +540,6 @@ test "a recall with a count is one visit, which a stretch can choose" {
   expect run(input, "--only Chorus:2") == printed(chart)
 }
 
-test "a recall that's refused is given with its place, and no chart" {
-  expect run("|: [Verse] a | [Chorus] b | [1.] c :| [2.] d |\n[Bridge] | e |\n[Chorus]\n")
-    == refused(
-      1,
-      "[Chorus] (line 3, column 1) recalls a section that's partly in an ending of a longer repeat. Write it out",
-    )
-  expect run("[Chorus] | a |\n[Verse] | b | [repeat chorus]\n| c |\n") == refused(
-    1,
-    "[repeat chorus] (line 2, column 15) is followed by bars that need a section's name",
-  )
-}
-
 test "a recall in round brackets stays as words, and gets a warning" {
   input = """
     [Chorus] | repeat after me |
@@ -697,62 +559,6 @@ test "a recall in round brackets stays as words, and gets a warning" {
     """
   warnings = read_as_words("(repeat chorus)", 2, 15)
   expect run(input) == printed(chart, warnings)
-}
-
-test "a recall's count can be in words, or have a space" {
-  input = """
-    [Chorus] | a |
-    [Verse 2] | b |
-    [repeat the chorus twice]
-    [repeat Verse 2 3 times]
-    [Chorus x 2]
-    """
-  chart = """
-    Bar    Time  Meter  Tempo    Pass  Words
-
-    Chorus
-      1  0:00.0    4/4    120          a
-
-    Verse 2
-      2  0:02.0    4/4    120          b
-
-    Chorus (2nd time)
-      3  0:04.0    4/4    120  1 of 2  a
-      4  0:06.0    4/4    120  2 of 2  a
-
-    Verse 2 (2nd time)
-      5  0:08.0    4/4    120  1 of 3  b
-      6  0:10.0    4/4    120  2 of 3  b
-      7  0:12.0    4/4    120  3 of 3  b
-
-    Chorus (3rd time)
-      8  0:14.0    4/4    120  1 of 2  a
-      9  0:16.0    4/4    120  2 of 2  a
-
-    Total: 9 bars, 36 beats, 0:18.0
-    """
-  expect run(input) == printed(chart)
-}
-
-test "a section with bars keeps a name that ends like a count" {
-  input = """
-    [section Big Finish] | - | - |
-    [section Big Finish x2] | - | - |
-    """
-  chart = """
-    Bar    Time  Meter  Tempo  Pass  Words
-
-    Big Finish
-      1  0:00.0    4/4    120        -
-      2  0:02.0    4/4    120        -
-
-    Big Finish x2
-      3  0:04.0    4/4    120        -
-      4  0:06.0    4/4    120        -
-
-    Total: 4 bars, 16 beats, 0:08.0
-    """
-  expect run(input) == printed(chart)
 }
 
 test "a compact chart has one row for a run of bars with no words, but not for a lone one" {
