@@ -1,3 +1,9 @@
+import server/scenarios
+import ./main { run }
+import ./outputs { refused }
+
+with scenarios
+
 test "marks are read in any case" {
   expect parse_meaning("Title: Porch Light") == :title("Porch Light")
   expect parse_meaning("VERSE 2") == :section("VERSE 2")
@@ -34,4 +40,15 @@ test "an ending lists its passes" {
   expect parse_meaning(each("1-3, 5.", "ending 1-3,5"))
     == :ending([Passes { first: 1, last: 3 }, Passes { first: 5, last: 5 }])
   expect parse_meaning(each("0.", "3-1.", "1,.", "ending")) fails Unreadable { .. }
+}
+
+test "a mark that can't be read is refused with its place" {
+  expect run("a |\n b | [retrun to top]") == refused(
+    1,
+    "[retrun to top] (line 2, column 6) isn't a known mark. If it names a section, write [section NAME]",
+  )
+  expect run("[section Top] a |") == refused(
+    1,
+    "[section Top] (line 1, column 1) needs another name, since directions use this one",
+  )
 }

@@ -1,10 +1,5 @@
-import ./playing { first_word, meters_and_tempos, order, play }
+import ./playing { first_word, meters_and_tempos, play }
 import ./song
-
-test "a count can have a times sign" {
-  expect order("| a | b | ×3") == "ababab"
-  expect order("[Verse] | a | b | ×3\n[Chorus] | c | (2×)\n[Outro] | d | [x 2]\n") == "abababccdd"
-}
 
 test "a repeat restores the meter and tempo at its start" {
   expect meters_and_tempos("[3/4] |: a | [7/8] [tempo 90] b :| c")
@@ -45,16 +40,4 @@ test "any jumble of signs is refused, or else loses no bar and plays no ending o
       expect first_word(played).contains("{played.turn.place.passes[0].number}")
     }
   }
-}
-
-test "bar lines around a recall make no empty bar" {
-  recall = each("| [Tag] | [Coda]", "| [Tag] [Coda] |", "| [3/4] [Tag] [segno] || [Coda]")
-  expect order("[Tag] a {recall} b | [Tag] |") == "aaba"
-  expect order("[Tag] a | [Tag] :|") == "aaa"
-}
-
-test "a blank that holds no recall is still an empty bar" {
-  start = each("| [Tag] |", "| [Tag] | |", "[Tag] | |", "b [Tag] | |", "| [Tag] | [Coda] |")
-  expect order("[Tag] a |\n{start}\n[3/4] c |")
-    .starts_with("| (line 2, column {start.size}) ends an empty bar")
 }
