@@ -72,6 +72,37 @@ test "the example is unfolded in full" {
   expect run_with("song.txt") == printed(chart)
 }
 
+test "a jump back shows the meter and tempo that it restores, and its fill's new cue" {
+  input = """
+    [title Slow Waltz] [3/4] [tempo 90]
+    [Verse] | [fill] hold me | close [fine] |
+    [Bridge] [6/8] [tempo 3/8=50] | far from | home [D.C. al fine] |
+    """
+  chart = """
+    Slow Waltz
+
+    Bar    Time  Meter   Tempo  Pass  Words
+
+    Verse
+      1  0:00.0    3/4      90        [FILL] hold me
+                                        * fill before any words
+      2  0:02.0    3/4      90        close
+
+    Bridge
+      3  0:04.0    6/8  3/8=50        far from
+      4  0:06.4    6/8  3/8=50        home
+                                        -> [D.C. al fine]
+
+    Verse (2nd time)
+      5  0:08.8    3/4      90        [FILL] hold me
+                                        * fill after "me close far from home"
+      6  0:10.8    3/4      90        close
+
+    Total: 6 bars, 24 beats, 0:12.8
+    """
+  expect run(input) == printed(chart)
+}
+
 test "each fill is printed with its cue" {
   input = "| [fill] | here we [fill: toms] go | - | [fill] |"
   chart = """

@@ -77,3 +77,16 @@ test "every jump of a long loop is reported, in the order that they're taken" {
     "[go to verse] (line 3, column 14) leads to [Verse] (line 2, column 1)",
   ])
 }
+
+test "a loop with one jump ahead and two back is reported whole" {
+  input = """
+    [Verse] a | [go to Outro]
+    [Chorus] b | [go to Verse]
+    [Outro] c | [go to Chorus]
+    """
+  expect run(input) == loops_forever([
+    "[go to Verse] (line 2, column 14) leads to [Verse] (line 1, column 1)",
+    "[go to Outro] (line 1, column 13) leads to [Outro] (line 3, column 1)",
+    "[go to Chorus] (line 3, column 13) leads to [Chorus] (line 2, column 1)",
+  ])
+}

@@ -1,7 +1,7 @@
 // Where an ending stops, and whose the next one is.
 import server/scenarios
 import ./main { run }
-import ./outputs { printed }
+import ./outputs { printed, refused }
 import ./playing { order }
 
 with scenarios
@@ -93,14 +93,63 @@ test "a :| in a later section repeats that section, even if the next repeat open
   expect order("|: a | [1.] b :| [2.] c | [Tag] d :| {second}") == "abacdd{order(second)}"
 }
 
+test "a section that's repeated after a last ending has its own passes" {
+  input = """
+    |: a | [1.] b :| [2.] c | [Tag] d :|
+    |: e | [3.] f :| [1,2.] g :| [4.] h ||
+    """
+  chart = """
+    Bar    Time  Meter  Tempo           Pass  Words
+      4  0:06.0    4/4    120  ending 2 of 2  c
+
+    Tag
+      5  0:08.0    4/4    120         1 of 2  d
+      6  0:10.0    4/4    120         2 of 2  d
+      7  0:12.0    4/4    120         1 of 4  e
+      8  0:14.0    4/4    120  ending 1 of 4  g
+
+    Total: 5 bars, 20 beats, 0:10.0
+    """
+  expect run(input, "--from 4 --to 8") == printed(chart)
+}
+
 test "the second reading finds a repeat in a middle ending, even one that opens with [3.]" {
   nested = "|: a | [1.] b :| [2.] c |: d | [3.] e :| [1,2.] f :| [4.] g ||"
   expect order("{nested} :| [3.] h") == "abacdfdfdedgah"
 }
 
+test "a repeat that the second reading finds shows the passes of both" {
+  input = "|: a | [1.] b :| [2.] c |: d | [3.] e :| [1,2.] f :| [4.] g || :| [3.] h\n"
+  chart = """
+    Bar    Time  Meter  Tempo                          Pass  Words
+      1  0:00.0    4/4    120                        1 of 3  a
+      2  0:02.0    4/4    120                 ending 1 of 3  b
+      3  0:04.0    4/4    120                        2 of 3  a
+      4  0:06.0    4/4    120                 ending 2 of 3  c
+      5  0:08.0    4/4    120         ending 2 of 3, 1 of 4  d
+      6  0:10.0    4/4    120  ending 2 of 3, ending 1 of 4  f
+      7  0:12.0    4/4    120         ending 2 of 3, 2 of 4  d
+      8  0:14.0    4/4    120  ending 2 of 3, ending 2 of 4  f
+      9  0:16.0    4/4    120         ending 2 of 3, 3 of 4  d
+     10  0:18.0    4/4    120  ending 2 of 3, ending 3 of 4  e
+     11  0:20.0    4/4    120         ending 2 of 3, 4 of 4  d
+     12  0:22.0    4/4    120  ending 2 of 3, ending 4 of 4  g
+     13  0:24.0    4/4    120                        3 of 3  a
+     14  0:26.0    4/4    120                 ending 3 of 3  h
+
+    Total: 14 bars, 56 beats, 0:28.0
+    """
+  expect run(input) == printed(chart)
+}
+
 test "a forgotten :| is blamed on the ending that lacks it, and not on the next" {
   expect order("|: a | [1.] b :| [2.] c | {each("", "[Tag] x |", "|: x :|")} [3.] d")
     == "[2.] (line 1, column 18) needs a :| at its end"
+}
+
+test "a forgotten :| after a later section is refused, with no chart" {
+  expect run("|: a | [1.] b :| [2.] c | [Tag] d | [3.] e\n")
+    == refused(1, "[2.] (line 1, column 18) needs a :| at its end")
 }
 
 test "a second repeat's endings can be in any order" {

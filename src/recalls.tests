@@ -77,6 +77,34 @@ test "a section's whole name is tried before a count like x2, but [repeat 3] is 
   expect order("[section 3] a | [Tag] b | [repeat 3] [repeat the 3]") == "abbba"
 }
 
+test "a recall's heading shows whether its last word was a name or a count" {
+  input = """
+    [Tag] a | [section Tag x2] b |
+    [repeat Tag x2]
+    [Tag x3]
+    """
+  chart = """
+    Bar    Time  Meter  Tempo    Pass  Words
+
+    Tag
+      1  0:00.0    4/4    120          a
+
+    Tag x2
+      2  0:02.0    4/4    120          b
+
+    Tag x2 (2nd time)
+      3  0:04.0    4/4    120          b
+
+    Tag (2nd time)
+      4  0:06.0    4/4    120  1 of 3  a
+      5  0:08.0    4/4    120  2 of 3  a
+      6  0:10.0    4/4    120  3 of 3  a
+
+    Total: 6 bars, 24 beats, 0:12.0
+    """
+  expect run(input) == printed(chart)
+}
+
 test "a section's whole name is tried before a count in words" {
   name = each("Tag twice", "Tag 2 times", "Tag x 2")
   expect order("[Tag] a | [section {name}] b | [repeat {name}] [{name}] [repeat {name} twice]")
@@ -98,6 +126,13 @@ test "a count that can't be read is reported as one" {
   )
   expect order("[Tag] a | {mark} b")
     == "{mark} (line 1, column 11) needs the number of plays in all, from 2 up, as in [repeat twice] or x3"
+}
+
+test "a count in unknown words is refused as a count, and not as a name" {
+  expect run("[Chorus] | a | [repeat three times]\n") == refused(
+    1,
+    "[repeat three times] (line 1, column 16) needs the number of plays in all, from 2 up, as in [repeat twice] or x3",
+  )
 }
 
 test "a recall's count repeats just the recall, and pairs with no other sign" {

@@ -70,6 +70,12 @@ test "words that are never played still get their warning" {
     == "roadmap: warning: bars on line 1 are never played\n" + read_as_words("D.C.", 1, 12)
 }
 
+test "words get their warning after a stretch is refused" {
+  stderr = "roadmap: the chart has no section Chorus:2\n" + read_as_words("(repeat twice)", 1, 16)
+  expect run("[Chorus] | a | (repeat twice)\n", "--only Chorus:2")
+    == CommandResult { exit_code: 2, stderr }
+}
+
 // These are for a sheet whose only sections are [Chorus] and [section Big Finish].
 const like_marks: List<Text> = [
   "repeat",
