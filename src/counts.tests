@@ -8,7 +8,7 @@ import ./sheet { outline }
 with scenarios
 
 fn counts_in(text: Str) -> List<Int> {
-  sheet.parse(text).items.filter_map(item => match item {
+  sheet.parse(text).filter_map(item => match item {
     :mark(Mark { meaning: :repeat(times) | :repeat_end(some(times)), .. }) => some(Int(times))
     else => none
   })
@@ -36,8 +36,7 @@ test "an invisible character after a times sign doesn't hide a count" {
 test "a times sign that isn't in a count stays as it was typed" {
   words = each("×", "4×4", "× 3", "x 3", "×3×", "×\u{fe0f}")
   expect outline("| {words} |") == "({words})"
-  expect sheet.parse("[title {words}] a |").items[0] is :mark(mark)
-    and mark.meaning == :title(words)
+  expect sheet.parse("[title {words}] a |")[0] is :mark(mark) and mark.meaning == :title(words)
 }
 
 test "a count has both its round brackets or neither, and anything else keeps all its words" {

@@ -4,7 +4,7 @@ import ./sheet
 // Each cue's words, and how many bars ago they ended.
 fn cues_in(text: Str) -> List<Text> {
   var listener = Listener(), cues = List<Cue>()
-  for item in sheet.parse(text).items {
+  for item in sheet.parse(text) {
     if item is :bar(bar) { cues.append(listener.hear(bar.pieces)) }
   }
 

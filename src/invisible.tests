@@ -1,4 +1,5 @@
 import server/scenarios
+import ./lookalikes { items_and_lyrics }
 import ./main { run, run_with }
 import ./outputs { printed, read_as_words }
 import ./sheet { outline }
@@ -60,14 +61,14 @@ test "no invisible character changes how a sheet is read, wherever it stands" {
   for c in chars_with("Default_Ignorable_Code_Point") + controls + anchors {
     expect (Int(c), outline("| a |\n{c}\n| {c}b |{c}{c}")) == (Int(c), "(a) (b)")
     if not shapers.has(c) {
-      expect (Int(c), sheet.parse(interleaved(text, c))) == (Int(c), sheet.parse(text))
+      expect (Int(c), items_and_lyrics(interleaved(text, c))) == (Int(c), items_and_lyrics(text))
     }
   }
 }
 
 test "a braille blank is read just as a space is" {
   text = " # a |\n[section Big Finish] | é b | \n \n[repeat Big Finish x 2] "
-  expect sheet.parse(text.replace(" ", "\u{2800}")) == sheet.parse(text)
+  expect items_and_lyrics(text.replace(" ", "\u{2800}")) == items_and_lyrics(text)
 }
 
 test "pasted invisible characters make no bar or word, and hide no name" {

@@ -3,7 +3,7 @@
 import ./marks { Direction, Mark, Written }
 import ./recalls
 import ./settings { Section }
-import ./sheet { Sheet }
+import ./sheet { Item }
 import ./tokens { Token }
 
 // All that a bar has on one line, from its first word to its last. `words` has a character for each
@@ -30,17 +30,17 @@ fn lyric_of(bar: [Token], line: [Char]) -> Lyric? {
   Lyric { written: Written { ..first, text: tokens.printable(typed) }, words }
 }
 
-// Returns them in page order.
-pub fn find(sheet: Sheet) -> List<Written> {
+// Returns them in page order. `items` are the song's, which say what sections there are.
+pub fn find(lyrics: [Lyric], items: [Item]) -> List<Written> {
   var sections = Map<Text, Section>()
-  for at, item in sheet.items {
+  for at, item in items {
     :mark(Mark { meaning: :section(name), .. }) = item else continue
     sections[marks.name_key(name)] = Section { name, at }
   }
 
   most_in_a_name = sections.map((key, _) => key.count("(")).max() else 0
   var found = List<Written>()
-  for lyric in sheet.lyrics {
+  for lyric in lyrics {
     if looks_like_mark(lyric.words.trim_suffix(":"), sections) { found.push(lyric.written) }
     if not lyric.words.has('(') { continue }
     (typed, words) = (lyric.written.text.char_list(), lyric.words.char_list())

@@ -1,4 +1,16 @@
-fn found_in(text: Str) -> List<Text> { find(sheet.parse(text)).map(written => "{written}") }
+// All that's taken from a sheet's text.
+pub fn items_and_lyrics(text: Str) -> (List<Item>, List<Lyric>) {
+  var lyrics = List<Lyric>()
+  items = sheet.parse(text, (line, tokens) => lyrics.append(lyrics_in(line, tokens)))
+  (items, lyrics)
+}
+
+fn find_in(text: Str) -> List<Written> {
+  (items, lyrics) = items_and_lyrics(text)
+  find(lyrics, items)
+}
+
+fn found_in(text: Str) -> List<Text> { find_in(text).map(written => "{written}") }
 
 test "a count gets a warning only if it's read as words, though the words before one may" {
   expect found_in("| (oh (x2) | b (×3) |") == []
@@ -56,7 +68,7 @@ test "no jumble of brackets and other characters gets two warnings for one place
   other: Char,
 ) {
   text = scraps.map(scrap => if scrap is some(one) { "{one.text}" } else { "{other}" }).join("")
-  found = find(sheet.parse("a | {text}")) catch _ { return }
+  found = find_in("a | {text}") catch _ { return }
   places = found.map(written => (written.line, written.column))
   expect places.is_sorted() and Set.of(places).size == places.size
 }

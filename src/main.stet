@@ -3,8 +3,10 @@ import cli
 import io
 import ./chart
 import ./directions { Plan }
+import ./lookalikes { Lyric }
 import ./marks { Written }
-import ./song
+import ./sheet
+import ./song { Song }
 import ./stretch { Point }
 import ./unplayed
 
@@ -37,11 +39,20 @@ fn main() -> u8 {
   }
 
   text = bytes.utf8() else return report(bad_sheet, "the sheet isn't UTF-8 text")
-  parsed = song.parse(text) catch problem { return report(bad_sheet, problem.message) }
-  plan = directions.follow(parsed) catch problem { return report(bad_sheet, problem.message) }
+  (song, like_marks) = read(text) catch problem { return report(bad_sheet, problem.message) }
+  plan = directions.follow(song) catch problem { return report(bad_sheet, problem.message) }
   exit_code = print_chart(plan, options)
-  warn_of_lookalikes(parsed.lookalikes)
+  warn_of_lookalikes(like_marks)
   exit_code
+}
+
+// Returns the song, and the words that look like marks. One pass over the text serves both.
+fn read(text: Str) -> (Song, List<Written>) {
+  var lyrics = List<Lyric>()
+  items = sheet.parse(text, (line, tokens) => lyrics.append(lookalikes.lyrics_in(line, tokens)))
+  song = Song(items)
+  like_marks = lookalikes.find(lyrics, song.items)
+  (song, like_marks)
 }
 
 fn print_chart(plan: Plan, options: Options) -> u8 {
@@ -70,8 +81,8 @@ fn warn_of_unplayed(lines: [Int]) {
   io.print_error("roadmap: warning: bars on {noun} {numbers} are never played")
 }
 
-fn warn_of_lookalikes(lookalikes: [Written]) {
-  for words in lookalikes {
+fn warn_of_lookalikes(like_marks: [Written]) {
+  for words in like_marks {
     io.print_error(
       "roadmap: warning: {words} is read as words. If it's a mark, put it in square brackets"
     )

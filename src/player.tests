@@ -1,5 +1,6 @@
 import ./playing { first_word, meters_and_tempos, play }
-import ./song
+import ./sheet
+import ./song { Song }
 
 test "a repeat restores the meter and tempo at its start" {
   expect meters_and_tempos("[3/4] |: a | [7/8] [tempo 90] b :| c")
@@ -34,7 +35,7 @@ test "any jumble of signs is refused, or else loses no bar and plays no ending o
   text = scraps.filter_map(scrap => scrap?.text).join("\n")
   bars = play(text) catch _ { return }
   expect Set.of(bars.map(played => played.turn.place.at)).size
-    == song.parse(text).items.count(item => item is :bar(_))
+    == Song(sheet.parse(text)).items.count(item => item is :bar(_))
   for played in bars {
     if first_word(played) != "a" {
       expect first_word(played).contains("{played.turn.place.passes[0].number}")

@@ -2,10 +2,11 @@
 import ./directions
 import ./performance { Played }
 import ./player { Player }
-import ./song
+import ./sheet
+import ./song { Song }
 
 pub fn play(text: Str) -> List<Played> {
-  parsed = song.parse(text)
+  parsed = Song(sheet.parse(text))
   plan = directions.follow(parsed)
   var player = Player(plan), bars = List<Played>()
   while player.next_bar() is some(played) { bars.push(played) }

@@ -1,11 +1,8 @@
 // Reads a sheet into its bars and the marks between them, in the order that they're written.
 import unicode
 import ./invisible
-import ./lookalikes { Lyric }
 import ./marks { Mark, Problem, Written }
-import ./tokens { BarLine }
-
-pub data Sheet { items: List<Item>, lyrics: List<Lyric> }
+import ./tokens { BarLine, Token }
 
 pub type Item = bar(Bar) | recall(Recall) | mark(Mark)
 
@@ -17,13 +14,15 @@ pub type Piece = word(Text) | fill(Text)
 // It stands for the bars of the section whose mark is the item `section`.
 pub data Recall { section: Size, written: Written }
 
-pub fn parse(text: Str) -> Sheet {
-  var reader = Reader {}, lyrics = List<Lyric>()
+// An item doesn't say where each word stands. A caller that needs to know gets each line that isn't
+// a comment, with its tokens, through `see_line`.
+pub fn parse(text: Str, see_line: fn(Str, [Token]) = ignore_line) -> List<Item> {
+  var reader = Reader {}
   for index, typed in text.lines() {
     line = invisible.as_seen(typed)
     if unicode.trim(line).starts_with("#") { continue }
     line_tokens = tokens.split(line, index + 1)
-    lyrics.append(lookalikes.lyrics_in(line, line_tokens))
+    see_line(line, line_tokens)
     for token in take line_tokens {
       match token {
         :bar_line(bar_line) => reader.add_bar_line(bar_line)
@@ -41,8 +40,10 @@ pub fn parse(text: Str) -> Sheet {
     }
   }
 
-  Sheet { items: take reader.items, lyrics }
+  take reader.items
 }
+
+pub fn ignore_line(_line: Str, _tokens: [Token]) {}
 
 // A recall counts as bars.
 pub fn has_bar(items: [Item]) -> Bool { items.any(item => item is :bar(_) | :recall(_)) }

@@ -2,7 +2,7 @@ import ./playing { order }
 
 // Shows each bar in parentheses, with a fill as *, and each mark as it was typed.
 pub fn outline(text: Str) -> Text {
-  parse(text).items
+  parse(text)
     .map(item => match item {
       :bar(bar) => "({bar.pieces.map(piece_outline).join(" ")})"
       :recall(recall) => recall.written.text

@@ -4,7 +4,8 @@ import ./directions
 import ./main { run }
 import ./model
 import ./outputs { printed, skipped_on_last_pass }
-import ./song
+import ./sheet
+import ./song { Song }
 
 with scenarios
 
@@ -20,7 +21,7 @@ test "a song is refused for a skipped direction just when the model's is, and at
 }
 
 fn skipped_in(text: Str) -> Text? {
-  parsed = song.parse(text)
+  parsed = Song(sheet.parse(text))
   _ = directions.follow(parsed) catch problem {
     (mark, some(_)) = problem.message.cut_text(" can't act, since a jump skips it") else return none
     return mark

@@ -1,6 +1,5 @@
 // A sheet's bars and marks, with its repeats worked out.
-import ./lookalikes
-import ./marks { Mark, Written }
+import ./marks { Mark }
 import ./pairing
 import ./recalls
 import ./repeats { Repeat }
@@ -9,25 +8,16 @@ import ./sheet { Item }
 pub type Song {
   pub readonly items: List<Item>,
   pub readonly repeats: List<Repeat>,
-  pub readonly around: List<List<Size>>,   // the repeats that each item is in, from the inside out
-  pub readonly lookalikes: List<Written>,  // words that may have been meant as marks
+  pub readonly around: List<List<Size>>,  // the repeats that each item is in, from the inside out
 }
   claim repeats.are_nested(@repeats) and every repeat in @repeats { repeat.end <= @items.size }
   claim @around.size == @items.size
   claim every at, ids in @around { repeats.are_around(ids, @repeats, at) }
 
-pub fn parse(text: Str) -> Song {
-  var parsed = sheet.parse(text)
-  parsed.items = recalls.resolve(take parsed.items)
-  in_doubt = lookalikes.find(parsed)
-  items = take parsed.items
+pub fn Song.new(take written: List<Item>) -> Song {
+  items = recalls.resolve(written)
   found = pairing.find(items)
-  Song {
-    around: repeats.around_each(found, items.size),
-    repeats: found,
-    lookalikes: in_doubt,
-    items,
-  }
+  Song { around: repeats.around_each(found, items.size), repeats: found, items }
 }
 
 // The items from `start` up to `end`, with just the repeats that are wholly among them.
@@ -37,12 +27,7 @@ pub fn Song.part(self, start: Size, end: Size) -> Song {
   claim repeats.are_just_those_within(result.repeats, @repeats, start, end)
 
   kept = repeats.within(@repeats, start, end)
-  Song {
-    items: @items[start..end],
-    around: repeats.around_each(kept, end - start),
-    repeats: kept,
-    lookalikes: [],
-  }
+  Song { items: @items[start..end], around: repeats.around_each(kept, end - start), repeats: kept }
 }
 
 pub fn Song.title(self) -> Text? {
