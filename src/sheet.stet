@@ -1,5 +1,6 @@
 // Reads a sheet into its bars and the marks between them, in the order that they're written.
 import unicode
+import ./blanks { Blanks }
 import ./invisible
 import ./marks { Mark, Problem, Written }
 import ./tokens { BarLine, Token }
@@ -63,22 +64,17 @@ type Reader {
   pieces: List<Piece> = [],  // the bar that's being read
   line: Int = 0,             // where that bar begins
   waiting: List<Mark> = [],  // marks after that bar's words, which act at its end
-  last_bar_line: BarLine? = none,
-  blank: Blank = :empty,
-  in_doubt: BarLine? = none,  // it ends an empty bar, unless the latest section is a recall
+  blanks: Blanks = Blanks(),
 }
-
-// What there is since the last bar line, if there are no words. A section may yet prove a recall.
-type Blank = empty | section | recall
 
 // A mark that can only be a recall is left to be refused with its place.
 fn Reader.lacks_bars(self) -> Bool {
-  if has_bar(@items) { return @last_bar_line is none }
+  if has_bar(@items) { return @blanks.last_bar_line is none }
   not @items.any(item => item is :mark(Mark { meaning: :recall(_), .. }))
 }
 
 fn Reader.add_piece(edit self, take piece: Piece, line: Int) {
-  if @in_doubt is some(bar_line) { fail empty_bar(bar_line) }
+  @blanks.see_words()
   if @waiting.first() is some(mark) {
     fail mark.written.problem("is in the middle of a bar. Put it beside a bar line")
   }
@@ -93,11 +89,7 @@ fn Reader.add_mark(edit self, take mark: Mark) {
     return
   }
 
-  if mark.meaning is :section(_) | :recall(_) {
-    @blank = if @blank == :empty and mark.meaning is :section(_) { :section } else { :recall }
-    @in_doubt = none
-  }
-
+  @blanks.see_mark(mark.meaning)
   if not @join_count(mark) { @items.push(:mark(mark)) }
 }
 
@@ -132,35 +124,13 @@ fn shapes_repeats(item: Item) -> Bool {
 }
 
 fn Reader.add_bar_line(edit self, take bar_line: BarLine) {
-  // A blank might be meant as a bar or be a slip, and a guess would put every total out.
-  if @pieces.is_empty() and @last_bar_line is some(last) and could_enclose_bar(last, bar_line) {
-    match @blank {
-      :empty => fail empty_bar(bar_line)
-      :section => @in_doubt = bar_line
-      :recall => {}
-    }
-  }
-
+  follows_words = not @pieces.is_empty()
   @end_bar()
   written = bar_line.written
   if bar_line.is_double() { @add_mark(Mark { meaning: :double_bar, written }) }
   if bar_line.ends_repeat() { @add_mark(Mark { meaning: :repeat_end(none), written }) }
   if bar_line.starts_repeat() { @add_mark(Mark { meaning: :repeat_start, written }) }
-  @last_bar_line = bar_line
-  @blank = :empty
-}
-
-fn empty_bar(end: BarLine) -> Problem {
-  end.written.problem("ends an empty bar. Write - for a bar without words, or remove a bar line")
-}
-
-// The bar line that ends one line of text may be written again to begin the next. So may one just
-// outside a repeat, and a double bar may stand beside a repeat sign.
-fn could_enclose_bar(left: BarLine, right: BarLine) -> Bool {
-  if left.written.line != right.written.line { return false }
-  if left.ends_repeat() and not left.starts_repeat() { return false }
-  if right.starts_repeat() and not right.ends_repeat() { return false }
-  left.is_plain() or right.is_plain()
+  @blanks.see_bar_line(bar_line, follows_words)
 }
 
 fn Reader.end_bar(edit self) {

@@ -1,5 +1,3 @@
-import ./playing { order }
-
 // Shows each bar in parentheses, with a fill as *, and each mark as it was typed.
 pub fn outline(text: Str) -> Text {
   parse(text)
@@ -53,16 +51,4 @@ test "a forgotten bar line between sections doesn't merge two bars" {
   expect parse("[Verse] a | b\n[Chorus] c | d") fails Problem {
     message: "[Chorus] (line 2, column 1) is in the middle of a bar. Put it beside a bar line",
   }
-}
-
-test "bar lines around a recall make no empty bar" {
-  recall = each("| [Tag] | [Coda]", "| [Tag] [Coda] |", "| [3/4] [Tag] [segno] || [Coda]")
-  expect order("[Tag] a {recall} b | [Tag] |") == "aaba"
-  expect order("[Tag] a | [Tag] :|") == "aaa"
-}
-
-test "a blank that holds no recall is an empty bar" {
-  start = each("| [Tag] |", "| [Tag] | |", "[Tag] | |", "b [Tag] | |", "| [Tag] | [Coda] |")
-  expect order("[Tag] a |\n{start}\n[3/4] c |")
-    .starts_with("| (line 2, column {start.size}) ends an empty bar")
 }
