@@ -41,8 +41,9 @@ These are the ones that neither SPEC.md nor README.md gives.
 - Each pass up to the highest needs exactly one ending. If the last ending has a `:|` too, there's
   one more pass with no ending, unless a count says otherwise.
 - Where an ending stops depends on whose the next ending on the page is:
-  - An ending belongs to the innermost open repeat that lacks its passes, if it comes straight after
-    that repeat's own `:|`. But if it could be an outer repeat's next, a `||` before it closes the inner one.
+  - An ending belongs to the innermost open repeat that lacks its passes, and any but the first has to
+    come straight after that repeat's own `:|`. But if it could be an outer repeat's next, a `||` before
+    it closes the inner repeat.
   - An ending is its repeat's last if it's for just the highest pass so far, no count so far asks for
     more, and the next ending isn't that repeat's. Unless a `:|` comes first, it stops at the next `||`,
     `|:`, section or ending. A `||` stops only the innermost such ending, and the others stop them all.
