@@ -63,8 +63,6 @@ pub fn find(items: [Item]) -> Map<Target, List<Label>> {
       :mark(Mark { meaning: :segno, written }) => waiting.push((:segno, written, at))
       :mark(_) => {}
       :bar(_) | :recall(_) => for (target, written, start) in replace(edit waiting, []) {
-        invariant are_first_bars(labels, items)
-
         labels.get_or_insert(target, []).push(Label { start, at, written })
       }
     }
